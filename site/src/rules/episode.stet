@@ -1,0 +1,77 @@
+// An episode and the markers that the content team has put on it.
+import json { Json }
+import ./frames { Frame, Span }
+
+pub table Kind | label: Str | is_skippable: Bool {
+  recap        | "Recap"    | true
+  titles       | "Titles"   | true
+  credits      | "Credits"  | true
+  story        | "Story"    | false
+}
+
+// Only a recap uses `covers`, which has the numbers of the episodes that it retells.
+pub data Marker { kind: Kind, span: Span, covers: List<Int> = [] }
+
+// What the preview paints for a scene, when there's no video to play.
+pub type Backdrop = harbor | lighthouse | cottage | open_sea | storm | cave
+
+// A line of the cutting room's log, which says what's really in the picture. No viewer's player
+// sees the log. It's what the markers are checked against.
+pub data Scene {
+  kind: Kind,
+  span: Span,
+  name: Text,
+  backdrop: Backdrop = :lighthouse,
+  lines: List<Text> = [],
+}
+
+pub type Length = Frame where it > 0
+
+// Markers may overlap and may be in any order. A marker is known by its place in the list.
+pub type Episode {
+  pub readonly number: Int,
+  pub title: Text,
+  pub readonly length: Length,
+  pub readonly scenes: List<Scene> = [],
+  pub readonly markers: List<Marker> = [],
+}
+  claim every marker in @markers { marker.fits(@number, @length) }
+  claim every scene in @scenes { scene.span.end <= @length }
+
+pub Episode is Json
+
+// A marker has to end within its episode, and can only retell earlier ones.
+pub fn Marker.fits(self, number: Int, length: Int) -> Bool {
+  @span.end <= length and @covers.all(covered => 1 <= covered < number)
+}
+
+pub fn Episode.new(number: Int, title: Str, length: Length, scenes: [Scene] = []) -> Episode {
+  Episode { number, title, length, scenes: scenes.filter(scene => scene.span.end <= length) }
+}
+
+pub fn Episode.whole(self) -> Span { Span { start: 0, end: @length } }
+
+// Returns false, and changes nothing, if the marker doesn't fit.
+pub fn Episode.add(edit self, marker: Marker) -> ignorable Bool {
+  claim result == marker.fits(@number, @length)
+  claim @markers == if result { old @markers + [marker] } else { old @markers }
+
+  if not marker.fits(@number, @length) { return false }
+  @markers.push(marker)
+  true
+}
+
+// Returns false, and changes nothing, if the marker doesn't fit or there's none at `index`.
+pub fn Episode.replace(edit self, index: Size, marker: Marker) -> ignorable Bool {
+  if index >= @markers.size or not marker.fits(@number, @length) { return false }
+  @markers[index] = marker
+  true
+}
+
+pub fn Episode.remove(edit self, index: Size) {
+  if index < @markers.size { _ = @markers.remove(index) }
+}
+
+pub fn Episode.scene_at(self, frame: Int) -> Scene? {
+  @scenes.first_where(scene => scene.span.has(frame))
+}
