@@ -1,0 +1,157 @@
+// A viewer's way through the season, as a streaming player would take them: playing, skipping,
+// moving on to the next episode, and coming back another day.
+import ./episode { Episode }
+import ./frames { Frame, Span }
+import ./offers { Offer, recaps_are_seen }
+import ./season { Season }
+import ./skips { is_story }
+import ./viewer { Viewer }
+
+pub const countdown_length = frames.seconds(8)
+pub const resume_rewind = frames.seconds(5)
+
+// `frame` equals the episode's length once that has ended. A countdown starts no earlier than
+// `since`, which is where the viewer came in. `is_staying` means that they've called it off.
+pub data Sitting {
+  number: Int,
+  viewer: Viewer,
+  frame: Frame = 0,
+  since: Frame = 0,
+  is_staying: Bool = false,
+}
+
+// What happened in a moment of playing.
+pub type Step = played | skipped(Span) | advanced | stopped
+
+// Going from `before` to `after` passes no story. It either stays in the episode, or goes to the
+// very start of the next one.
+spec fn loses_no_story(season: Season, before: Sitting, after: Sitting) -> Bool {
+  (after.number == before.number or (after.number == before.number + 1 and after.frame == 0))
+    and every frame in before.frame..reached(season, before, after) {
+      not is_story(season.episodes[before.number - 1], frame)
+    }
+}
+
+spec fn passes_only_seen_recaps(season: Season, before: Sitting, after: Sitting) -> Bool {
+  every frame in before.frame..reached(season, before, after) {
+    recaps_are_seen(season.episodes[before.number - 1], before.viewer, frame)
+  }
+}
+
+spec fn reached(season: Season, before: Sitting, after: Sitting) -> Int {
+  if after.number == before.number {
+    after.frame
+  } else {
+    season.episodes[before.number - 1].length
+  }
+}
+
+pub fn Sitting.has_next(self, season: Season) -> Bool { @number < season.episodes.size }
+
+pub fn Sitting.offer(self, season: Season) -> Offer? {
+  require season.has(@number)
+
+  episode = season.episode(@number)
+  span = try skips.skip_at(episode, @frame)
+  manner = offers.manner_of(episode, span, @viewer, @has_next(season))
+  Offer { span, manner: if manner == :countdown and @is_staying { :button } else { manner } }
+}
+
+// The frame at which this offer's countdown runs out.
+pub fn Sitting.deadline(self, offer: Offer) -> Int {
+  min(max(offer.span.start, @since) + countdown_length, offer.span.end)
+}
+
+pub fn Sitting.seek(edit self, frame: Frame) {
+  self = Sitting { number: @number, viewer: @viewer, frame, since: frame }
+}
+
+fn Sitting.start_next(edit self) {
+  var viewer = copy @viewer
+  viewer.set_seen(@number, true)
+  viewer.in_a_row += 1
+  self = Sitting { number: @number + 1, viewer }
+}
+
+// Plays up to `count` frames, or else makes one automatic jump. It stops short at the start of a
+// skip, so that a fast preview can't miss one.
+pub fn Sitting.play(edit self, season: Season, count: Frame) -> Step {
+  require season.has(@number)
+  claim season.has(@number)
+  claim if result == :played {
+    @number == old @number and old @frame <= @frame <= old @frame + count
+  } else {
+    loses_no_story(season, old self, self) and passes_only_seen_recaps(season, old self, self)
+  }
+
+  episode = season.episode(@number)
+  if @frame >= episode.length {
+    if not @viewer.autoplays or not @has_next(season) { return :stopped }
+    @start_next()
+    return :advanced
+  }
+
+  var stop: Int = next_skip_start(episode, @frame)
+  if @offer(season) is some(offer) {
+    if offer.manner == :automatic {
+      @frame = offer.span.end
+      return :skipped(offer.span)
+    }
+
+    if offer.manner == :countdown {
+      if @frame >= @deadline(offer) {
+        @start_next()
+        return :advanced
+      }
+
+      stop = @deadline(offer)
+    }
+  }
+
+  @frame = min(@frame + count, stop)
+  :played
+}
+
+fn next_skip_start(episode: Episode, frame: Int) -> Frame {
+  skips.skips_of(episode).first_where(skip => skip.start > frame)?.start else episode.length
+}
+
+// Presses the button that's showing: a skip's, or "Next episode" once this one has ended.
+pub fn Sitting.press(edit self, season: Season) {
+  require season.has(@number)
+  claim season.has(@number)
+  claim loses_no_story(season, old self, self)
+
+  // It lands at the end of the whole run, so there's never a second button to press at once.
+  claim @number != old @number or not skips.may_skip(season.episodes[@number - 1], @frame)
+
+  episode = season.episode(@number)
+  if skips.skip_at(episode, @frame) is some(skip) { @frame = skip.end }
+  if @frame >= episode.length and @has_next(season) { @start_next() }
+}
+
+// The viewer leaves, and comes back another day. An episode counts as finished only if there's
+// nothing left but its closing skip, so a scene after the credits keeps it open.
+pub fn Sitting.resume(edit self, season: Season) {
+  require season.has(@number)
+  claim season.has(@number)
+  claim loses_no_story(season, old self, self) and passes_only_seen_recaps(season, old self, self)
+
+  episode = season.episode(@number)
+  has_ended = @frame >= episode.length and @has_next(season)
+  if has_ended or @offer(season)?.manner == :countdown {
+    @start_next()
+  } else {
+    @seek(rewound(episode, @frame))
+  }
+
+  @viewer.in_a_row = 1
+}
+
+// A few seconds back, but not into a skip that's already over, whose button would only flash.
+fn rewound(episode: Episode, from: Frame) -> Frame {
+  claim result <= from
+
+  floor = skips.skips_of(episode).last_where(skip => skip.end <= from)?.end else 0
+  max(floor, from - resume_rewind)
+}
