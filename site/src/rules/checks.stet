@@ -1,0 +1,186 @@
+// Looks over an episode for lost story and useless buttons, and mends what it finds.
+import ./episode { Episode, Marker, Scene }
+import ./frames { Frame, Span }
+import ./offers
+import ./skips
+
+// A button that shows for less than this is gone before anyone can find the remote.
+pub const shortest_useful_skip = frames.seconds(5)
+
+// Less than this between two skips, or before the end, is surely a slip.
+const shortest_useful_gap = frames.seconds(3)
+
+// Landing this much before a sequence ends is fine, since many teams leave a breath there.
+const allowed_lead_in = frames.seconds(2)
+
+pub table Severity | label: Str {
+  lost             | "Lost story"
+  useless          | "Useless button"
+  note             | "Note"
+}
+
+// A `marker` is a place in the episode's list.
+pub table Problem              | severity: Severity {
+  lost_story(scene: Scene)     | :lost
+  too_short                    | :useless
+  two_buttons                  | :useless
+  short_of_the_end             | :useless
+  lands_early(scene: Scene)    | :useless
+  buried(marker: Size)         | :note
+  covers_nothing(marker: Size) | :note
+  story_kept(marker: Size)     | :note
+}
+
+// `span` has the frames that the problem is about.
+pub data Finding { problem: Problem, span: Span }
+
+// The worst come first, and those of one severity are in the order that they play.
+pub fn findings(episode: Episode) -> List<Finding> {
+  var found = lost_story(episode) + useless_buttons(episode) + notes(episode)
+  found.sort_by(finding => (Int(finding.problem.severity), finding.span.start))
+  found
+}
+
+// Marked story is never skipped. This finds story that's in the log, but that nobody has marked.
+pub fn lost_story(episode: Episode) -> List<Finding> {
+  claim every scene in episode.scenes {
+    every skip in skips.skips_of(episode) { is_reported(result, scene, skip) }
+  }
+
+  all_skips = skips.skips_of(episode)
+  var found = List<Finding>()
+  for done, scene in episode.scenes {
+    invariant every earlier in episode.scenes[..done] {
+      every skip in all_skips { is_reported(found, earlier, skip) }
+    }
+
+    found.append(lost_from(scene, all_skips))
+  }
+
+  found
+}
+
+fn lost_from(scene: Scene, all_skips: [Span]) -> List<Finding> {
+  claim every skip in all_skips { is_reported(result, scene, skip) }
+
+  var found = List<Finding>()
+  for done, skip in all_skips {
+    invariant every earlier in all_skips[..done] { is_reported(found, scene, earlier) }
+
+    if scene.kind == :story and skip.shared_with(scene.span) is some(span) {
+      found.push(Finding { problem: :lost_story(scene), span })
+    }
+  }
+
+  found
+}
+
+// If this skip takes any frames from this story scene, a finding has exactly those.
+spec fn is_reported(found: [Finding], scene: Scene, skip: Span) -> Bool {
+  (start, end) = (max(scene.span.start, skip.start), min(scene.span.end, skip.end))
+  scene.kind != :story
+    or start >= end
+    or any finding in found { finding.span.start == start and finding.span.end == end }
+}
+
+pub fn lost_frames(episode: Episode) -> Int {
+  lost_story(episode).sum(finding => Int(finding.span.length()))
+}
+
+fn useless_buttons(episode: Episode) -> List<Finding> {
+  all_skips = skips.skips_of(episode)
+  var found = List<Finding>()
+  for index, skip in all_skips {
+    if skip.length() < shortest_useful_skip {
+      found.push(Finding { problem: :too_short, span: skip })
+    }
+
+    next_start = all_skips.get(index + 1)?.start else episode.length
+    gap = frames.span(skip.end, next_start) else continue
+    if bad_landing(episode, gap) is some(finding) { found.push(finding) }
+  }
+
+  found
+}
+
+// `gap` runs from where a skip lands to the next skip, or to the end of the episode.
+fn bad_landing(episode: Episode, gap: Span) -> Finding? {
+  if gap.length() < shortest_useful_gap and not has_story(episode, gap) {
+    problem: Problem = if gap.end == episode.length { :short_of_the_end } else { :two_buttons }
+    return Finding { problem, span: gap }
+  }
+
+  scene = try episode.scene_at(gap.start)
+  rest = try gap.shared_with(scene.span)
+  is_partway = scene.span.start < gap.start and rest.length() > allowed_lead_in
+  if not is_partway or has_story(episode, rest) { return none }
+  Finding { problem: :lands_early(scene), span: rest }
+}
+
+fn has_story(episode: Episode, span: Span) -> Bool {
+  episode.markers.any(marker => marker.kind == :story and marker.span.overlaps(span))
+    or episode.scenes.any(scene => scene.kind == :story and scene.span.overlaps(span))
+}
+
+fn notes(episode: Episode) -> List<Finding> {
+  all_skips = skips.skips_of(episode)
+  var found = List<Finding>()
+  for index, marker in episode.markers {
+    if not marker.kind.is_skippable { continue }
+    if not all_skips.any(skip => skip.overlaps(marker.span)) {
+      found.push(Finding { problem: :buried(index), span: marker.span })
+      continue
+    }
+
+    if marker.kind == :recap and marker.covers.is_empty() {
+      found.push(Finding { problem: :covers_nothing(index), span: marker.span })
+    }
+
+    for story in episode.markers {
+      if story.kind == :story and story.span.shared_with(marker.span) is some(span) {
+        found.push(Finding { problem: :story_kept(index), span })
+      }
+    }
+  }
+
+  found
+}
+
+// One edit that mends a finding.
+pub type Fix = add(Marker) | replace(Size, Marker) | remove(Size)
+
+pub fn fix_for(episode: Episode, finding: Finding) -> Fix? {
+  match finding.problem {
+    :lost_story(scene) => :add(Marker { kind: :story, span: scene.span })
+    :too_short => :remove(try only_marker_in(episode, finding.span))
+    :two_buttons | :short_of_the_end | :lands_early(_) => stretch_over(episode, finding.span)
+    :buried(index) => :remove(index)
+    :covers_nothing(index) if episode.number > 1 => {
+      covers = List.filled_by(episode.number - 1, i => i + 1)
+      :replace(index, Marker { ..episode.markers[index], covers })
+    }
+    :covers_nothing(_) | :story_kept(_) => none
+  }
+}
+
+// A marker that reaches outside this skip is doing a job elsewhere, so it isn't one to remove.
+fn only_marker_in(episode: Episode, skip: Span) -> Size? {
+  if offers.markers_in(episode, skip).size != 1 { return none }
+  episode.markers.find_where(marker => marker.span == skip)
+}
+
+fn stretch_over(episode: Episode, gap: Span) -> Fix? {
+  index = try episode.markers.find_where(
+    marker => marker.kind.is_skippable and marker.span.end == gap.start
+  )
+  marker = episode.markers[index]
+  :replace(index, Marker { ..marker, span: Span { start: marker.span.start, end: gap.end } })
+}
+
+pub fn apply(edit episode: Episode, fix: Fix) {
+  match fix {
+    :add(marker) => episode.add(marker)
+    :replace(index, marker) => episode.replace(index, marker)
+    :remove(index) => episode.remove(index)
+  }
+}
