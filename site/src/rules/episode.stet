@@ -72,6 +72,10 @@ pub fn Episode.remove(edit self, index: Size) {
   if index < @markers.size { _ = @markers.remove(index) }
 }
 
+pub fn Episode.keep_only(edit self, is_wanted: pure fn(Marker) -> Bool) {
+  @markers.retain(is_wanted)
+}
+
 pub fn Episode.scene_at(self, frame: Int) -> Scene? {
   @scenes.first_where(scene => scene.span.has(frame))
 }
