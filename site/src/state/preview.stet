@@ -1,0 +1,117 @@
+// The preview: who is watching, where they are, and whether it's playing. Its position is also the
+// editor's playhead.
+import ../rules/frames { Frame }
+import ../rules/offers
+import ../rules/sitting { Sitting }
+import ../rules/timecode
+import ../rules/viewer { Persona }
+import ../sample
+import ./document
+
+pub const speeds = [1, 4, 16]
+
+// Going to a skip starts this long before it, so that its button can be seen to arrive.
+const lead_in = frames.seconds(2)
+
+var wanted = Sitting {
+  number: sample.first_number,
+  viewer: Persona.newcomer.at(sample.first_number),
+  frame: sample.first_frame,
+}
+
+pub var persona = Persona.newcomer
+pub var is_playing = false
+pub var speed = 1
+
+// What the player has just done by itself, which it says for a few seconds.
+pub var notice: Text? = none
+
+// The season may have lost the episode that was showing, as it does at an Undo.
+pub live sitting = if document.season.has(@wanted.number) {
+  Sitting { ..@wanted, frame: min(@wanted.frame, document.season.episode(@wanted.number).length) }
+} else {
+  Sitting { number: 1, viewer: @persona.at(1) }
+}
+
+// Each of these has its own name, so that what reads it isn't redrawn on every frame.
+pub live number = @sitting.number
+pub live viewer = @sitting.viewer
+pub live frame = @sitting.frame
+pub live episode = document.season.episode(@number)
+pub live has_next = document.season.has(@number + 1)
+pub live has_ended = @frame >= @episode.length
+pub live offer = @sitting.offer(document.season)
+pub live all_offers = offers.offers_in(@episode, @viewer, @has_next)
+
+pub fn open(number: Int) {
+  @wanted = Sitting { number, viewer: @persona.at(number) }
+  @notice = none
+}
+
+pub fn seek(frame: Int) {
+  @wanted = @sitting
+  @wanted.seek(frame.clamp(0, @episode.length))
+  @notice = none
+}
+
+pub fn step(count: Int) {
+  @is_playing = false
+  seek(@frame + count)
+}
+
+pub live next_cue = cues(@all_offers).first_where(cue => cue > @frame)
+pub live previous_cue = cues(@all_offers).last_where(cue => cue < @frame) else 0
+
+fn cues(all: [offers.Offer]) -> List<Int> { all.map(offer => max(0, offer.span.start - lead_in)) }
+
+pub fn set_speed(speed: Int) { @speed = speed }
+
+pub fn pause() { @is_playing = false }
+
+pub fn toggle_playing() {
+  if not @is_playing and @has_ended { seek(0) }
+  @is_playing = not @is_playing
+}
+
+pub fn press_button() {
+  @wanted = @sitting
+  @wanted.press(document.season)
+  @notice = none
+}
+
+pub fn stay_for_credits() { @wanted = Sitting { ..@sitting, is_staying: true } }
+
+action announce(text: Text) {
+  restart if running
+
+  @notice = text
+  await sleep(4s)
+  @notice = none
+}
+
+task play {
+  run while @is_playing
+
+  var last_time = await Window.next_frame(), owed = 0.0
+  loop {
+    now = await Window.next_frame()
+
+    // A hidden tab gets no frames, so a long gap counts as a short one.
+    owed += min(now - last_time, 250.0) / 1000.0 * F64(frames.per_second * @speed)
+    last_time = now
+    count = owed.floor().to_int_clamped(0, frames.longest)
+    owed -= F64(count)
+    play_on(count)
+  }
+}
+
+fn play_on(count: Frame) {
+  @wanted = @sitting
+  match @wanted.play(document.season, count) {
+    :played => {}
+    :skipped(span) =>
+      announce("Skipped {offers.contents(@episode, span)}, {timecode.duration(span.length())}")
+    :advanced => announce("Now playing episode {@number}")
+    :stopped => @is_playing = false
+  }
+}
