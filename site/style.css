@@ -20,8 +20,6 @@
   --useless: #ff9f5a;
 }
 
-body { background: var(--backdrop) }
-
 /* Whatever belongs to a kind of marker or finding takes its color from `--tone`. */
 [data-kind="recap"] { --tone: var(--recap) }
 [data-kind="titles"] { --tone: var(--titles) }
@@ -50,4 +48,23 @@ body { background: var(--backdrop) }
 .timecode {
   font-family: ui-monospace, "SF Mono", Menlo, Consolas, "Liberation Mono", monospace;
   font-variant-numeric: tabular-nums;
+}
+
+/* A row of small toggles, such as one for each episode. */
+.chips { display: flex; flex-wrap: wrap; align-items: center; gap: 4px }
+
+.chips > button {
+  min-width: 26px;
+  height: 26px;
+  min-height: 0;
+  padding: 0 6px;
+  border-radius: 6px;
+  color: var(--muted-foreground);
+  font-size: 12px;
+}
+
+.chips > [aria-pressed="true"] {
+  border-color: transparent;
+  background: var(--tone, var(--foreground));
+  color: var(--backdrop);
 }

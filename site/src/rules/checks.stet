@@ -41,6 +41,11 @@ pub fn findings(episode: Episode) -> List<Finding> {
   found
 }
 
+// The findings that viewers would suffer from, which leaves out the notes.
+pub fn problems(episode: Episode) -> List<Finding> {
+  findings(episode).filter(finding => finding.problem.severity != :note)
+}
+
 // Marked story is never skipped. This finds story that's in the log, but that nobody has marked.
 pub fn lost_story(episode: Episode) -> List<Finding> {
   claim every scene in episode.scenes {

@@ -35,6 +35,7 @@ pub fn Viewer.set_seen(edit self, number: Int, has_seen: Bool) {
 
   @seen.retain(other => other != number)
   if has_seen { @seen.push(number) }
+  @seen.sort()
 }
 
 test "each persona arrives with their own history" {

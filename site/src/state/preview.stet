@@ -4,7 +4,7 @@ import ../rules/frames { Frame }
 import ../rules/offers
 import ../rules/sitting { Sitting }
 import ../rules/timecode
-import ../rules/viewer { Persona }
+import ../rules/viewer { Persona, Viewer }
 import ../sample
 import ./document
 
@@ -43,9 +43,41 @@ pub live has_ended = @frame >= @episode.length
 pub live offer = @sitting.offer(document.season)
 pub live all_offers = offers.offers_in(@episode, @viewer, @has_next)
 
+// Whether the viewer is still just as the chosen persona would be here.
+pub live is_in_character = @viewer == arriving_at(@number, @persona, @viewer.autoplays)
+
+// Autoplay is the player's setting, so it outlasts a change of persona or episode.
+fn arriving_at(number: Int, persona: Persona, autoplays: Bool) -> Viewer {
+  Viewer { ..persona.at(number), autoplays }
+}
+
 pub fn open(number: Int) {
-  @wanted = Sitting { number, viewer: @persona.at(number) }
+  @wanted = Sitting { number, viewer: arriving_at(number, @persona, @viewer.autoplays) }
   @notice = none
+}
+
+pub fn choose(persona: Persona) {
+  @persona = persona
+  set_viewer(arriving_at(@number, persona, @viewer.autoplays))
+}
+
+// A new viewer gets a whole countdown, as if they had just come in.
+pub fn set_viewer(viewer: Viewer) {
+  @wanted = Sitting { ..@sitting, viewer }
+  seek(@frame)
+}
+
+pub fn leave_and_resume() {
+  left = copy @number
+  @wanted = @sitting
+  @wanted.resume(document.season)
+  announce(
+    if @number == left {
+      "Back the next day, at {timecode.clock(@frame)}"
+    } else {
+      "Episode {left} counts as finished, so on to {@number}"
+    }
+  )
 }
 
 pub fn seek(frame: Int) {

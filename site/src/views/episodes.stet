@@ -1,0 +1,56 @@
+// The season at a glance, with every episode drawn to the same scale.
+import ../rules/checks
+import ../rules/copying { Anchor }
+import ../rules/episode { Episode }
+import ../rules/timecode
+import ../state/document
+import ../state/preview
+import ./outline { Outline }
+
+pub view Episodes() {
+  var anchor = Anchor.start
+  live longest = document.season.episodes.map(episode => Int(episode.length)).max() else 1
+
+  <section class="episodes panel" aria-label="Episodes">
+    <header>
+      <h2 class="eyebrow">"Line up by"</h2>
+      <div class="chips" role="group" aria-label="Line up by">
+        <button aria-pressed={@anchor == :start} on.click={@anchor = :start}>"Starts"</button>
+        <button aria-pressed={@anchor == :end} on.click={@anchor = :end}>"Ends"</button>
+      </div>
+    </header>
+    <ol>
+      for episode in document.season.episodes key episode.number {
+        <li>
+          <button
+            class="plain"
+            aria-label="Episode {episode.number}: {episode.title}"
+            aria-current={episode.number == preview.number}
+            on.click={if episode.number != preview.number { preview.open(episode.number) }}
+          >
+            <span class="ordinal">"{episode.number}"</span>
+            <b>{episode.title}</b>
+            <Standing episode={episode}/>
+            <span class="bar" class.from-end={@anchor == :end}>
+              <Outline episode={episode} longest={@longest}/>
+            </span>
+            <time class="muted">{timecode.clock(episode.length)}</time>
+          </button>
+        </li>
+      }
+    </ol>
+  </section>
+}
+
+// How many problems the episode has, in the color of the worst.
+view Standing(episode: Episode) {
+  live problems = checks.problems(episode)
+
+  if @problems.first() is some(worst) {
+    <span class="standing count" data-severity={worst.problem.severity}>"{@problems.size}"</span>
+  } else if episode.markers.is_empty() {
+    <span class="standing muted">"Unmarked"</span>
+  } else {
+    <span class="standing clean">"✓"</span>
+  }
+}

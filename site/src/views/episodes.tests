@@ -1,0 +1,19 @@
+import test_tabs { css, open_tab }
+import ../page { standings }
+
+with test_tabs
+
+test "each episode has its length and its standing" {
+  tab = open_tab("/")
+  expect tab.texts(css(".episodes time")) == ["10:40", "10:10", "10:40", "11:10", "10:53", "12:30"]
+  expect standings(tab) == ["✓", "✓", "1", "1", "Unmarked", "2"]
+}
+
+test "lined up by their ends, credits of one length start together" {
+  tab = open_tab("/")
+  first = css(".episodes li:nth-child(1) [data-kind=credits]")
+  second = css(".episodes li:nth-child(2) [data-kind=credits]")
+  expect tab.bounding_box(first).x - tab.bounding_box(second).x > 4.0
+  tab.click("Ends")
+  expect (tab.bounding_box(first).x - tab.bounding_box(second).x).abs() < 0.5
+}
