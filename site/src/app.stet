@@ -2,6 +2,7 @@ import widgets/tooltips
 import ./views/audience { Audience }
 import ./views/episodes { Episodes }
 import ./views/player { Player }
+import ./views/timeline { Timeline }
 
 view Page() {
   <div class="app dark">
@@ -9,6 +10,7 @@ view Page() {
       <Episodes/>
       <Player/>
       <Audience/>
+      <Timeline/>
     </main>
     <tooltips.Tooltips/>
   </div>

@@ -24,3 +24,30 @@ pub fn journey(tab: BrowserTab) -> List<Text> {
 pub fn totals(tab: BrowserTab) -> List<Text> { tab.texts(css(".totals dd")) }
 
 pub fn standings(tab: BrowserTab) -> List<Text> { tab.texts(css(".standing")) }
+
+const tracks = css(".tracks")
+
+// Points at a time in the timeline, which has to be showing from `from` to `to`. All are seconds.
+pub fn point_at_time(tab: BrowserTab, row: Str, second: F64, from: F64 = 0.0, to: F64 = 640.0) {
+  (all, within) = (tab.bounding_box(tracks), tab.bounding_box(css(".tracks {row}")))
+  tab.point_at(
+    tracks,
+    (second - from) / (to - from) * all.width,
+    within.y - all.y + within.height / 2.0,
+  )
+}
+
+// The seconds at which each match starts and ends, going by where it's drawn.
+pub fn drawn_times(
+  tab: BrowserTab,
+  selector: Str,
+  from: F64 = 0.0,
+  to: F64 = 640.0,
+) -> List<(Int, Int)> {
+  all = tab.bounding_box(tracks)
+  tab.bounding_boxes(css(".tracks {selector}")).map(box => {
+    start = from + (box.x - all.x) / all.width * (to - from)
+    end = start + box.width / all.width * (to - from)
+    (start.round().to_int_clamped(0, 9999), end.round().to_int_clamped(0, 9999))
+  })
+}

@@ -1,0 +1,15 @@
+.timeline { grid-column: span 2; display: flex; flex-direction: column }
+
+header { display: flex; flex-wrap: wrap; align-items: center; gap: 4px 10px; padding: 4px 6px 0 12px }
+h2 { flex: 1 1 120px; min-width: 0; margin: 0; overflow: hidden; font-size: 14px; text-overflow: ellipsis; white-space: nowrap }
+h2 span { margin-right: 4px; font-weight: 400 }
+
+.sheet { display: grid; grid-template-columns: 84px minmax(0, 1fr); padding: 0 14px 6px 12px }
+
+/* The labels and the tracks are separate columns, which have to have the same rows. */
+.rows { display: grid; grid-template-rows: 18px 44px repeat(4, 23px) 28px; gap: 2px }
+.labels > * { display: flex; align-items: center; color: var(--tone, var(--muted-foreground)); font-size: 12px }
+.tracks { position: relative; cursor: col-resize; touch-action: pan-y; user-select: none }
+
+.lane { position: relative; border-radius: 4px; background: var(--well) }
+.marker { top: 1px; bottom: 1px; border-radius: 4px; background: var(--tone) }
