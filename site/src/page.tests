@@ -51,3 +51,16 @@ pub fn drawn_times(
     (start.round().to_int_clamped(0, 9999), end.round().to_int_clamped(0, 9999))
   })
 }
+
+// Every marker on the timeline, from the top lane down, as a screen reader would name it.
+pub fn markers(tab: BrowserTab) -> List<Text> {
+  var names = List<Text>()
+  for kind in ["recap", "titles", "credits", "story"] {
+    slots = ".lane[data-kind={kind}] > .slot"
+    for i in 0..tab.count(css(slots)) {
+      names.push(tab.name_of(css("{slots}:nth-child({i + 1}) > .marker")))
+    }
+  }
+
+  names
+}

@@ -10,6 +10,4 @@ h2 span { margin-right: 4px; font-weight: 400 }
 .rows { display: grid; grid-template-rows: 18px 44px repeat(4, 23px) 28px; gap: 2px }
 .labels > * { display: flex; align-items: center; color: var(--tone, var(--muted-foreground)); font-size: 12px }
 .tracks { position: relative; cursor: col-resize; touch-action: pan-y; user-select: none }
-
-.lane { position: relative; border-radius: 4px; background: var(--well) }
-.marker { top: 1px; bottom: 1px; border-radius: 4px; background: var(--tone) }
+.labels :global(button) { width: 23px; min-width: 0; height: 23px; min-height: 0; margin: 0 4px 0 auto; padding: 0 }

@@ -1,9 +1,16 @@
 // The episode from left to right, with a lane for each kind of marker.
+import icons
 import ../rules/episode { Kind }
 import ../rules/viewport
+import ../state/dragging { Point, Target }
+import ../state/marking
 import ../state/preview
-import ./tracks { Filmstrip, Playhead, Ruler, Stretch, ViewerPath, Warnings }
+import ./icon_button { IconButton }
+import ./lanes { Lane }
+import ./tracks { Filmstrip, Playhead, Ruler, ViewerPath, Warnings }
 import ./zoom { ZoomControls }
+
+const magnet_pixels = 6.0
 
 pub view Timeline() {
   <section class="timeline panel" aria-label="Timeline">
@@ -15,7 +22,16 @@ pub view Timeline() {
       <div class="labels rows">
         <span></span>
         <span>"Footage"</span>
-        for kind in Kind.all { <span data-kind={kind}>{kind.label}</span> }
+        for kind in Kind.all {
+          <span data-kind={kind}>
+            {kind.label}
+            <IconButton
+              label="Add {kind.name} at the playhead"
+              icon={icons.plus}
+              on.click={marking.add(kind)}
+            />
+          </span>
+        }
         <span>"Viewer"</span>
       </div>
       <Tracks/>
@@ -24,38 +40,46 @@ pub view Timeline() {
 }
 
 view Tracks() {
-  var is_scrubbing = false
+  // What a lane has said about the press that's on its way up to the handler here.
+  var pressed: Target? = none
 
   task keep_playhead_in_view {
     restart on preview.frame
 
-    if not @is_scrubbing { zoom.follow_playhead() }
+    if not dragging.is_active { zoom.follow_playhead() }
   }
 
   <div
     class="tracks rows"
     on.pointerdown={
-      @is_scrubbing = true
-      preview.seek(frame_under(event))
+      target = @pressed.take() else :footage
+      if event.button == 0 { dragging.begin(target, point_of(event)) }
     }
-    on.pointermove={if @is_scrubbing { preview.seek(frame_under(event)) }}
-    on.pointerup={@is_scrubbing = false}
-    on.pointercancel={@is_scrubbing = false}
+    on.pointermove={dragging.move(point_of(event))}
+    on.pointerup={dragging.finish()}
+    on.pointercancel={dragging.cancel()}
     on.wheel={turn_wheel(event)}
   >
     <Ruler/>
     <Filmstrip/>
     for kind in Kind.all {
-      <div class="lane" data-kind={kind}>
-        for i, marker in preview.episode.markers key i {
-          if marker.kind == kind { <Stretch span={marker.span} class="marker"></Stretch> }
-        }
-      </div>
+      <Lane kind={kind} on.press={if @pressed is none { @pressed = value }}/>
     }
     <ViewerPath/>
     <Warnings/>
     <Playhead/>
   </div>
+}
+
+// Holding Alt turns the magnets off.
+fn point_of(event: PointerEvent) -> Point {
+  reach = viewport.frame_at(zoom.visible, magnet_pixels, event.width) - zoom.visible.start
+  Point {
+    pointer: event.id,
+    x: event.x,
+    frame: frame_under(event),
+    reach: if event.alt { 0 } else { reach },
+  }
 }
 
 fn frame_under(event: PointerEvent) -> Int { viewport.frame_at(zoom.visible, event.x, event.width) }

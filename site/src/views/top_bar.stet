@@ -1,0 +1,34 @@
+import icons { Icon }
+import ../state/document
+import ../state/marking
+import ./icon_button { IconButton }
+
+pub view TopBar() {
+  <header class="top-bar">
+    <h1>
+      <Icon name={icons.skip_forward}/>
+      <span>"Skip Intro "<span class="muted wide-only">"Marker Editor"</span></span>
+    </h1>
+    <div class="actions">
+      <IconButton
+        label="Undo"
+        icon={icons.undo_2}
+        disabled={not document.can_undo}
+        on.click={marking.travel(:undo)}
+      />
+      <IconButton
+        label="Redo"
+        icon={icons.redo_2}
+        disabled={not document.can_redo}
+        on.click={marking.travel(:redo)}
+      />
+    </div>
+  </header>
+  if document.has_save_failed {
+    <p class="alert danger" role="alert">"This browser couldn't save your changes."</p>
+  } else if document.is_unreadable {
+    <p class="alert warning" role="alert">
+      "The season that was saved here couldn't be read, so this is the sample."
+    </p>
+  }
+}
