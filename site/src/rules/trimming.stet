@@ -1,9 +1,30 @@
 // What dragging and nudging do to a marker's span.
 import ./episode { Episode, Kind, Length }
-import ./frames { Span }
+import ./frames { Frame, Span }
 
 // The part of a marker that's held.
 pub type Grip = start | end | whole
+
+pub table Edge | label: Str | grip: Grip {
+  start        | "In"       | :start
+  end          | "Out"      | :end
+}
+
+pub fn Edge.frame_of(self, span: Span) -> Frame {
+  if self == :start { span.start } else { span.end }
+}
+
+pub table Refusal | message: Str {
+  crossed         | "In has to come before Out."
+  past_the_end    | "That's past the end of the episode."
+}
+
+// A frame that was asked for by name is taken exactly or refused, where a drag would stop short.
+pub fn with_edge(span: Span, edge: Edge, frame: Frame, length: Length) -> Span {
+  if frame > length { fail Refusal.past_the_end }
+  (start, end) = if edge == :start { (frame, span.end) } else { (span.start, frame) }
+  frames.span(start, end) else fail Refusal.crossed
+}
 
 // Moves an edge, or the whole span, as far as it can go towards `distance`.
 pub fn moved(span: Span, grip: Grip, distance: Int, length: Length) -> Span {

@@ -1,6 +1,7 @@
 // The marker that's selected, and the edits to the episode that's showing.
 import ../rules/episode { Kind, Marker }
-import ../rules/trimming
+import ../rules/frames { Frame }
+import ../rules/trimming { Edge }
 import ./document
 import ./preview
 
@@ -26,6 +27,48 @@ pub fn add(kind: Kind) {
   if not episode.markers.has(marker) { episode.add(marker) }
   document.put(episode)
   select(marker)
+}
+
+// Changes the selected marker, which stays selected.
+fn revise(make_change: fn(edit Marker)) {
+  place = copy (@index else return)
+  var episode = copy preview.episode
+  var marker = copy episode.markers[place]
+  make_change(edit marker)
+  if not episode.replace(place, marker) { return }
+  document.put(episode)
+  select(marker)
+}
+
+pub fn set_kind(kind: Kind) {
+  revise(marker => if marker.kind != kind { marker = Marker { kind, span: marker.span } })
+}
+
+pub fn toggle_cover(number: Int) {
+  revise(marker => {
+    others = marker.covers.filter(covered => covered != number)
+    marker.covers = if marker.covers.has(number) { others } else { (others + [number]).sorted() }
+  })
+}
+
+// The playhead goes to the edge, so that the frame there can be seen.
+pub fn set_edge(edge: Edge, frame: Frame) {
+  span = trimming.with_edge((@selected else return).span, edge, frame, preview.episode.length)
+  revise(marker => marker.span = span)
+  preview.seek(frame)
+}
+
+pub fn nudge(edge: Edge, distance: Int) {
+  span = trimming.moved((@selected else return).span, edge.grip, distance, preview.episode.length)
+  revise(marker => marker.span = span)
+  preview.pause()
+  preview.seek(edge.frame_of(span))
+}
+
+pub fn delete() {
+  var episode = copy preview.episode
+  episode.remove(@index else return)
+  document.put(episode)
 }
 
 // Goes to what was changed, so that an Undo is never out of sight.

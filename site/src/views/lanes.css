@@ -5,22 +5,19 @@
 .marker {
   position: absolute;
   inset: 0;
-  width: 100%;
-  height: 100%;
-  min-height: 0;
-  padding: 0;
   border-radius: 4px;
   background: var(--tone);
   box-shadow: 0 0 0 1px var(--well);
   color: #10121a;
   font-size: 11px;
   font-weight: 600;
+  line-height: 21px;
   cursor: grab;
   container-type: inline-size;
 }
 
 .marker span { display: block; overflow: hidden; text-align: center; white-space: nowrap }
-@container (width < 44px) { .marker span { display: none } }
+@container (width < 36px) { .marker span { display: none } }
 .marker[aria-pressed="true"] { box-shadow: 0 0 0 2px #fff }
 
 /* A handle reaches outside its marker, so that even a sliver can be trimmed from both sides. */

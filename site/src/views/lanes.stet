@@ -32,13 +32,17 @@ pub view Lane(kind: Kind, on.press: Target) {
   </div>
 }
 
+// It isn't a <button>, since pressing one would drop a time that's being typed in the inspector.
 view Block(marker: Marker, is_selected: Bool, on.grip: Grip) {
-  <button
-    class="marker plain"
+  <div
+    class="marker"
+    role="button"
+    tabindex="0"
     aria-label="{marker.kind.label} {timecode.clock_range(marker.span)}"
     aria-pressed={is_selected}
     on.pointerdown={on.grip(:whole)}
     on.click={marking.select(marker)}
+    on.keydown.enter={marking.select(marker)}
   >
     <span>{timecode.duration(marker.span.length())}</span>
     if marker.span.start >= zoom.visible.start {
@@ -47,5 +51,5 @@ view Block(marker: Marker, is_selected: Bool, on.grip: Grip) {
     if marker.span.end <= zoom.visible.end {
       <i class="edge out" on.pointerdown={on.grip(:end)}></i>
     }
-  </button>
+  </div>
 }

@@ -6,6 +6,7 @@ import ../state/dragging { Point, Target }
 import ../state/marking
 import ../state/preview
 import ./icon_button { IconButton }
+import ./inspector { Inspector }
 import ./lanes { Lane }
 import ./tracks { Filmstrip, Playhead, Ruler, ViewerPath, Warnings }
 import ./zoom { ZoomControls }
@@ -36,6 +37,7 @@ pub view Timeline() {
       </div>
       <Tracks/>
     </div>
+    <Inspector/>
   </section>
 }
 

@@ -1,0 +1,30 @@
+.inspector {
+  flex: 1;
+  display: flex;
+  flex-wrap: wrap;
+  align-items: center;
+  gap: 8px 16px;
+  min-height: 68px;
+  padding: 8px 8px 8px 12px;
+  border-top: 1px solid var(--edge);
+  outline: none;
+}
+
+.invitation { display: grid; flex: 1; margin: 0; font-size: 12px; text-align: center }
+.invitation b { color: var(--foreground); font-size: 13px; font-weight: 500 }
+
+.field { display: grid; gap: 2px }
+.caption { color: var(--tone, var(--muted-foreground)); font-size: 11px; white-space: nowrap }
+.caption b { color: var(--foreground) }
+.problem { width: 0; color: var(--lost) }
+select { width: 92px }
+
+.edge-field { display: flex; align-items: center; gap: 8px }
+.still { width: 80px; height: 45px; padding: 0; overflow: hidden; border-radius: 4px; box-shadow: 0 0 0 1px var(--edge) }
+.entry { display: flex; align-items: center }
+.entry input { width: 98px; margin-right: 2px; padding-inline: 6px; font-size: 13px; text-align: center }
+.entry :global(button) { width: 26px; min-width: 0; padding: 0 }
+
+.covers { flex: 1 1 0; min-width: 120px }
+.covers .chips { max-height: 58px; overflow-y: auto }
+.delete { margin-left: auto }
