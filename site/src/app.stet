@@ -2,6 +2,7 @@ import widgets/tooltips
 import ./state/dragging
 import ./views/audience { Audience }
 import ./views/episodes { Episodes }
+import ./views/findings { Findings }
 import ./views/player { Player }
 import ./views/timeline { Timeline }
 import ./views/top_bar { TopBar }
@@ -14,6 +15,7 @@ view Page() {
       <Player/>
       <Audience/>
       <Timeline/>
+      <Findings/>
     </main>
     <tooltips.Tooltips/>
   </div>

@@ -1,4 +1,5 @@
 // The marker that's selected, and the edits to the episode that's showing.
+import ../rules/checks
 import ../rules/episode { Kind, Marker }
 import ../rules/frames { Frame }
 import ../rules/trimming { Edge }
@@ -69,6 +70,14 @@ pub fn delete() {
   var episode = copy preview.episode
   episode.remove(@index else return)
   document.put(episode)
+}
+
+// The marker that the fix made or changed is selected, ready to be adjusted.
+pub fn mend(fix: checks.Fix) {
+  var episode = copy preview.episode
+  checks.apply(edit episode, fix)
+  document.put(episode)
+  if fix is :add(marker) | :replace(_, marker) { select(marker) }
 }
 
 // Goes to what was changed, so that an Undo is never out of sight.

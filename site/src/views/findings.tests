@@ -1,0 +1,60 @@
+import test_tabs { BrowserTab, css, open_tab }
+import ../page {
+  current_episode, journey, markers, offered, open_episode, position, standings, totals,
+}
+
+with test_tabs
+
+fn explanations(tab: BrowserTab) -> List<Text> { tab.texts(css(".explanation")) }
+
+test "a hidden scene is found, shown and rescued" {
+  tab = open_tab("/")
+  expect explanations(tab)
+    == ["A skip jumps over 24 s of “Someone rings the bell”, which nobody has marked as story."]
+  tab.click("9:51")
+  expect tab.is_visible("She came, then.")
+    and offered(tab) == ["Watch credits", "Next episode in 8"]
+  tab.click("Mark the scene as story")
+  expect offered(tab) == [] and totals(tab) == ["8:28", "2:12", "None"] and standings(tab)[2] == "✓"
+  expect tab.is_visible("No story is lost, and every button earns its place.")
+  expect explanations(tab) == ["Every viewer gets the 24 s of story inside the credits."]
+}
+
+test "a problem in another episode is a click away" {
+  tab = open_tab("/")
+  expect tab.texts(css(".elsewhere li")) == [
+    "Useless button Episode 4, 0:29",
+    "Lost story Episode 6, 1:29",
+    "Useless button Episode 6, 12:28",
+  ]
+  tab.click("Episode 4, 0:29")
+  expect current_episode(tab) == "Slack Water" and position(tab) == "00:29:14"
+  expect tab.texts(css(".ruler span")).first() == "0:26"
+  expect explanations(tab)[0]
+    == "A gap of 10 frames splits one skip into two, so viewers have to press twice."
+  tab.click("Close the gap")
+  expect journey(tab)[0] == "Skip recap & intro 0:00–1:12"
+}
+
+test "a double click mends one thing" {
+  tab = open_tab("/")
+  open_episode(tab, 6)
+  tab.double_click("Mark the scene as story")
+  expect markers(tab)[2..] == ["Credits 11:30–12:28", "Story 0:48–1:38"]
+  tab.click("Extend it to the end")
+  expect journey(tab)
+    == ["Skip recap 0:00–0:48", "Skip intro 1:38–2:20", "Skip credits 11:30–12:30"]
+  tab.click(css(".journey li:last-child button"))
+  tab.click("Skip credits")
+  expect tab.is_visible("End of the season")
+}
+
+test "an episode with no markers isn't called clean" {
+  tab = open_tab("/")
+  open_episode(tab, 5)
+  expect tab.texts(css(".verdict"))
+    == ["No markers yet. Draw some, or copy them from another episode."]
+  tab.click("Add recap at the playhead")
+  tab.click("Cover every earlier episode")
+  expect tab.texts(css(".covers [aria-pressed=true]")) == ["1", "2", "3", "4"]
+}
