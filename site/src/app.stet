@@ -1,6 +1,10 @@
+import widgets/toasts
 import widgets/tooltips
+import ./state/dialogs
 import ./state/dragging
+import ./state/preview
 import ./views/audience { Audience }
+import ./views/copy_dialog { CopyDialog }
 import ./views/episodes { Episodes }
 import ./views/findings { Findings }
 import ./views/player { Player }
@@ -17,6 +21,15 @@ view Page() {
       <Timeline/>
       <Findings/>
     </main>
+    <OpenDialog/>
+    <toasts.ToastList/>
     <tooltips.Tooltips/>
   </div>
+}
+
+view OpenDialog() {
+  name = dialogs.current else return
+  match name {
+    :copy_markers => <CopyDialog source={preview.episode} key={preview.episode} on.close={dialogs.close()}/>
+  }
 }

@@ -33,8 +33,8 @@ pub fn carried(span: Span, anchor: Anchor, from_length: Int, to_length: Int) -> 
   frames.span(span.start + shift, span.end + shift)
 }
 
-// `misfits` are the markers that were left out, and `replaced` counts those that made way.
-pub data Pasted { episode: Episode, misfits: List<Marker>, replaced: Int }
+// `misfits` are the markers that were left out.
+pub data Pasted { episode: Episode, misfits: List<Marker> }
 
 // A copy replaces the skippable markers of its own kind that it overlaps. Each recap retells
 // something different, so a copied one covers nothing until someone says what, or else keeps what
@@ -57,12 +57,11 @@ pub fn paste(copies: [Copied], source: Episode, target: Episode) -> Pasted {
 
   var episode = copy target
   episode.keep_only(marker => not arrivals.any(arrival => displaces(arrival, marker)))
-  replaced = target.markers.size - episode.markers.size
   for arrival in arrivals {
     if not episode.markers.has(arrival) { episode.add(arrival) }
   }
 
-  Pasted { episode, misfits, replaced }
+  Pasted { episode, misfits }
 }
 
 fn displaces(arrival: Marker, marker: Marker) -> Bool {

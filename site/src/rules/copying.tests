@@ -24,7 +24,7 @@ test "a copy replaces only what it overlaps of its own kind" {
     marker(:titles, 200, 300), marker(:recap, 0, 150), marker(:story, 90, 110),
   ]
   outcome = pasted([titles], [marker(:titles, 150, 180)] + others)
-  expect outcome.episode.markers == others + [titles.marker] and outcome.replaced == 1
+  expect outcome.episode.markers == others + [titles.marker]
 }
 
 test "story is added to, and copying twice is the same as once" {

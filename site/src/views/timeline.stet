@@ -1,7 +1,8 @@
 // The episode from left to right, with a lane for each kind of marker.
-import icons
+import icons { Icon }
 import ../rules/episode { Kind }
 import ../rules/viewport
+import ../state/dialogs
 import ../state/dragging { Point, Target }
 import ../state/marking
 import ../state/preview
@@ -17,6 +18,9 @@ pub view Timeline() {
   <section class="timeline panel" aria-label="Timeline">
     <header>
       <h2><span class="muted">"Episode {preview.number} "</span>{preview.episode.title}</h2>
+      <button class="small" disabled={not dialogs.can_copy} on.click={dialogs.open(:copy_markers)}>
+        <Icon name={icons.copy_icon}/>"Copy markers…"
+      </button>
       <ZoomControls/>
     </header>
     <div class="sheet">

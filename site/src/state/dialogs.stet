@@ -1,0 +1,19 @@
+// Which dialog is open. There's only ever one.
+import ./document
+import ./dragging
+import ./preview
+
+pub type Name = copy_markers
+
+pub var current: Name? = none
+
+pub live can_copy = not preview.episode.markers.is_empty() and document.season.episodes.size > 1
+
+// Playing stops, so that the episode can't change behind the dialog.
+pub fn open(name: Name) {
+  dragging.cancel()
+  preview.pause()
+  @current = name
+}
+
+pub fn close() { @current = none }
