@@ -6,6 +6,7 @@ import ./state/preview
 import ./views/audience { Audience }
 import ./views/copy_dialog { CopyDialog }
 import ./views/episodes { Episodes }
+import ./views/export_dialog { ExportDialog }
 import ./views/findings { Findings }
 import ./views/player { Player }
 import ./views/timeline { Timeline }
@@ -31,5 +32,6 @@ view OpenDialog() {
   name = dialogs.current else return
   match name {
     :copy_markers => <CopyDialog source={preview.episode} key={preview.episode} on.close={dialogs.close()}/>
+    :export_markers => <ExportDialog on.close={dialogs.close()}/>
   }
 }

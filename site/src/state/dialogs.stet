@@ -3,7 +3,7 @@ import ./document
 import ./dragging
 import ./preview
 
-pub type Name = copy_markers
+pub type Name = copy_markers | export_markers
 
 pub var current: Name? = none
 

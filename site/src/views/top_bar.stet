@@ -1,4 +1,5 @@
 import icons { Icon }
+import ../state/dialogs
 import ../state/document
 import ../state/marking
 import ./icon_button { IconButton }
@@ -22,6 +23,7 @@ pub view TopBar() {
         disabled={not document.can_redo}
         on.click={marking.travel(:redo)}
       />
+      <button class="primary" on.click={dialogs.open(:export_markers)}>"Export"</button>
     </div>
   </header>
   if document.has_save_failed {

@@ -1,0 +1,74 @@
+import ./helpers { Sketch, episode_with, marker, sketched }
+
+fn example() -> Season {
+  var season = Season("Show", "One", 1000)
+  season.add_episode("Two", 1000)
+  season.put(episode_with([marker(:credits, 900, 1000)], number: 1))
+  season.put(
+    episode_with(
+      [marker(:titles, 50, 101), marker(:recap, 1, 50, covers: [1]), marker(:story, 98, 200)],
+      number: 2,
+    )
+  )
+  season
+}
+
+test "the JSON has the markers as they were made, and the skips as they're offered" {
+  expect json.encode(json.decode<SeasonFile>(as_json(example())))
+    == [
+      `{"show":"Show","frames_per_second":24,"episodes":[`,
+      `{"number":1,"title":"Test","frames":1000,"markers":[{"kind":"credits","start":900,"end":1000}],`,
+      `"skips":[{"label":"Next episode","start":900,"end":1000,"ends_episode":true,`,
+      `"automatic":{"has_seen":[],"in_a_row":1}}]},`,
+      `{"number":2,"title":"Test","frames":1000,"markers":[`,
+      `{"kind":"recap","start":1,"end":50,"covers":[1]},{"kind":"titles","start":50,"end":101},`,
+      `{"kind":"story","start":98,"end":200}],`,
+      `"skips":[{"label":"Skip recap & intro","start":1,"end":98,"ends_episode":false,`,
+      `"automatic":{"has_seen":[1],"in_a_row":3}}]}]}`,
+    ].join("")
+}
+
+type Streak = Int where 1 <= it <= 5
+
+test "a player that follows the export jumps just when the preview does" (
+  sketches: List<Sketch>,
+  in_a_row: Streak,
+  has_next: Bool,
+) {
+  episode = sketched(sketches)
+  histories: List<List<Int>> = [[], [1], [2], [1, 2]]
+  for seen in histories {
+    previewed = offers.offers_in(episode, Viewer { seen, in_a_row }, has_next)
+      .map(offer => offer.manner != :button)
+    exported = skip_entries(episode, has_next).map(entry => {
+      entry.automatic is some(needs)
+        and in_a_row >= needs.in_a_row
+        and needs.has_seen.all(number => seen.has(number))
+    })
+
+    expect exported == previewed
+  }
+}
+
+test "the CSV has a row for each marker, and a title can't become a formula" {
+  var season = example()
+  var first = copy season.episode(1)
+  first.title = "=1+1, \"really\""
+  season.put(first)
+  expect as_csv(season).lines() == [
+    "episode,title,kind,in,out,in_frame,out_frame,covers",
+    `"1","'=1+1, ""really""","credits","00:37:12","00:41:16","900","1000",""`,
+    "2,Test,recap,00:00:01,00:02:02,1,50,1",
+    "2,Test,titles,00:02:02,00:04:05,50,101,",
+    "2,Test,story,00:04:02,00:08:08,98,200,",
+  ]
+}
+
+test "a WebVTT cue is rounded inward" {
+  expect as_web_vtt(example().episode(2), false)
+    == "WEBVTT\n\n00:00:00.042 --> 00:00:04.083\nSkip recap &amp; intro\n"
+  expect cue_time(3_723_004) == "01:02:03.004"
+}
+
+expect file_stem("The Lamplighter: Series 2") == "the-lamplighter-series-2"
+expect file_stem("灯台") == "season"

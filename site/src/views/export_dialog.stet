@@ -1,0 +1,79 @@
+// Shows the export before it's downloaded, and says what's still wrong with it.
+import browser
+import icons { Icon }
+import extra/code_view
+import widgets/dialog
+import widgets/tabs
+import ../rules/checks
+import ../rules/exports
+import ../rules/reasons
+import ../state/document
+import ../state/preview
+
+table Format | label: Str | extension: Str | purpose: Str {
+  json       | "JSON"     | "json"         | "The season's markers and ready-made skips, in frames, for a player."
+  csv        | "CSV"      | "csv"          | "A row for each of the season's markers, for a spreadsheet."
+  web_vtt    | "WebVTT"   | "vtt"          | "A cue for each skip in this episode, for a video's text track."
+}
+
+pub view ExportDialog(on.close) {
+  var format = Format.json
+
+  live text = match @format {
+    :json => exports.as_json(document.season)
+    :csv => exports.as_csv(document.season)
+    :web_vtt => exports.as_web_vtt(preview.episode, preview.has_next)
+  }
+
+  live part = if @format == :web_vtt { "episode-{preview.number}" } else { "markers" }
+  live file_name = "{exports.file_stem(document.season.show)}-{@part}.{@format.extension}"
+
+  <dialog.Dialog class="export-dialog" aria-label="Export markers" on.close={on.close()}>
+    <h2>"Export markers"</h2>
+    <Cautions/>
+    <tabs.Tabs
+      id="formats"
+      aria-label="Format"
+      items={Format.all}
+      selected={@format}
+      on.select={@format = value}
+    >
+      view label(each) { "{each.label}" }
+    </tabs.Tabs>
+    <tabs.Panel id="formats" class="stack">
+      <p class="muted">{@format.purpose}</p>
+      <code_view.Code text={@text} title={@file_name} line_numbers={false}/>
+    </tabs.Panel>
+    <footer>
+      <button on.click={on.close()}>"Close"</button>
+      <button class="primary" on.click={Files.download(File([@text], @file_name))}>
+        <Icon name={icons.download}/>"Download"
+      </button>
+    </footer>
+  </dialog.Dialog>
+}
+
+view Cautions() {
+  live losing = numbers_with(:lost)
+  live cluttered = numbers_with(:useless)
+
+  if not @losing.is_empty() {
+    <p class="alert danger">"Viewers will lose unmarked story in {reasons.episodes(@losing)}."</p>
+  }
+  if not @cluttered.is_empty() {
+    <p class="alert warning">
+      "Viewers will get useless buttons in {reasons.episodes(@cluttered)}."
+    </p>
+  }
+  if @losing.is_empty() and @cluttered.is_empty() {
+    <p class="alert success">"The checks found nothing wrong."</p>
+  }
+}
+
+fn numbers_with(severity: checks.Severity) -> List<Int> {
+  document.season.episodes
+    .filter(
+      episode => checks.problems(episode).any(finding => finding.problem.severity == severity)
+    )
+    .map(episode => episode.number)
+}
