@@ -5,6 +5,7 @@ import ./state/dragging
 import ./state/preview
 import ./views/audience { Audience }
 import ./views/copy_dialog { CopyDialog }
+import ./views/episode_dialogs { AddEpisode, EditEpisode, NewSeason }
 import ./views/episodes { Episodes }
 import ./views/export_dialog { ExportDialog }
 import ./views/findings { Findings }
@@ -33,5 +34,8 @@ view OpenDialog() {
   match name {
     :copy_markers => <CopyDialog source={preview.episode} key={preview.episode} on.close={dialogs.close()}/>
     :export_markers => <ExportDialog on.close={dialogs.close()}/>
+    :new_season => <NewSeason on.close={dialogs.close()}/>
+    :add_episode => <AddEpisode on.close={dialogs.close()}/>
+    :edit_episode => <EditEpisode key={preview.number} on.close={dialogs.close()}/>
   }
 }

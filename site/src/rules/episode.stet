@@ -49,6 +49,14 @@ pub fn Episode.new(number: Int, title: Str, length: Length, scenes: [Scene] = []
   Episode { number, title, length, scenes: scenes.filter(scene => scene.span.end <= length) }
 }
 
+// Returns false, and changes nothing, if a marker or a scene would hang over the new end.
+pub fn Episode.set_length(edit self, length: Length) -> Bool {
+  if @markers.any(marker => marker.span.end > length) { return false }
+  if @scenes.any(scene => scene.span.end > length) { return false }
+  @length = length
+  true
+}
+
 pub fn Episode.whole(self) -> Span { Span { start: 0, end: @length } }
 
 // Returns false, and changes nothing, if the marker doesn't fit.

@@ -17,6 +17,11 @@ pub fn Season.add_episode(edit self, title: Str, length: Length, scenes: [Scene]
   @episodes.push(Episode(@episodes.size + 1, title, length, scenes: scenes))
 }
 
+// Only the last can go, so that the numbers in each recap go on meaning the same episodes.
+pub fn Season.remove_last_episode(edit self) {
+  if @episodes.size > 1 { _ = @episodes.pop() }
+}
+
 pub fn Season.has(self, number: Int) -> Bool { 1 <= number <= @episodes.size }
 
 pub fn Season.episode(self, number: Int) -> read Episode {

@@ -26,3 +26,4 @@ time { grid-area: 2 / 3; justify-self: end; font-size: 11px; font-variant-numeri
 .standing { justify-self: end; font-size: 11px }
 .count { min-width: 18px; border-radius: 9px; background: var(--tone); color: var(--backdrop); font-weight: 700; text-align: center }
 .clean { color: var(--story); font-size: 13px }
+.add { margin: 0 6px 6px; color: var(--muted-foreground) }

@@ -1,8 +1,10 @@
 // The season at a glance, with every episode drawn to the same scale.
+import icons { Icon }
 import ../rules/checks
 import ../rules/copying { Anchor }
 import ../rules/episode { Episode }
 import ../rules/timecode
+import ../state/dialogs
 import ../state/document
 import ../state/preview
 import ./outline { Outline }
@@ -39,6 +41,7 @@ pub view Episodes() {
         </li>
       }
     </ol>
+    <button class="ghost small add" on.click={dialogs.open(:add_episode)}><Icon name={icons.plus}/>"Add an episode"</button>
   </section>
 }
 

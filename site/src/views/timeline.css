@@ -1,7 +1,8 @@
 .timeline { grid-column: span 2; display: flex; flex-direction: column }
 
 header { display: flex; flex-wrap: wrap; align-items: center; gap: 4px 10px; padding: 4px 6px 0 12px }
-h2 { flex: 1 1 120px; min-width: 0; margin: 0; overflow: hidden; font-size: 14px; text-overflow: ellipsis; white-space: nowrap }
+h2 { max-width: 300px; min-width: 0; margin: 0; overflow: hidden; font-size: 14px; text-overflow: ellipsis; white-space: nowrap }
+.rename { margin: 0 auto 0 -8px }
 h2 span { margin-right: 4px; font-weight: 400 }
 
 .sheet { display: grid; grid-template-columns: 84px minmax(0, 1fr); padding: 0 14px 6px 12px }

@@ -3,6 +3,7 @@ import ../state/dialogs
 import ../state/document
 import ../state/marking
 import ./icon_button { IconButton }
+import ./season_menu { SeasonMenu }
 
 pub view TopBar() {
   <header class="top-bar">
@@ -10,6 +11,7 @@ pub view TopBar() {
       <Icon name={icons.skip_forward}/>
       <span>"Skip Intro "<span class="muted wide-only">"Marker Editor"</span></span>
     </h1>
+    <SeasonMenu/>
     <div class="actions">
       <IconButton
         label="Undo"

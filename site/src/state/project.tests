@@ -1,0 +1,84 @@
+import test_tabs { BrowserTab, css, open_tab, role }
+import ../page { current_episode, journey, markers, open_episode, position, standings, totals }
+
+with test_tabs
+
+fn choose(tab: BrowserTab, command: Str) {
+  tab.click("Season")
+  tab.click(command)
+}
+
+fn open_project(tab: BrowserTab, text: Str) {
+  tab.add_file("mine.json", "application/json", text.bytes)
+  tab.click("Season")
+  tab.type(css(".commands input[type=file]"), "mine.json")
+}
+
+test "a new season starts bare, and Undo brings the old one back" {
+  tab = open_tab("/")
+  choose(tab, "New season…")
+  tab.type("Show", "Night Shift")
+  tab.type("Length", "42:10")
+  tab.click("Start the season")
+  expect tab.texts(css(".episodes time")) == ["42:10"] and tab.is_visible("Night Shift")
+  tab.click("Add titles at the playhead")
+  expect journey(tab) == ["Skip intro 0:00–0:10"] and totals(tab) == ["42:00", "0:10", "Unknown"]
+  expect tab.is_visible("No useless buttons. With no scene log, only story that you mark is safe.")
+  tab.click("Undo")
+  tab.click("Undo")
+  expect standings(tab).size == 6
+}
+
+test "an episode needs a title and a length" {
+  tab = open_tab("/")
+  tab.click("Add an episode")
+  for length in ["", "0", "long"] {
+    tab.type("Length", length)
+    tab.click("Add")
+    expect tab.texts(role(:alert)) == ["Give its length as minutes and seconds, such as 42:10."]
+  }
+
+  tab.type("Length", "9:30")
+  tab.type("Episode title", " ")
+  tab.click("Add")
+  expect tab.texts(role(:alert)) == ["Give the episode a title."]
+  tab.type("Episode title", "Epilogue")
+  tab.click("Add")
+  expect current_episode(tab) == "Epilogue" and standings(tab).size == 7
+  tab.click("Undo")
+  expect current_episode(tab) == "The Dark Lamp" and position(tab) == "00:00:00"
+}
+
+test "an episode can be renamed, but not cut short, and only the last can be removed" {
+  tab = open_tab("/")
+  tab.click("Edit the episode")
+  expect not tab.is_visible("Remove episode")
+  tab.type("Episode title", "The Bell")
+  tab.type("Length", "10:39")
+  tab.click("Save")
+  expect tab.texts(role(:alert)) == ["That length would cut off a marker or a logged scene."]
+  tab.type("Length", "10:41")
+  tab.click("Save")
+  expect current_episode(tab) == "The Bell" and journey(tab)[1] == "Skip credits 9:16–10:40"
+  open_episode(tab, 6)
+  tab.click("Edit the episode")
+  tab.click("Remove episode")
+  expect current_episode(tab) == "The Other Light" and standings(tab).size == 5
+}
+
+test "a project file brings back the season that was saved in it" {
+  tab = open_tab("/")
+  tab.click("Mark the scene as story")
+  choose(tab, "Save a project file")
+  choose(tab, "Restore the sample")
+  expect standings(tab)[2] == "1"
+  open_project(tab, tab.downloads()[0].text())
+  open_episode(tab, 3)
+  expect standings(tab)[2] == "✓" and markers(tab).last() == "Story 9:51–10:15"
+}
+
+test "a file that isn't a project changes nothing" {
+  tab = open_tab("/")
+  open_project(tab, `{"show":"Mine","episodes":[{"number":2,"title":"Two","length":100}]}`)
+  expect tab.has_text(css(".toast"), "“mine.json” isn't a project file") and tab.is_disabled("Undo")
+}

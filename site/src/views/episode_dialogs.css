@@ -1,0 +1,1 @@
+.remove { margin-right: auto }
