@@ -1,9 +1,9 @@
 import widgets/toasts
 import widgets/tooltips
 import ./state/dialogs
-import ./state/dragging
 import ./state/preview
 import ./views/audience { Audience }
+import ./views/commands { Help }
 import ./views/copy_dialog { CopyDialog }
 import ./views/episode_dialogs { AddEpisode, EditEpisode, NewSeason }
 import ./views/episodes { Episodes }
@@ -14,7 +14,7 @@ import ./views/timeline { Timeline }
 import ./views/top_bar { TopBar }
 
 view Page() {
-  <div class="app dark" on.keydown.escape={dragging.cancel()}>
+  <div class="app dark" on.keydown={commands.handle_key(event)}>
     <TopBar/>
     <main>
       <Episodes/>
@@ -37,5 +37,6 @@ view OpenDialog() {
     :new_season => <NewSeason on.close={dialogs.close()}/>
     :add_episode => <AddEpisode on.close={dialogs.close()}/>
     :edit_episode => <EditEpisode key={preview.number} on.close={dialogs.close()}/>
+    :help => <Help on.close={dialogs.close()}/>
   }
 }

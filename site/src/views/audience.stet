@@ -71,6 +71,7 @@ view History(viewer: Viewer) {
         <input
           type="checkbox"
           role="switch"
+          on.keydown.space={event.stop_propagation()}
           checked={viewer.autoplays}
           on.change={preview.set_viewer(Viewer { ..viewer, autoplays: checked })}
         />

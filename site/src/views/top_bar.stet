@@ -25,6 +25,7 @@ pub view TopBar() {
         disabled={not document.can_redo}
         on.click={marking.travel(:redo)}
       />
+      <IconButton label="Help" icon={icons.circle_question_mark} on.click={dialogs.open(:help)}/>
       <button class="primary" on.click={dialogs.open(:export_markers)}>"Export"</button>
     </div>
   </header>

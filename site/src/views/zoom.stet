@@ -70,6 +70,7 @@ pub view ZoomControls() {
       high_label="Show until"
       max={@length}
       value={edit @range}
+      on.keydown={if event.key.starts_with("Arrow") { event.stop_propagation() }}
     />
     <IconButton
       label="Zoom out"
