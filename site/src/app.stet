@@ -31,8 +31,13 @@ view Page() {
 
 view OpenDialog() {
   name = dialogs.current else return
+
   match name {
-    :copy_markers => <CopyDialog source={preview.episode} key={preview.episode} on.close={dialogs.close()}/>
+    :copy_markers => <CopyDialog
+      source={preview.episode}
+      key={preview.episode}
+      on.close={dialogs.close()}
+    />
     :export_markers => <ExportDialog on.close={dialogs.close()}/>
     :new_season => <NewSeason on.close={dialogs.close()}/>
     :add_episode => <AddEpisode on.close={dialogs.close()}/>

@@ -7,10 +7,12 @@ import ../rules/exports
 import ../rules/season { Season }
 import ./document
 import ./preview
+import ./videos
 
 // It's one step like any other, so there's no need to ask first.
 pub fn switch_to(season: Season) {
   document.change(current => current = season)
+  videos.forget_all()
   preview.pause()
   preview.open(1)
   toasts.show("Opened “{season.show}”. Undo brings back what was here.")

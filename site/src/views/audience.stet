@@ -97,7 +97,13 @@ view Journey() {
     <div class.is-lost={@lost > 0}>
       <dt>"Story lost"</dt>
       <dd>
-        if preview.episode.scenes.is_empty() { "Unknown" } else if @lost > 0 { {timecode.duration(@lost)} } else { "None" }
+        if preview.episode.scenes.is_empty() {
+          "Unknown"
+        } else if @lost > 0 {
+          {timecode.duration(@lost)}
+        } else {
+          "None"
+        }
       </dd>
     </div>
   </dl>

@@ -6,8 +6,15 @@ import ../rules/timecode
 import ../state/document
 import ../state/preview
 import ../state/project
+import ../state/videos
+import ./video_chooser { VideoChooser }
 
-data Details { title: Text, length: Length }
+data Details { title: Text, length: Length, video: File? }
+
+// Each dialog ends with its episode showing, so that's the one that the video is for.
+fn attach_video(details: Details) {
+  if details.video is some(file) { videos.attach(preview.episode, file) }
+}
 
 pub view NewSeason(on.close) {
   var show = ""
@@ -15,10 +22,18 @@ pub view NewSeason(on.close) {
   fn start(details: Details) {
     name = if @show.is_blank() { "Untitled show" } else { @show.trim() }
     project.switch_to(Season(name, details.title, details.length))
+    attach_video(details)
     on.close()
   }
 
-  <EpisodeForm heading="New season" accept="Start the season" title="Episode 1" length="" on.accept={start(value)} on.close={on.close()}>
+  <EpisodeForm
+    heading="New season"
+    accept="Start the season"
+    title="Episode 1"
+    length=""
+    on.accept={start(value)}
+    on.close={on.close()}
+  >
     <label>"Show" <input value={edit @show} placeholder="Untitled show"/></label>
   </EpisodeForm>
 }
@@ -26,10 +41,18 @@ pub view NewSeason(on.close) {
 pub view AddEpisode(on.close) {
   fn add(details: Details) {
     project.add_episode(details.title, details.length)
+    attach_video(details)
     on.close()
   }
 
-  <EpisodeForm heading="Add an episode" accept="Add" title="Episode {document.season.episodes.size + 1}" length="" on.accept={add(value)} on.close={on.close()}></EpisodeForm>
+  <EpisodeForm
+    heading="Add an episode"
+    accept="Add"
+    title="Episode {document.season.episodes.size + 1}"
+    length=""
+    on.accept={add(value)}
+    on.close={on.close()}
+  ></EpisodeForm>
 }
 
 pub view EditEpisode(on.close) {
@@ -41,6 +64,7 @@ pub view EditEpisode(on.close) {
     @is_too_short = not episode.set_length(details.length)
     if @is_too_short { return }
     document.put(episode)
+    attach_video(details)
     on.close()
   }
 
@@ -49,20 +73,40 @@ pub view EditEpisode(on.close) {
     on.close()
   }
 
-  <EpisodeForm heading="Episode {preview.number}" accept="Save" title={preview.episode.title} length={timecode.write(preview.episode.length)}
-    on.accept={save(value)} on.close={on.close()}>
+  <EpisodeForm
+    heading="Episode {preview.number}"
+    accept="Save"
+    title={preview.episode.title}
+    length={timecode.write(preview.episode.length)}
+    on.accept={save(value)}
+    on.close={on.close()}
+  >
     view other_buttons() {
       if preview.number > 1 and not preview.has_next {
         <button type="button" class="danger remove" on.click={remove()}>"Remove episode"</button>
       }
     }
-    if @is_too_short { <p class="alert danger" role="alert">"That length would cut off a marker or a logged scene."</p> }
+    if @is_too_short {
+      <p class="alert danger" role="alert">
+        "That length would cut off a marker or a logged scene."
+      </p>
+    }
   </EpisodeForm>
 }
 
-view EpisodeForm(heading: Str, accept: Str, title: Str, length: Str, children: view(), other_buttons: view(), on.accept: Details, on.close) {
+view EpisodeForm(
+  heading: Str,
+  accept: Str,
+  title: Str,
+  length: Str,
+  children: view(),
+  other_buttons: view(),
+  on.accept: Details,
+  on.close,
+) {
   var typed_title: Text = title
   var typed_length: Text = length
+  var video: File? = none
   var problem: Text? = none
 
   fn submit() {
@@ -70,7 +114,7 @@ view EpisodeForm(heading: Str, accept: Str, title: Str, length: Str, children: v
     if @typed_title.is_blank() {
       @problem = "Give the episode a title."
     } else if Length.of(timecode.read(@typed_length) else 0) is some(valid) {
-      on.accept(Details { title: @typed_title.trim(), length: valid })
+      on.accept(Details { title: @typed_title.trim(), length: valid, video: @video })
     } else {
       @problem = "Give its length as minutes and seconds, such as 42:10."
     }
@@ -81,6 +125,9 @@ view EpisodeForm(heading: Str, accept: Str, title: Str, length: Str, children: v
     <form on.submit={submit()}>
       children()
       <label>"Episode title" <input value={edit @typed_title}/></label>
+      <VideoChooser
+        on.choose={(@video, @typed_length) = (value.file, timecode.write(value.length))}
+      />
       <label>
         "Length"
         <input class="timecode" aria-label="Length" placeholder="42:10" value={edit @typed_length}/>

@@ -41,7 +41,9 @@ pub view Episodes() {
         </li>
       }
     </ol>
-    <button class="ghost small add" on.click={dialogs.open(:add_episode)}><Icon name={icons.plus}/>"Add an episode"</button>
+    <button class="ghost small add" on.click={dialogs.open(:add_episode)}>
+      <Icon name={icons.plus}/>"Add an episode"
+    </button>
   </section>
 }
 

@@ -3,7 +3,9 @@ import ../rules/episode { Episode, Scene }
 import ../rules/frames { Frame }
 import ../rules/timecode
 import ../state/document
+import ../state/videos
 import ./backdrops { Painting }
+import ./reel { Reel }
 
 const crew_spacing = 28.0
 
@@ -13,7 +15,16 @@ const crew = [
   ("Music", "The Skerry Quartet"), ("Edited by", "June Takahashi"),
 ]
 
-pub view Picture(episode: Episode, frame: Frame) {
+// `speed` is how fast the frames are going by, which only a video needs to know.
+pub view Picture(episode: Episode, frame: Frame, speed: Int = 0) {
+  if videos.of(episode) is some(file) {
+    <Reel file={file} frame={frame} speed={speed} key={file}/>
+  } else {
+    <Sketch episode={episode} frame={frame}/>
+  }
+}
+
+view Sketch(episode: Episode, frame: Frame) {
   live scene = episode.scene_at(frame)
 
   <svg

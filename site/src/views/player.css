@@ -11,6 +11,7 @@
   color: #fff;
   outline: none;
   container-type: size;
+  --video-fit: contain;
 }
 
 .screen p { margin: 0 }
@@ -42,10 +43,11 @@
 .stay:hover { background: #3a4052 }
 .automatic { display: flex; align-items: center; gap: 0.5em; outline: 1px dashed #fff9 }
 
+.attach { position: absolute; top: 5%; right: 3.5% }
 .notice { position: absolute; top: 5%; left: 3.5% }
 .notice p { animation: arrive 0.25s }
 
-.end-card { position: absolute; inset: 0; display: grid; place-content: center; justify-items: center; gap: 16px }
+.end-card { position: absolute; inset: 0; display: grid; place-content: center; justify-items: center; gap: 16px; background: #05060a }
 .end-card p { font: italic max(18px, 5cqw) Georgia, "Liberation Serif", serif }
 
 .transport { display: flex; flex-wrap: wrap; align-items: center; gap: 6px 12px; padding: 7px 10px }

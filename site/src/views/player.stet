@@ -5,7 +5,9 @@ import ../rules/frames
 import ../rules/offers { Offer }
 import ../rules/sitting
 import ../rules/timecode
+import ../state/dialogs
 import ../state/preview
+import ../state/videos
 import ./icon_button { IconButton }
 import ./picture { Picture }
 
@@ -20,7 +22,16 @@ view Screen() {
   live scene = preview.episode.scene_at(preview.frame)
 
   <div class="screen" tabindex="-1">
-    <Picture episode={preview.episode} frame={preview.frame}/>
+    <Picture
+      episode={preview.episode}
+      frame={preview.frame}
+      speed={if preview.is_playing { preview.speed } else { 0 }}
+    />
+    if preview.episode.scenes.is_empty() and videos.of(preview.episode) is none {
+      <button class="attach small" on.click={dialogs.open(:edit_episode)}>
+        <Icon name={icons.film}/>"Attach a video…"
+      </button>
+    }
     if @scene is some(scene) and subtitle(scene, preview.frame) is some(line) {
       <p class="subtitle">{line}</p>
     }

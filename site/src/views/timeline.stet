@@ -18,7 +18,12 @@ pub view Timeline() {
   <section class="timeline panel" aria-label="Timeline">
     <header>
       <h2><span class="muted">"Episode {preview.number} "</span>{preview.episode.title}</h2>
-      <IconButton class="rename" label="Edit the episode" icon={icons.pencil} on.click={dialogs.open(:edit_episode)}/>
+      <IconButton
+        class="rename"
+        label="Edit the episode"
+        icon={icons.pencil}
+        on.click={dialogs.open(:edit_episode)}
+      />
       <button class="small" disabled={not dialogs.can_copy} on.click={dialogs.open(:copy_markers)}>
         <Icon name={icons.copy_icon}/>"Copy markers…"
       </button>

@@ -1,12 +1,12 @@
 // The rows of the timeline that only show things: the ruler, the footage and the viewer's path.
 import icons { Icon }
 import ../rules/checks
-import ../rules/episode { Scene }
 import ../rules/frames { Span }
 import ../rules/reasons
 import ../rules/timecode
 import ../rules/viewport
 import ../state/preview
+import ../state/videos
 import ./picture { Picture }
 import ./zoom
 
@@ -38,24 +38,31 @@ pub view Ruler() {
 
 pub view Filmstrip() {
   <div class="filmstrip">
-    for i, scene in preview.episode.scenes key i {
-      if scene.span.shared_with(zoom.visible) is some(shown) { <Clip scene={scene} shown={shown}/> }
+    if not preview.episode.scenes.is_empty() {
+      for i, scene in preview.episode.scenes key i {
+        if scene.span.shared_with(zoom.visible) is some(shown) {
+          <Clip name={scene.name} shown={shown}/>
+        }
+      }
+    } else if videos.of(preview.episode) is not none {
+      <Clip name="" shown={zoom.visible}/>
+    } else {
+      <p class="muted">"This episode has no video and no scene log."</p>
     }
-    if preview.episode.scenes.is_empty() { <p class="muted">"This episode has no scene log."</p> }
   </div>
 }
 
-view Clip(scene: Scene, shown: Span) {
+view Clip(name: Str, shown: Span) {
   live count = max(1, shown.length() * pictures_across / zoom.visible.length())
 
-  <Stretch span={shown} class="clip" title={scene.name}>
+  <Stretch span={shown} class="clip" title={name}>
     for i in 0..@count {
       <Picture
         episode={preview.episode}
         frame={shown.start + shown.length() * (2 * i + 1) / (2 * @count)}
       />
     }
-    <span>{scene.name}</span>
+    if not name.is_empty() { <span>{name}</span> }
   </Stretch>
 }
 

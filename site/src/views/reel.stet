@@ -1,0 +1,38 @@
+// An attached video, which follows the preview's clock. That way it takes exactly the jumps that
+// the rules allow, and needs no rules of its own.
+import browser
+import ../rules/frames { Frame }
+
+// While it plays, it may stray by this many seconds, since seeking on every frame would stutter.
+const allowed_drift = 0.4
+
+// A `speed` of 0 shows a still.
+pub view Reel(file: File, frame: Frame, speed: Int) {
+  var player: HTMLVideoElement? = none
+
+  task keep_in_step {
+    restart on frame, speed, @player
+
+    video = @player else return
+
+    // The middle of the frame is safe from rounding into the one before.
+    time = (F64(frame) + 0.5) / F64(frames.per_second)
+    if speed == 0 {
+      video.pause()
+      video.current_time = time
+      return
+    }
+
+    video.muted = speed != 1
+    video.playback_rate = speed
+    has_strayed = (video.current_time - time).abs() > allowed_drift * F64(speed)
+    if has_strayed and not video.seeking { video.current_time = time }
+
+    // A pause or a seek interrupts this, and the next frame tries again.
+    if video.paused and not video.ended {
+      await video.play() catch _ {}
+    }
+  }
+
+  <video file={file} playsinline aria-hidden="true" on.mount={@player = element}></video>
+}
