@@ -20,7 +20,7 @@
   --useless: #ff9f5a;
 }
 
-dialog { background: var(--panel) }
+dialog, .floating-panel[role="dialog"] { background: var(--panel) }
 
 /* Whatever belongs to a kind of marker or finding takes its color from `--tone`. */
 [data-kind="recap"] { --tone: var(--recap) }

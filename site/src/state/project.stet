@@ -12,7 +12,7 @@ import ./videos
 // It's one step like any other, so there's no need to ask first.
 pub fn switch_to(season: Season) {
   document.change(current => current = season)
-  videos.forget_all()
+  videos.forget_from(1)
   preview.pause()
   preview.open(1)
   toasts.show("Opened “{season.show}”. Undo brings back what was here.")
@@ -20,6 +20,7 @@ pub fn switch_to(season: Season) {
 
 pub fn add_episode(title: Str, length: Length) {
   document.change(season => season.add_episode(title, length))
+  videos.forget_from(document.season.episodes.size)
   preview.open(document.season.episodes.size)
 }
 

@@ -11,7 +11,8 @@ pub fn of(episode: Episode) -> File? { @attached.get((episode.number, episode.le
 
 pub fn attach(episode: Episode, file: File) { @attached[(episode.number, episode.length)] = file }
 
-pub fn forget_all() { @attached.clear() }
+// Other episodes are taking these numbers, and may well be of the same length.
+pub fn forget_from(first: Int) { @attached.retain(((number, _), _) => number < first) }
 
 // This is none for a stream with no end, and for a video that's too long to have a timecode.
 pub fn length_of(video: HTMLVideoElement) -> Length? {

@@ -1,4 +1,4 @@
-.audience { display: flex; flex-direction: column; gap: 8px; min-height: 0; padding: 6px 12px 10px }
+.audience { grid-area: audience; display: flex; flex-direction: column; gap: 8px; min-height: 0; padding: 6px 12px 10px }
 header { display: flex; align-items: center; justify-content: space-between; margin-right: -6px }
 
 .personas { display: grid; grid-template-columns: 1fr 1fr; gap: 5px }
@@ -14,7 +14,7 @@ header { display: flex; align-items: center; justify-content: space-between; mar
 .journey button:hover, .journey [aria-current="true"] { background: #ffffff0f }
 .journey b { font-size: 13px; font-weight: 600 }
 .journey time { font-size: 12px; font-variant-numeric: tabular-nums }
-.journey small { grid-column: 2 / -1; font-size: 12px }
+.journey small { grid-column: 2 / -1; font-size: 12px; text-wrap: pretty }
 .nothing { padding: 6px }
 
 .totals { display: grid; grid-template-columns: repeat(3, 1fr); margin: 0; padding-top: 8px; border-top: 1px solid var(--edge) }

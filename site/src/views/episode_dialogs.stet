@@ -29,7 +29,7 @@ pub view NewSeason(on.close) {
   <EpisodeForm
     heading="New season"
     accept="Start the season"
-    title="Episode 1"
+    title="Pilot"
     length=""
     on.accept={start(value)}
     on.close={on.close()}
@@ -48,7 +48,7 @@ pub view AddEpisode(on.close) {
   <EpisodeForm
     heading="Add an episode"
     accept="Add"
-    title="Episode {document.season.episodes.size + 1}"
+    title="Untitled"
     length=""
     on.accept={add(value)}
     on.close={on.close()}
@@ -131,7 +131,10 @@ view EpisodeForm(
       <label>
         "Length"
         <input class="timecode" aria-label="Length" placeholder="42:10" value={edit @typed_length}/>
-        <small>"Minutes, seconds and, if you like, frames. There are 24 frames to a second."</small>
+        <small>
+          "Minutes, seconds and, if you like, frames."
+          if timecode.read(@typed_length) is some(frames) { " That's {timecode.duration(frames)}." }
+        </small>
       </label>
       if @problem is some(message) { <p class="alert danger" role="alert">{message}</p> }
       <footer>

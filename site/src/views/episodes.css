@@ -1,4 +1,4 @@
-.episodes { display: flex; flex-direction: column; min-height: 0 }
+.episodes { grid-area: episodes; display: flex; flex-direction: column; min-height: 0 }
 header { display: flex; align-items: center; justify-content: space-between; padding: 8px 12px }
 ol { flex: 1; min-height: 0; margin: 0; padding: 0 6px 6px; overflow-y: auto; list-style: none }
 li { margin: 0 }

@@ -15,10 +15,10 @@ pub view Episodes() {
 
   <section class="episodes panel" aria-label="Episodes">
     <header>
-      <h2 class="eyebrow">"Line up by"</h2>
+      <h2 class="eyebrow">"Episodes"</h2>
       <div class="chips" role="group" aria-label="Line up by">
-        <button aria-pressed={@anchor == :start} on.click={@anchor = :start}>"Starts"</button>
-        <button aria-pressed={@anchor == :end} on.click={@anchor = :end}>"Ends"</button>
+        <button aria-pressed={@anchor == :start} on.click={@anchor = :start} data-tip="Line the episodes up by their starts">"Starts"</button>
+        <button aria-pressed={@anchor == :end} on.click={@anchor = :end} data-tip="Line the episodes up by their ends">"Ends"</button>
       </div>
     </header>
     <ol>

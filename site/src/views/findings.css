@@ -1,7 +1,7 @@
-.findings { display: flex; flex-direction: column; gap: 8px; min-height: 0; padding: 12px; overflow-y: auto; outline: none }
+.findings { grid-area: findings; display: flex; flex-direction: column; gap: 8px; min-height: 0; padding: 12px; overflow-y: auto; outline: none }
 ul { display: grid; gap: 6px; margin: 0; padding: 0; list-style: none }
 ul:empty { display: none }
-ul + h2 { margin-top: 4px }
+.findings > h2:not(:first-child) { margin-top: 8px }
 li, p { margin: 0; font-size: 13px }
 
 .here li { padding: 8px 10px; border-radius: 8px; background: color-mix(in srgb, var(--tone) 11%, transparent) }
@@ -17,3 +17,6 @@ li, p { margin: 0; font-size: 13px }
 .verdict { display: flex; align-items: center; gap: 10px; padding: 10px; border-radius: 8px; background: #ffffff0a; line-height: 1.4 }
 .verdict :global(svg) { flex: none; width: 20px; height: 20px }
 .clean :global(svg) { color: var(--story) }
+
+/* Beside the timeline, it takes that one's height and scrolls, so a long list can't move the page. */
+@media (width >= 1100px) { .findings { contain: size } }

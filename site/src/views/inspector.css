@@ -4,7 +4,7 @@
   flex-wrap: wrap;
   align-items: center;
   gap: 8px 16px;
-  min-height: 68px;
+  min-height: 76px;
   padding: 8px 8px 8px 12px;
   border-top: 1px solid var(--edge);
   outline: none;
@@ -26,5 +26,8 @@ select { width: 92px }
 .entry :global(button) { width: 26px; min-width: 0; padding: 0 }
 
 .covers { flex: 1 1 0; min-width: 120px }
-.covers .chips { max-height: 58px; overflow-y: auto }
+.covers .chips { flex-wrap: nowrap; overflow-x: auto; scrollbar-width: thin }
 .delete { margin-left: auto }
+
+/* Here there isn't room for the stills, and a second row would move the timeline under the pointer. */
+@media (1100px <= width < 1240px), (720px <= width < 890px) { .still { display: none } }

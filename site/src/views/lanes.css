@@ -1,5 +1,5 @@
 .lane { position: relative; isolation: isolate; border-radius: 4px; background: var(--well); cursor: crosshair }
-.hint { position: absolute; inset: 0; color: #7b8498; font-size: 11px; line-height: 23px; text-align: center; pointer-events: none }
+.hint { position: absolute; inset: 0; color: #7b8498; font-size: 11px; display: grid; place-items: center; pointer-events: none }
 .slot { top: 1px; bottom: 1px; min-width: 4px }
 
 .marker {
@@ -11,12 +11,13 @@
   color: #10121a;
   font-size: 11px;
   font-weight: 600;
-  line-height: 21px;
+  display: grid;
+  align-items: center;
   cursor: grab;
   container-type: inline-size;
 }
 
-.marker span { display: block; overflow: hidden; text-align: center; white-space: nowrap }
+.marker span { display: block; overflow: hidden; padding-inline: 5px; text-align: center; text-overflow: ellipsis; white-space: nowrap }
 @container (width < 36px) { .marker span { display: none } }
 .marker[aria-pressed="true"] { box-shadow: 0 0 0 2px #fff }
 

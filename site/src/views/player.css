@@ -1,4 +1,4 @@
-.player { display: flex; flex-direction: column; overflow: hidden }
+.player { grid-area: player; display: flex; flex-direction: column; overflow: hidden }
 
 .stage { flex: 1; display: grid; place-items: center; min-height: 0; background: #000; container-type: size }
 
@@ -56,3 +56,10 @@
 .position { flex: 1; margin: 0; white-space: nowrap }
 
 @keyframes arrive { from { opacity: 0 } }
+
+@media (width < 720px) {
+  .stage { flex: none; aspect-ratio: 16 / 9 }
+  .transport { gap: 4px; padding-inline: 4px }
+}
+
+@media (prefers-reduced-motion: reduce) { .offer, .notice p { animation: none } }

@@ -4,3 +4,9 @@ h1 :global(svg) { box-sizing: content-box; width: 14px; height: 14px; padding: 6
 h1 .muted { font-weight: 400 }
 .actions { display: flex; align-items: center; gap: 4px; margin-left: auto }
 .alert { margin: 0 8px 8px }
+
+@media (width < 720px) {
+  .top-bar { gap: 0 }
+  h1 > span { position: absolute; opacity: 0; pointer-events: none }
+  .actions { gap: 0 }
+}

@@ -12,7 +12,7 @@
 
 .filmstrip { display: grid; place-items: center; border-radius: 4px; background: var(--well) }
 .filmstrip p { margin: 0; font-size: 12px }
-.clip { top: 0; bottom: 0; display: flex; overflow: hidden; border-right: 1px solid var(--panel) }
+.clip { top: 0; bottom: 0; display: flex; overflow: hidden; border-right: 1px solid var(--panel); container-type: inline-size }
 .clip :global(svg) { flex: 1; min-width: 0 }
 
 .clip span {
@@ -26,6 +26,8 @@
   text-overflow: ellipsis;
   white-space: nowrap;
 }
+
+@container (width < 24px) { .clip span { color: transparent } }
 
 .path { background: linear-gradient(#dfe4ee, #dfe4ee) 0 calc(100% - 3px) / 100% 3px no-repeat }
 
@@ -64,3 +66,5 @@
 
 .playhead { position: absolute; top: 2px; bottom: 0; z-index: 3; width: 1px; background: #fff; box-shadow: 0 0 0 1px #0006; pointer-events: none }
 .playhead::before { content: ""; position: absolute; left: -5px; width: 11px; height: 11px; background: #fff; clip-path: polygon(0 0, 100% 0, 100% 50%, 50% 100%, 0 50%) }
+
+@media (width < 720px) { .ruler span:nth-child(even) { color: transparent } }

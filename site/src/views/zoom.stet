@@ -60,11 +60,13 @@ pub view ZoomControls() {
   <div class="zoom">
     <div class="chips" role="group" aria-label="Part to show">
       for (label, span) in @presets key label {
-        <button aria-pressed={@visible == span} on.click={show(span)}>{label}</button>
+        if @length > end_view {
+          <button aria-pressed={@visible == span} on.click={show(span)}>{label}</button>
+        }
       }
     </div>
     <range_slider.Slider
-      class="window wide-only"
+      class="window"
       aria-label="Visible part"
       low_label="Show from"
       high_label="Show until"
