@@ -88,8 +88,15 @@ spec fn is_reported(found: [Finding], scene: Scene, skip: Span) -> Bool {
     or any finding in found { finding.span.start == start and finding.span.end == end }
 }
 
+// The scenes of a log that was written by hand may overlap, and their frames count only once.
 pub fn lost_frames(episode: Episode) -> Int {
-  lost_story(episode).sum(finding => Int(finding.span.length()))
+  var total = 0, counted_to = 0
+  for finding in lost_story(episode).sorted_by(finding => finding.span.start) {
+    total += max(0, finding.span.end - max(finding.span.start, counted_to))
+    counted_to = max(counted_to, finding.span.end)
+  }
+
+  total
 }
 
 fn useless_buttons(episode: Episode) -> List<Finding> {

@@ -29,6 +29,11 @@ test "logged story under a skip is lost, until it's marked" {
     == [finding(:story_kept(1), 300, 301), finding(:story_kept(0), 850, 870)]
 }
 
+test "a frame that two scenes share is only lost once" {
+  scenes = [scene(:story, 50, 300), scene(:story, 0, 100), scene(:story, 60, 70)]
+  expect lost_frames(episode_with([marker(:titles, 0, 200)], scenes: scenes)) == 200
+}
+
 test "a skip of under five seconds is useless" {
   expect findings(episode_with([marker(:titles, 0, 120)])) == []
   episode = episode_with([marker(:titles, 0, 119)])

@@ -1,5 +1,6 @@
 // The preview: who is watching, where they are, and whether it's playing. Its position is also the
 // editor's playhead.
+import ../rules/checks
 import ../rules/frames { Frame }
 import ../rules/offers
 import ../rules/sitting { Sitting }
@@ -41,6 +42,7 @@ pub live episode = document.season.episode(@number)
 pub live has_next = document.season.has(@number + 1)
 pub live has_ended = @frame >= @episode.length
 pub live offer = @sitting.offer(document.season)
+pub live lost_story = checks.lost_story(@episode)
 pub live all_offers = offers.offers_in(@episode, @viewer, @has_next)
 
 // Whether the viewer is still just as the chosen persona would be here.

@@ -15,6 +15,7 @@ header { display: flex; align-items: center; justify-content: space-between; mar
 .journey b { font-size: 13px; font-weight: 600 }
 .journey time { font-size: 12px; font-variant-numeric: tabular-nums }
 .journey small { grid-column: 2 / -1; font-size: 12px; text-wrap: pretty }
+.journey em { grid-column: 2 / -1; color: var(--lost); font-size: 12px; font-style: normal }
 .nothing { padding: 6px }
 
 .totals { display: grid; grid-template-columns: repeat(3, 1fr); margin: 0; padding-top: 8px; border-top: 1px solid var(--edge) }

@@ -126,6 +126,11 @@ view Stop(offer: Offer) {
       <b>{reasons.headline(preview.episode, offer, preview.has_next)}</b>
       <time class="muted">{timecode.clock_range(offer.span)}</time>
       <small class="muted">{reasons.why(preview.episode, offer, preview.viewer)}</small>
+      for i, finding in preview.lost_story key i {
+        if finding.problem is :lost_story(scene) and finding.span.overlaps(offer.span) {
+          <em>"Jumps over {timecode.duration(finding.span.length())} of “{scene.name}”."</em>
+        }
+      }
     </button>
   </li>
 }

@@ -17,8 +17,20 @@ pub view Episodes() {
     <header>
       <h2 class="eyebrow">"Episodes"</h2>
       <div class="chips" role="group" aria-label="Line up by">
-        <button aria-pressed={@anchor == :start} on.click={@anchor = :start} data-tip="Line the episodes up by their starts">"Starts"</button>
-        <button aria-pressed={@anchor == :end} on.click={@anchor = :end} data-tip="Line the episodes up by their ends">"Ends"</button>
+        <button
+          aria-pressed={@anchor == :start}
+          on.click={@anchor = :start}
+          data-tip="Line the episodes up by their starts"
+        >
+          "Starts"
+        </button>
+        <button
+          aria-pressed={@anchor == :end}
+          on.click={@anchor = :end}
+          data-tip="Line the episodes up by their ends"
+        >
+          "Ends"
+        </button>
       </div>
     </header>
     <ol>

@@ -58,3 +58,14 @@ test "an episode with no markers isn't called clean" {
   tab.click("Cover every earlier episode")
   expect tab.texts(css(".covers [aria-pressed=true]")) == ["1", "2", "3", "4"]
 }
+
+test "the preview flags the very frames that are lost, and the skip that loses them" {
+  tab = open_tab("/")
+  expect tab.texts(css(".journey li:last-child em"))
+    == ["Jumps over 24 s of “Someone rings the bell”."]
+  expect tab.count(css(".journey em")) == 1
+  tab.click("9:51")
+  expect tab.is_visible("Anyone who skips misses this")
+  tab.click("Back one frame")
+  expect not tab.is_visible("Anyone who skips misses this")
+}

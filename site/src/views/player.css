@@ -43,6 +43,10 @@
 .stay:hover { background: #3a4052 }
 .automatic { display: flex; align-items: center; gap: 0.5em; outline: 1px dashed #fff9 }
 
+/* This is for the editor's eyes. No viewer would see it. */
+.loss { position: absolute; inset: 0; border: 3px solid var(--lost); pointer-events: none }
+.loss p { position: absolute; top: 0; right: 0; display: flex; align-items: center; gap: 6px; padding: 3px 8px 5px 10px; border-radius: 0 0 0 8px; background: var(--lost); color: var(--backdrop); font-size: 13px; font-weight: 600 }
+
 .attach { position: absolute; top: 5%; right: 3.5% }
 .notice { position: absolute; top: 5%; left: 3.5% }
 .notice p { animation: arrive 0.25s }

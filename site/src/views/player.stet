@@ -35,6 +35,9 @@ view Screen() {
     if @scene is some(scene) and subtitle(scene, preview.frame) is some(line) {
       <p class="subtitle">{line}</p>
     }
+    if preview.lost_story.any(finding => finding.span.has(preview.frame)) {
+      <div class="loss"><p><Icon name={icons.eye_off}/>"Anyone who skips misses this"</p></div>
+    }
     if preview.has_ended { <EndCard/> }
     <div class="notice" role="status">
       if preview.notice is some(text) { <p>{text}</p> }
