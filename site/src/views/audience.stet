@@ -1,6 +1,7 @@
 // Who the preview follows, and what each of the episode's skips will do for them.
 import icons { Icon }
 import ../rules/checks
+import ../rules/frames
 import ../rules/offers { Offer }
 import ../rules/reasons
 import ../rules/timecode
@@ -82,7 +83,10 @@ view History(viewer: Viewer) {
 }
 
 view Journey() {
-  live skipped = preview.all_offers.sum(offer => Int(offer.span.length()))
+  live exact = preview.all_offers.sum(offer => Int(offer.span.length()))
+
+  // This is in whole seconds, so that the two totals add up to the length that's shown.
+  live skipped = @exact - @exact % frames.per_second
   live lost = checks.lost_frames(preview.episode)
 
   <ol class="journey" aria-label="Skips">

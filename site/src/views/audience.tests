@@ -13,6 +13,8 @@ test "a newcomer's skips are listed, with what they'd watch and lose" {
   expect tab.texts(css(".journey small"))
     == ["A button, since they haven't seen episodes 1 and 2.", "It starts by itself after 8 s."]
   expect totals(tab) == ["8:04", "2:36", "24 s"]
+  open_episode(tab, 4)
+  expect totals(tab) == ["8:59", "2:11", "None"]
   open_episode(tab, 5)
   expect journey(tab) == [] and totals(tab) == ["10:53", "0:00", "None"]
   expect tab.is_visible("No skips here, so they watch every frame.")

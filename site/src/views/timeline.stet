@@ -55,12 +55,6 @@ view Tracks() {
   // What a lane has said about the press that's on its way up to the handler here.
   var pressed: Target? = none
 
-  task keep_playhead_in_view {
-    restart on preview.frame
-
-    if not dragging.is_active { zoom.follow_playhead() }
-  }
-
   <div
     class="tracks rows"
     on.pointerdown={

@@ -1,4 +1,4 @@
-import test_tabs { css, open_tab }
+import test_tabs { css, open_tab, wait }
 import ../page { drawn_times, open_episode, point_at_time, position }
 
 with test_tabs
@@ -43,5 +43,18 @@ test "a sideways turn of the wheel pans" {
   tab = open_tab("/")
   tab.click("Opening")
   tab.scroll_by(css(".tracks"), 9000.0, 0.0)
+  expect tab.attribute("Ending", "aria-pressed") == "true"
+}
+
+test "playing turns the timeline's pages, unless someone is looking elsewhere" {
+  tab = open_tab("/")
+  tab.set_frame_rate(5)
+  tab.click("Opening")
+  tab.click("16×")
+  tab.click("Play")
+  wait(8s)
+  expect tab.texts(css(".ruler span")).first() == "2:15"
+  tab.click("Ending")
+  wait(1s)
   expect tab.attribute("Ending", "aria-pressed") == "true"
 }

@@ -92,7 +92,7 @@ pub view Warnings() {
 }
 
 pub view Playhead() {
-  if zoom.visible.start <= preview.frame <= zoom.visible.end {
+  if zoom.shows(preview.frame) {
     <div class="playhead" style.left="{viewport.percent(zoom.visible, preview.frame)}%"></div>
   }
 }

@@ -3,6 +3,7 @@ import icons
 import widgets/range_slider { Range }
 import ../rules/frames { Span }
 import ../rules/viewport
+import ../state/dragging
 import ../state/preview
 import ./icon_button { IconButton }
 
@@ -36,18 +37,20 @@ pub fn focus_on(span: Span) {
   show(viewport.fitted(span.start - margin, span.length() + 2 * margin, @length))
 }
 
-pub fn show_all() { show(preview.episode.whole()) }
+pub fn shows(frame: Int) -> Bool { @visible.start <= frame <= @visible.end }
 
-// Brings the playhead back if it has left the screen. Then it's near the left, with room to play.
-pub fn follow_playhead() {
-  if @visible.start <= preview.frame <= @visible.end { return }
+var last_playhead = preview.frame
+
+// Each episode starts whole. A playhead that leaves the screen is brought back near the left, with
+// room to play, but someone who has looked away from it while it plays is left in peace.
+task follow_playhead {
+  restart on preview.frame, preview.number, @length
+
+  if @chosen_for != (preview.number, @length) { show(preview.episode.whole()) }
+  has_looked_away = preview.is_playing and not shows(@last_playhead)
+  @last_playhead = preview.frame
+  if shows(preview.frame) or has_looked_away or dragging.is_active { return }
   pan_by(preview.frame - @visible.length() / 5 - @visible.start)
-}
-
-task start_each_episode_whole {
-  restart on preview.number, @length
-
-  if @chosen_for != (preview.number, @length) { show_all() }
 }
 
 pub view ZoomControls() {
