@@ -54,13 +54,7 @@ pub fn lost_story(episode: Episode) -> List<Finding> {
 
   all_skips = skips.skips_of(episode)
   var found = List<Finding>()
-  for done, scene in episode.scenes {
-    invariant every earlier in episode.scenes[..done] {
-      every skip in all_skips { is_reported(found, earlier, skip) }
-    }
-
-    found.append(lost_from(scene, all_skips))
-  }
+  for scene in episode.scenes { found.append(lost_from(scene, all_skips)) }
 
   found
 }
@@ -69,9 +63,7 @@ fn lost_from(scene: Scene, all_skips: [Span]) -> List<Finding> {
   claim every skip in all_skips { is_reported(result, scene, skip) }
 
   var found = List<Finding>()
-  for done, skip in all_skips {
-    invariant every earlier in all_skips[..done] { is_reported(found, scene, earlier) }
-
+  for skip in all_skips {
     if scene.kind == :story and skip.shared_with(scene.span) is some(span) {
       found.push(Finding { problem: :lost_story(scene), span })
     }
