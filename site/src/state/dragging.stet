@@ -65,8 +65,11 @@ pub fn cancel() {
 
 fn trim(drag: Drag, index: Size, grip: Grip, point: Point) {
   held = drag.before.markers[index]
-  magnets = trimming.magnets(drag.before, index) + [drag.playhead]
   edges = trimming.held_edges(held.span, grip)
+  var magnets = trimming.magnets(drag.before, index)
+
+  // The last drag left the playhead on its edge, where it would stop a small correction.
+  if not edges.has(drag.playhead) { magnets.push(drag.playhead) }
   distance = trimming.snapped(edges, point.frame - drag.from.frame, magnets, point.reach)
   marker = Marker { ..held, span: trimming.moved(held.span, grip, distance, drag.before.length) }
 

@@ -88,3 +88,10 @@ test "a change in another tab ends a drag here, and is kept" {
   tab.pointer_up()
   expect markers(tab) == at_first + ["Story 0:47–0:57"]
 }
+
+test "an edge that's near no cut can be moved a little, without snapping back" {
+  tab = open_tab("/")
+  drag_along(tab, "story", 250.5, 280.5)
+  drag_along(tab, "story", 280.5, 283.5)
+  expect markers(tab).last() == "Story 4:10–4:43"
+}
