@@ -59,3 +59,10 @@ test "the dialog starts over if another tab changes what it's copying" {
   expect tab.texts(css(".choices b")) == ["Recap", "Titles", "Story", "Credits"]
   expect not tab.is_checked("Copy Story 0:47–0:57")
 }
+
+test "each episode's bar is drawn as it would be after the copy" {
+  tab = copying_from(2)
+  expect tab.count(css(".after [data-kind=credits]")) == 5
+  tab.click("Copy Credits 9:10–10:10")
+  expect tab.count(css(".after [data-kind=credits]")) == 4
+}

@@ -17,3 +17,11 @@ test "lined up by their ends, credits of one length start together" {
   tab.click("Ends")
   expect (tab.bounding_box(first).x - tab.bounding_box(second).x).abs() < 0.5
 }
+
+test "an episode's bar shows where its story is lost" {
+  tab = open_tab("/")
+  bar = tab.bounding_box(css(".episodes li:nth-child(3) .outline"))
+  lost = tab.bounding_box(css(".episodes li:nth-child(3) .outline [data-severity=lost]"))
+  expect ((lost.x - bar.x) / bar.width * 640.0).round() == 591.0
+  expect (lost.width / bar.width * 640.0).round() == 24.0
+}

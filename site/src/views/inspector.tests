@@ -76,3 +76,14 @@ test "a marker can change its kind, or be deleted" {
   expect markers(tab) == ["Recap 0:00–0:30", "Credits 9:16–10:40"]
   expect tab.is_visible("Select a marker to trim it to the frame.")
 }
+
+test "the stills show a marker's first frame, and the one that a skip would land on" {
+  tab = open_tab("/")
+  tab.click("Titles 0:30–1:12")
+  tab.click("In a frame earlier")
+  shown =
+    [2, 3].map(place => tab.attribute(css(".edge-field:nth-child({place}) .picture"), "data-shows"))
+  expect shown == [some("recap"), some("story")]
+  tab.click("Go to Out")
+  expect position(tab) == "01:12:00"
+}

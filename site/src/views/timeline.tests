@@ -58,3 +58,11 @@ test "playing turns the timeline's pages, unless someone is looking elsewhere" {
   wait(1s)
   expect tab.attribute("Ending", "aria-pressed") == "true"
 }
+
+test "the ruler and the playhead are drawn at their times" {
+  tab = open_tab("/")
+  tab.click("Opening")
+  expect drawn_times(tab, ".playhead", to: 160.0)[0].0 == 47
+  expect tab.texts(css(".ruler span"))[..3] == ["0:00", "0:15", "0:30"]
+  expect drawn_times(tab, ".ruler span", to: 160.0)[..3].map(times => times.0) == [0, 15, 30]
+}
