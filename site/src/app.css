@@ -1,4 +1,10 @@
-.app { display: flex; flex-direction: column; height: 100dvh; min-height: 720px; background: var(--backdrop) }
+.app {
+  display: flex;
+  flex-direction: column;
+  height: 100dvh;
+  min-height: 720px;
+  background: var(--backdrop);
+}
 
 main {
   flex: 1;

@@ -1,7 +1,16 @@
 .copy-dialog { width: min(860px, 100vw - 24px); max-width: none }
 
 .choices { display: grid; gap: 6px; margin: 0; padding: 0; list-style: none }
-.choices li { display: flex; flex-wrap: wrap; align-items: center; justify-content: space-between; gap: 4px 12px; margin: 0 }
+
+.choices li {
+  display: flex;
+  flex-wrap: wrap;
+  align-items: center;
+  justify-content: space-between;
+  gap: 4px 12px;
+  margin: 0;
+}
+
 label { display: flex; align-items: center; gap: 8px; font-weight: 400 }
 label b { min-width: 52px; color: var(--tone) }
 .chips button { width: 140px; font-variant-numeric: tabular-nums }

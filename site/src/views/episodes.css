@@ -17,13 +17,34 @@ li > button {
 li > button:hover { background: #ffffff0a }
 li > [aria-current="true"] { background: #ffffff14; box-shadow: inset 0 0 0 1px #ffffff1f }
 
-.ordinal { grid-row: span 2; color: var(--muted-foreground); font: 19px Georgia, "Liberation Serif", serif }
-b { overflow: hidden; font-size: 13px; font-weight: 600; text-overflow: ellipsis; white-space: nowrap }
+.ordinal {
+  grid-row: span 2;
+  color: var(--muted-foreground);
+  font: 19px Georgia, "Liberation Serif", serif;
+}
+
+b {
+  overflow: hidden;
+  font-size: 13px;
+  font-weight: 600;
+  text-overflow: ellipsis;
+  white-space: nowrap;
+}
+
 .bar { display: flex; grid-area: 2 / 2 / 3 / 4; margin-right: 40px }
 .from-end { justify-content: end }
 time { grid-area: 2 / 3; justify-self: end; font-size: 11px; font-variant-numeric: tabular-nums }
 
 .standing { justify-self: end; font-size: 11px }
-.count { min-width: 18px; border-radius: 9px; background: var(--tone); color: var(--backdrop); font-weight: 700; text-align: center }
+
+.count {
+  min-width: 18px;
+  border-radius: 9px;
+  background: var(--tone);
+  color: var(--backdrop);
+  font-weight: 700;
+  text-align: center;
+}
+
 .clean { color: var(--story); font-size: 13px }
 .add { margin: 0 6px 6px; color: var(--muted-foreground) }

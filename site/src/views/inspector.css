@@ -20,9 +20,26 @@
 select { width: 92px }
 
 .edge-field { display: flex; align-items: center; gap: 8px }
-.still { width: 80px; height: 45px; padding: 0; overflow: hidden; border-radius: 4px; box-shadow: 0 0 0 1px var(--edge) }
+
+.still {
+  width: 80px;
+  height: 45px;
+  padding: 0;
+  overflow: hidden;
+  border-radius: 4px;
+  box-shadow: 0 0 0 1px var(--edge);
+}
+
 .entry { display: flex; align-items: center }
-.entry input { width: 98px; margin-right: 2px; padding-inline: 6px; font-size: 13px; text-align: center }
+
+.entry input {
+  width: 98px;
+  margin-right: 2px;
+  padding-inline: 6px;
+  font-size: 13px;
+  text-align: center;
+}
+
 .entry :global(button) { width: 26px; min-width: 0; padding: 0 }
 
 .covers { flex: 1 1 0; min-width: 120px }

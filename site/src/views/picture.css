@@ -12,7 +12,15 @@
 
 text { fill: #fff; font-family: Georgia, "Liberation Serif", serif; text-anchor: middle }
 .show { fill: #fff3cf; font-size: 27px; font-style: italic }
-.previously { font-size: 10px; letter-spacing: 4px; stroke: #0007; stroke-width: 1.5px; paint-order: stroke }
+
+.previously {
+  font-size: 10px;
+  letter-spacing: 4px;
+  stroke: #0007;
+  stroke-width: 1.5px;
+  paint-order: stroke;
+}
+
 .job { fill: #97a0b3; font-size: 8px; font-style: italic; text-anchor: end }
 .name { font-size: 10px; text-anchor: start }
 .slate { fill: #aab3c5; font: 17px ui-monospace, "Liberation Mono", monospace }

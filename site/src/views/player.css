@@ -1,6 +1,13 @@
 .player { grid-area: player; display: flex; flex-direction: column; overflow: hidden }
 
-.stage { flex: 1; display: grid; place-items: center; min-height: 0; background: #000; container-type: size }
+.stage {
+  flex: 1;
+  display: grid;
+  place-items: center;
+  min-height: 0;
+  background: #000;
+  container-type: size;
+}
 
 /* The screen is as large as fits, and everything on it is sized by its width. */
 .screen {
@@ -24,7 +31,14 @@
   text-shadow: 0 1px 3px #000, 0 0 10px #000;
 }
 
-.offer { position: absolute; right: 3.5%; bottom: 15%; display: flex; gap: 8px; animation: arrive 0.25s }
+.offer {
+  position: absolute;
+  right: 3.5%;
+  bottom: 15%;
+  display: flex;
+  gap: 8px;
+  animation: arrive 0.25s;
+}
 
 .skip, .stay, .automatic, .notice p {
   height: auto;
@@ -45,18 +59,49 @@
 
 /* This is for the editor's eyes. No viewer would see it. */
 .loss { position: absolute; inset: 0; border: 3px solid var(--lost); pointer-events: none }
-.loss p { position: absolute; top: 0; right: 0; display: flex; align-items: center; gap: 6px; padding: 3px 8px 5px 10px; border-radius: 0 0 0 8px; background: var(--lost); color: var(--backdrop); font-size: 13px; font-weight: 600 }
+
+.loss p {
+  position: absolute;
+  top: 0;
+  right: 0;
+  display: flex;
+  align-items: center;
+  gap: 6px;
+  padding: 3px 8px 5px 10px;
+  border-radius: 0 0 0 8px;
+  background: var(--lost);
+  color: var(--backdrop);
+  font-size: 13px;
+  font-weight: 600;
+}
 
 .attach { position: absolute; top: 5%; right: 3.5% }
 .notice { position: absolute; top: 5%; left: 3.5% }
 .notice p { animation: arrive 0.25s }
 
-.end-card { position: absolute; inset: 0; display: grid; place-content: center; justify-items: center; gap: 16px; background: #05060a }
+.end-card {
+  position: absolute;
+  inset: 0;
+  display: grid;
+  place-content: center;
+  justify-items: center;
+  gap: 16px;
+  background: #05060a;
+}
+
 .end-card p { font: italic max(18px, 5cqw) Georgia, "Liberation Serif", serif }
 
 .transport { display: flex; flex-wrap: wrap; align-items: center; gap: 6px 12px; padding: 7px 10px }
 .keys { display: flex; align-items: center }
-.play { margin-inline: 2px; border: 0; border-radius: 50%; background: var(--foreground); color: var(--backdrop) }
+
+.play {
+  margin-inline: 2px;
+  border: 0;
+  border-radius: 50%;
+  background: var(--foreground);
+  color: var(--backdrop);
+}
+
 .position { flex: 1; margin: 0; white-space: nowrap }
 
 @keyframes arrive { from { opacity: 0 } }

@@ -12,7 +12,16 @@
 
 .filmstrip { display: grid; place-items: center; border-radius: 4px; background: var(--well) }
 .filmstrip p { margin: 0; font-size: 12px }
-.clip { top: 0; bottom: 0; display: flex; overflow: hidden; border-right: 1px solid var(--panel); container-type: inline-size }
+
+.clip {
+  top: 0;
+  bottom: 0;
+  display: flex;
+  overflow: hidden;
+  border-right: 1px solid var(--panel);
+  container-type: inline-size;
+}
+
 .clip :global(svg) { flex: 1; min-width: 0 }
 
 .clip span {
@@ -60,11 +69,33 @@
   bottom: 0;
   min-width: 3px;
   border-top: 3px solid var(--tone);
-  background: repeating-linear-gradient(135deg, color-mix(in srgb, var(--tone) 42%, transparent) 0 3px, color-mix(in srgb, var(--tone) 14%, transparent) 3px 7px);
+  background: repeating-linear-gradient(
+    135deg,
+    color-mix(in srgb, var(--tone) 42%, transparent) 0 3px,
+    color-mix(in srgb, var(--tone) 14%, transparent) 3px 7px
+  );
   pointer-events: none;
 }
 
-.playhead { position: absolute; top: 2px; bottom: 0; z-index: 3; width: 1px; background: #fff; box-shadow: 0 0 0 1px #0006; pointer-events: none }
-.playhead::before { content: ""; position: absolute; left: -5px; width: 11px; height: 11px; background: #fff; clip-path: polygon(0 0, 100% 0, 100% 50%, 50% 100%, 0 50%) }
+.playhead {
+  position: absolute;
+  top: 2px;
+  bottom: 0;
+  z-index: 3;
+  width: 1px;
+  background: #fff;
+  box-shadow: 0 0 0 1px #0006;
+  pointer-events: none;
+}
+
+.playhead::before {
+  content: "";
+  position: absolute;
+  left: -5px;
+  width: 11px;
+  height: 11px;
+  background: #fff;
+  clip-path: polygon(0 0, 100% 0, 100% 50%, 50% 100%, 0 50%);
+}
 
 @media (width < 720px) { .ruler span:nth-child(even) { color: transparent } }
