@@ -35,7 +35,9 @@ pub type Episode {
   pub readonly scenes: List<Scene> = [],
   pub readonly markers: List<Marker> = [],
 }
-  claim every marker in @markers { marker.fits(@number, @length) }
+  claim every marker in @markers {
+    marker.span.end <= @length and every covered in marker.covers { 1 <= covered < @number }
+  }
   claim every scene in @scenes { scene.span.end <= @length }
 
 pub Episode is Json
