@@ -20,8 +20,6 @@
   --useless: #ff9f5a;
 }
 
-dialog, .floating-panel[role="dialog"] { background: var(--panel) }
-
 /* Whatever belongs to a kind of marker or finding takes its color from `--tone`. */
 [data-kind="recap"] { --tone: var(--recap) }
 [data-kind="titles"] { --tone: var(--titles) }
