@@ -38,6 +38,14 @@ spec fn passes_only_seen_recaps(season: Season, before: Sitting, after: Sitting)
   }
 }
 
+// The viewer has now seen the episode that they've moved on from, if any, and no other is new.
+spec fn keeps_history(before: Sitting, after: Sitting) -> Bool {
+  after.viewer.autoplays == before.viewer.autoplays and every number: Int {
+    after.viewer.seen.has(number)
+      == (before.viewer.seen.has(number) or before.number == number < after.number)
+  }
+}
+
 spec fn reached(season: Season, before: Sitting, after: Sitting) -> Int {
   if after.number == before.number {
     after.frame
@@ -63,6 +71,8 @@ pub fn Sitting.deadline(self, offer: Offer) -> Int {
 }
 
 pub fn Sitting.seek(edit self, frame: Frame) {
+  claim @frame == frame and @number == old @number and @viewer == old @viewer
+
   self = Sitting { number: @number, viewer: @viewer, frame, since: frame }
 }
 
@@ -78,6 +88,8 @@ fn Sitting.start_next(edit self) {
 pub fn Sitting.play(edit self, season: Season, count: Frame) -> Step {
   require season.has(@number)
   claim season.has(@number)
+  claim keeps_history(old self, self)
+  claim @viewer.in_a_row == old @viewer.in_a_row + @number - old @number
   claim if result == :played {
     @number == old @number and old @frame <= @frame <= old @frame + count
   } else {
@@ -120,6 +132,8 @@ fn next_skip_start(episode: Episode, frame: Int) -> Frame {
 pub fn Sitting.press(edit self, season: Season) {
   require season.has(@number)
   claim season.has(@number)
+  claim keeps_history(old self, self)
+  claim @viewer.in_a_row == old @viewer.in_a_row + @number - old @number
   claim loses_no_story(season, old self, self)
 
   // It lands at the end of the whole run, so there's never a second button to press at once.
@@ -135,6 +149,7 @@ pub fn Sitting.press(edit self, season: Season) {
 pub fn Sitting.resume(edit self, season: Season) {
   require season.has(@number)
   claim season.has(@number)
+  claim keeps_history(old self, self) and @viewer.in_a_row == 1
   claim loses_no_story(season, old self, self) and passes_only_seen_recaps(season, old self, self)
 
   episode = season.episode(@number)

@@ -14,6 +14,20 @@ pub table Persona | label: Str       | story: Str {
 // What this person has behind them on reaching an episode. Nobody is on a third episode in a row
 // before episode 3.
 pub fn Persona.at(self, number: Int) -> Viewer {
+  require number >= 1
+  claim every other: Int {
+    result.seen.has(other)
+      == (1 <= other < number and match self {
+        :newcomer => false
+        :weekly | :binger => true
+        :late_start => other >= number - 2
+      })
+  }
+
+  // A run of episodes is made of this one and others that they've really seen.
+  claim 1 <= result.in_a_row <= number
+  claim every other in number - result.in_a_row + 1..number { result.seen.has(other) }
+
   streak = min(3, number)
   match self {
     :newcomer => Viewer {}
