@@ -38,6 +38,22 @@ spec fn passes_only_seen_recaps(season: Season, before: Sitting, after: Sitting)
   }
 }
 
+// The viewer was in a skip, and has gone to its end. If that's the end of the episode, they've gone
+// to the start of the next one, if there is one.
+spec fn takes_the_skip(season: Season, before: Sitting, after: Sitting) -> Bool {
+  episode = season.episodes[before.number - 1]
+  skip = skips.skip_at(episode, before.frame) else return false
+  if skip.end == episode.length and before.number < season.episodes.size {
+    after.number == before.number + 1 and after.frame == 0
+  } else {
+    after.number == before.number and after.frame == skip.end
+  }
+}
+
+spec fn has_ended(season: Season, sitting: Sitting) -> Bool {
+  sitting.frame >= season.episodes[sitting.number - 1].length
+}
+
 // The viewer has now seen the episode that they've moved on from, if any, and no other is new.
 spec fn keeps_history(before: Sitting, after: Sitting) -> Bool {
   after.viewer.autoplays == before.viewer.autoplays and every number: Int {
@@ -58,6 +74,14 @@ pub fn Sitting.has_next(self, season: Season) -> Bool { @number < season.episode
 
 pub fn Sitting.offer(self, season: Season) -> Offer? {
   require season.has(@number)
+  spec showing = season.episodes[@number - 1]
+  claim result?.span == skips.skip_at(showing, @frame)
+
+  // It's put as the viewer's list puts it, unless they've called off its countdown.
+  claim if result is some(offer) {
+    listed = offers.manner_of(showing, offer.span, @viewer, @number < season.episodes.size)
+    offer.manner == if listed == :countdown and @is_staying { :button } else { listed }
+  }
 
   episode = season.episode(@number)
   span = try skips.skip_at(episode, @frame)
@@ -94,6 +118,25 @@ pub fn Sitting.play(edit self, season: Season, count: Frame) -> Step {
     @number == old @number and old @frame <= @frame <= old @frame + count
   } else {
     loses_no_story(season, old self, self) and passes_only_seen_recaps(season, old self, self)
+  }
+
+  // It jumps when an offer says that it will, and at no other time.
+  spec offered = (old self).offer(season)
+  claim match result {
+    :played => offered?.manner != :automatic and (count == 0 or @frame > old @frame)
+    :skipped(span) =>
+      offered == Offer { span, manner: :automatic } and takes_the_skip(season, old self, self)
+    :advanced => @viewer.autoplays
+      and @number == old @number + 1
+      and (has_ended(season, old self) or offered?.manner == :countdown)
+    :stopped => self == old self and has_ended(season, self)
+  }
+
+  // However fast it plays, it never runs past the moment when a skip is offered.
+  claim if result == :played {
+    every skip in skips.skips_of(season.episodes[@number - 1]) {
+      not (old @frame < skip.start < @frame)
+    }
   }
 
   episode = season.episode(@number)
@@ -138,6 +181,13 @@ pub fn Sitting.press(edit self, season: Season) {
 
   // It lands at the end of the whole run, so there's never a second button to press at once.
   claim @number != old @number or not skips.may_skip(season.episodes[@number - 1], @frame)
+  claim if (old self).offer(season) is not none {
+    takes_the_skip(season, old self, self)
+  } else if has_ended(season, old self) and old @number < season.episodes.size {
+    @number == old @number + 1
+  } else {
+    self == old self
+  }
 
   episode = season.episode(@number)
   if skips.skip_at(episode, @frame) is some(skip) { @frame = skip.end }
@@ -151,10 +201,14 @@ pub fn Sitting.resume(edit self, season: Season) {
   claim season.has(@number)
   claim keeps_history(old self, self) and @viewer.in_a_row == 1
   claim loses_no_story(season, old self, self) and passes_only_seen_recaps(season, old self, self)
+  claim (@number != old @number)
+    == (old @number < season.episodes.size
+      and (has_ended(season, old self) or (old self).offer(season)?.manner == :countdown))
+  claim @number != old @number or old @frame - resume_rewind <= @frame <= old @frame
 
   episode = season.episode(@number)
-  has_ended = @frame >= episode.length and @has_next(season)
-  if has_ended or @offer(season)?.manner == :countdown {
+  is_finished = @frame >= episode.length and @has_next(season)
+  if is_finished or @offer(season)?.manner == :countdown {
     @start_next()
   } else {
     @seek(rewound(episode, @frame))
