@@ -36,6 +36,39 @@ pub fn carried(span: Span, anchor: Anchor, from_length: Int, to_length: Int) -> 
 // `misfits` are the markers that were left out.
 pub data Pasted { episode: Episode, misfits: List<Marker> }
 
+// `marker` is this copy, where it would come to lie in the target.
+spec fn is_placed(marker: Marker, copied: Copied, source: Episode, target: Episode) -> Bool {
+  shift = if copied.anchor == :end { target.length - source.length } else { 0 }
+  marker.kind == copied.marker.kind
+    and marker.span.start == copied.marker.span.start + shift
+    and marker.span.end == copied.marker.span.end + shift
+}
+
+spec fn is_a_copy(marker: Marker, copies: [Copied], source: Episode, target: Episode) -> Bool {
+  any copied in copies { is_placed(marker, copied, source, target) }
+}
+
+spec fn fits(copied: Copied, source: Episode, target: Episode) -> Bool {
+  match copied.anchor {
+    :start => copied.marker.span.end <= target.length
+    :end => source.length - copied.marker.span.start <= target.length
+  }
+}
+
+spec fn are_alike_and_overlap(a: Marker, b: Marker) -> Bool {
+  a.kind == b.kind and a.span.start < b.span.end and b.span.start < a.span.end
+}
+
+// Anyone for whom `recap` counts as seen has seen all of each recap that it overlaps in the target.
+// One that covers nothing is never seen.
+spec fn asks_as_much(recap: Marker, target: Episode) -> Bool {
+  recap.kind != :recap or recap.covers.size == 0 or every earlier in target.markers {
+    if are_alike_and_overlap(recap, earlier) {
+      earlier.covers.size > 0 and every number in earlier.covers { recap.covers.has(number) }
+    }
+  }
+}
+
 // A copy replaces the skippable markers of its own kind that it overlaps. Each recap retells
 // something different, so a copied one covers nothing until someone says what, or else keeps what
 // the recap that it replaces had covered.
@@ -45,8 +78,46 @@ pub fn paste(copies: [Copied], source: Episode, target: Episode) -> Pasted {
     marker.kind != :story or result.episode.markers.has(marker)
   }
 
+  // A copied recap is never skipped for someone who'd have been shown one that it replaces.
+  claim every marker in result.episode.markers {
+    if is_a_copy(marker, copies, source, target) { asks_as_much(marker, target) }
+  }
+
+  // Each copy that fits is there, the others are reported, and nothing else is new.
+  claim every copied in copies {
+    if fits(copied, source, target) {
+      any marker in result.episode.markers { is_placed(marker, copied, source, target) }
+    }
+  }
+
+  claim result.misfits
+    == copies.filter(each => not fits(each, source, target)).map(each => each.marker)
+  claim every marker in result.episode.markers {
+    target.markers.has(marker) or is_a_copy(marker, copies, source, target)
+  }
+
+  // A marker only goes to make way for a copy of its own kind.
+  claim every gone in target.markers {
+    result.episode.markers.has(gone) or any marker in result.episode.markers {
+      are_alike_and_overlap(marker, gone) and is_a_copy(marker, copies, source, target)
+    }
+  }
+
+  claim result.episode.is_same_footage(target)
+
   var arrivals = List<Marker>(), misfits = List<Marker>()
-  for copied in copies {
+  for at, copied in copies {
+    invariant every arrival in arrivals {
+      arrival.fits(target.number, target.length) and is_a_copy(arrival, copies, source, target)
+    }
+
+    invariant every arrival in arrivals { asks_as_much(arrival, target) }
+    invariant every done in copies[..at] {
+      if fits(done, source, target) {
+        any arrival in arrivals { is_placed(arrival, done, source, target) }
+      }
+    }
+
     kind = copied.marker.kind
     if carried(copied.marker.span, copied.anchor, source.length, target.length) is some(span) {
       arrivals.push(Marker { kind, span, covers: covers_at(target, Marker { kind, span }) })
@@ -57,7 +128,16 @@ pub fn paste(copies: [Copied], source: Episode, target: Episode) -> Pasted {
 
   var episode = copy target
   episode.keep_only(marker => not arrivals.any(arrival => displaces(arrival, marker)))
-  for arrival in arrivals {
+  spec kept = episode.markers
+  prove every marker in kept {
+    marker.kind != :recap or not is_a_copy(marker, copies, source, target)
+  }
+
+  for at, arrival in arrivals {
+    invariant every marker in episode.markers { kept.has(marker) or arrivals.has(marker) }
+    invariant every marker in kept { episode.markers.has(marker) }
+    invariant every marker in arrivals[..at] { episode.markers.has(marker) }
+
     if not episode.markers.has(arrival) { episode.add(arrival) }
   }
 
@@ -70,6 +150,9 @@ fn displaces(arrival: Marker, marker: Marker) -> Bool {
 
 // If any of the replaced recaps hadn't said what it covers, the new one can't say either.
 fn covers_at(target: Episode, arrival: Marker) -> List<Int> {
+  claim every number in result { 1 <= number < target.number }
+  claim asks_as_much(Marker { ..arrival, covers: result }, target)
+
   replaced = target.markers.filter(marker => displaces(arrival, marker))
   if replaced.any(marker => marker.covers.is_empty()) { return [] }
   Set.of(replaced.flat_map(marker => copy marker.covers)).keys().sorted()

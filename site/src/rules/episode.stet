@@ -59,6 +59,14 @@ pub fn Episode.set_length(edit self, length: Length) -> Bool {
   true
 }
 
+// The two differ in nothing but their markers.
+pub spec fn Episode.is_same_footage(self, other: Episode) -> Bool {
+  @number == other.number
+    and @title == other.title
+    and @length == other.length
+    and @scenes == other.scenes
+}
+
 pub fn Episode.whole(self) -> Span { Span { start: 0, end: @length } }
 
 // Returns false, and changes nothing, if the marker doesn't fit.
