@@ -2,7 +2,7 @@
 import ./episode { Episode, Marker, Scene }
 import ./frames { Frame, Span }
 import ./offers
-import ./skips
+import ./skips { is_story, is_whole_run, may_skip }
 
 // A button that shows for less than this is gone before anyone can find the remote.
 pub const shortest_useful_skip = frames.seconds(5)
@@ -34,8 +34,54 @@ pub table Problem              | severity: Severity {
 // `span` has the frames that the problem is about.
 pub data Finding { problem: Problem, span: Span }
 
+pub spec fn is_logged_story(episode: Episode, frame: Int) -> Bool {
+  any scene in episode.scenes {
+    scene.kind == :story and scene.span.start <= frame < scene.span.end
+  }
+}
+
+// What the finding says is so. A fix relies on this, since it goes by the finding alone.
+pub spec fn is_true_of(episode: Episode, finding: Finding) -> Bool {
+  Span { start, end } = finding.span
+  match finding.problem {
+    :lost_story(scene) => episode.scenes.has(scene)
+      and scene.kind == :story
+      and scene.span.start <= start
+      and end <= scene.span.end
+      and every frame in start..end { may_skip(episode, frame) }
+    :too_short => is_whole_run(episode, finding.span) and end - start < shortest_useful_skip
+    :two_buttons | :short_of_the_end | :lands_early(_) => is_idle_gap(episode, finding.span)
+    :buried(index) => index < episode.markers.size
+      and episode.markers[index].kind != :story
+      and episode.markers[index].span == finding.span
+      and every frame in start..end { not may_skip(episode, frame) }
+    :covers_nothing(index) => episode.markers.get(index)
+      == Marker { kind: :recap, span: finding.span, covers: [] }
+    :story_kept(index) => index < episode.markers.size
+      and every frame in start..end { is_story(episode, frame) }
+  }
+}
+
+// None of these frames is skipped, though none is story, by the markers or by the log.
+pub spec fn is_idle_gap(episode: Episode, gap: Span) -> Bool {
+  gap.end <= episode.length and every frame in gap.start..gap.end {
+    not may_skip(episode, frame)
+      and not is_story(episode, frame)
+      and not is_logged_story(episode, frame)
+  }
+}
+
+spec fn has_every_loss(found: [Finding], episode: Episode) -> Bool {
+  every scene in episode.scenes {
+    every skip in skips.skips_of(episode) { is_reported(found, scene, skip) }
+  }
+}
+
 // The worst come first, and those of one severity are in the order that they play.
 pub fn findings(episode: Episode) -> List<Finding> {
+  claim has_every_loss(result, episode)
+  claim every finding in result { is_true_of(episode, finding) }
+
   var found = lost_story(episode) + useless_buttons(episode) + notes(episode)
   found.sort_by(finding => (Int(finding.problem.severity), finding.span.start))
   found
@@ -43,14 +89,15 @@ pub fn findings(episode: Episode) -> List<Finding> {
 
 // The findings that viewers would suffer from, which leaves out the notes.
 pub fn problems(episode: Episode) -> List<Finding> {
+  claim has_every_loss(result, episode)
+
   findings(episode).filter(finding => finding.problem.severity != :note)
 }
 
 // Marked story is never skipped. This finds story that's in the log, but that nobody has marked.
 pub fn lost_story(episode: Episode) -> List<Finding> {
-  claim every scene in episode.scenes {
-    every skip in skips.skips_of(episode) { is_reported(result, scene, skip) }
-  }
+  claim has_every_loss(result, episode)
+  claim every finding in result { is_true_of(episode, finding) }
 
   all_skips = skips.skips_of(episode)
   var found = List<Finding>()
@@ -75,9 +122,11 @@ fn lost_from(scene: Scene, all_skips: [Span]) -> List<Finding> {
 // If this skip takes any frames from this story scene, a finding has exactly those.
 spec fn is_reported(found: [Finding], scene: Scene, skip: Span) -> Bool {
   (start, end) = (max(scene.span.start, skip.start), min(scene.span.end, skip.end))
-  scene.kind != :story
-    or start >= end
-    or any finding in found { finding.span.start == start and finding.span.end == end }
+  scene.kind != :story or start >= end or any finding in found {
+    finding.problem == :lost_story(scene)
+      and finding.span.start == start
+      and finding.span.end == end
+  }
 }
 
 // The scenes of a log that was written by hand may overlap, and their frames count only once.
@@ -92,6 +141,8 @@ pub fn lost_frames(episode: Episode) -> Int {
 }
 
 fn useless_buttons(episode: Episode) -> List<Finding> {
+  claim every finding in result { is_true_of(episode, finding) }
+
   all_skips = skips.skips_of(episode)
   var found = List<Finding>()
   for index, skip in all_skips {
@@ -127,6 +178,8 @@ fn has_story(episode: Episode, span: Span) -> Bool {
 }
 
 fn notes(episode: Episode) -> List<Finding> {
+  claim every finding in result { is_true_of(episode, finding) }
+
   all_skips = skips.skips_of(episode)
   var found = List<Finding>()
   for index, marker in episode.markers {

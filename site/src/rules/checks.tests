@@ -1,5 +1,5 @@
 import ./episode { Kind }
-import ./helpers { Sketch, episode_with, marker, sketched }
+import ./helpers { Sketch, episode_with, marker, painted_runs, sketched }
 
 fn scene(kind: Kind, start: Int, end: Int) -> Scene {
   Scene { kind, span: Span { start, end }, name: "A scene" }
@@ -81,13 +81,71 @@ test "a marker under story, and a recap of nothing, are noted" {
     == [marker(:story, 0, 300), marker(:recap, 400, 600, covers: [1, 2])]
 }
 
+fn is_logged_as_story(episode: Episode, frame: Int) -> Bool {
+  episode.scenes.any(each => each.kind == :story and each.span.has(frame))
+}
+
+// Counts the frames from `from` for which nothing stops it, up to the end of the episode.
+fn frames_until(episode: Episode, from: Int, stops: fn(Int) -> Bool) -> Int {
+  var frame = from
+  while frame < episode.length and not stops(frame) { frame += 1 }
+  frame - from
+}
+
+// The README's rule for a useless button, a frame at a time.
+fn useless_by_hand(episode: Episode) -> List<Finding> {
+  runs = painted_runs(episode)
+  var found = List<Finding>()
+  for run in runs {
+    if run.end - run.start < 120 { found.push(finding(:too_short, run.start, run.end)) }
+    gap = frames_until(episode, run.end, frame => runs.any(other => other.start == frame))
+    idle = frames_until(episode, run.end, frame => {
+      is_logged_as_story(episode, frame)
+        or episode.markers.any(each => each.kind == :story and each.span.has(frame))
+    })
+
+    if 0 < gap < 72 and idle >= gap {
+      problem: Problem = if run.end + gap == episode.length {
+        :short_of_the_end
+      } else {
+        :two_buttons
+      }
+
+      found.push(finding(problem, run.end, run.end + gap))
+    } else if episode.scenes.first_where(each => each.span.has(run.end)) is some(landing) {
+      left = min(gap, landing.span.end - run.end)
+      if landing.span.start < run.end and 48 < left <= idle {
+        found.push(finding(:lands_early(landing), run.end, run.end + left))
+      }
+    }
+  }
+
+  found
+}
+
+// Many markers would bury one another, and leave no gaps to look at.
+type Few = List<Sketch> where it.size <= 4
+
+test "the checks find what a walk through the frames finds" (sketches: Few, logged: Few) {
+  episode = sketched(sketches, scale: 24, logged: logged)
+  expect problems(episode).filter(each => each.problem.severity == :useless)
+    == useless_by_hand(episode)
+
+  var lost = 0
+  for run in painted_runs(episode) {
+    for frame in run.start..run.end {
+      if is_logged_as_story(episode, frame) { lost += 1 }
+    }
+  }
+
+  expect lost_frames(episode) == lost
+}
+
 test "a fix ends its finding, and never loses more story" (
   sketches: List<Sketch>,
   logged: List<Sketch>,
 ) {
-  scenes = sketched(logged, scale: 30).markers
-    .map(each => scene(each.kind, each.span.start, each.span.end))
-  episode = episode_with(sketched(sketches, scale: 30).markers, length: 360, scenes: scenes)
+  episode = sketched(sketches, scale: 30, logged: logged)
   for found in findings(episode) {
     var after = copy episode
     apply(edit after, fix_for(episode, found) else continue)

@@ -28,8 +28,14 @@ pub data Sketch {
   covers_second: Bool,
 }
 
-// The third episode of a season, twelve times `scale` frames long.
-pub fn sketched(sketches: [Sketch], scale: Int = 1) -> Episode {
+// The third episode of a season, twelve times `scale` frames long. `logged` is its scene log.
+pub fn sketched(sketches: [Sketch], scale: Int = 1, logged: [Sketch] = []) -> Episode {
+  scenes = markers_of(logged, scale)
+    .map(each => Scene { kind: each.kind, span: each.span, name: "A scene" })
+  episode_with(markers_of(sketches, scale), length: 12 * scale, scenes: scenes)
+}
+
+fn markers_of(sketches: [Sketch], scale: Int) -> List<Marker> {
   var markers = List<Marker>()
   for sketch in sketches {
     var covers = List<Int>()
@@ -39,5 +45,22 @@ pub fn sketched(sketches: [Sketch], scale: Int = 1) -> Episode {
     markers.push(marker(sketch.kind, first * scale, (last + 1) * scale, covers: covers))
   }
 
-  episode_with(markers, length: 12 * scale)
+  markers
+}
+
+// A slow model of the skips, which paints each frame with each marker, and story last.
+pub fn painted_runs(episode: Episode) -> List<Span> {
+  var painted = List.filled(episode.length, false)
+  for each in episode.markers.sorted_by(each => each.kind == :story) {
+    painted[each.span.start..each.span.end].fill(each.kind != :story)
+  }
+
+  var runs = List<Span>()
+  for frame, is_painted in painted {
+    if not is_painted { continue }
+    start = if frame > 0 and painted[frame - 1] { runs.pop()?.start else frame } else { frame }
+    runs.push(Span { start, end: frame + 1 })
+  }
+
+  runs
 }
