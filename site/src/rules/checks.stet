@@ -226,10 +226,16 @@ fn only_marker_in(episode: Episode, skip: Span) -> Size? {
   episode.markers.find_where(marker => marker.span == skip)
 }
 
+// Titles or credits that took in a logged recap would skip it whatever the viewer had seen. So only
+// a recap is stretched over one, unless the skip is about to join a recap anyway.
 fn stretch_over(episode: Episode, gap: Span) -> Fix? {
-  index = try episode.markers.find_where(
-    marker => marker.kind.is_skippable and marker.span.end == gap.start
-  )
+  needs_a_recap = episode.scenes.any(scene => scene.kind == :recap and scene.span.overlaps(gap))
+    and not episode.markers.any(marker => marker.kind == :recap and marker.span.start == gap.end)
+  index = try episode.markers.find_where(marker => {
+    marker.span.end == gap.start
+      and if needs_a_recap { marker.kind == :recap } else { marker.kind.is_skippable }
+  })
+
   marker = episode.markers[index]
   :replace(index, Marker { ..marker, span: Span { start: marker.span.start, end: gap.end } })
 }

@@ -73,6 +73,24 @@ test "a skip may land two seconds before the titles end, and no more" {
   expect mended(episode).markers == [marker(:titles, 0, 300)]
 }
 
+test "titles that run a frame into a logged recap aren't extended over it" {
+  scenes = [scene(:titles, 0, 300), scene(:recap, 300, 600)]
+  episode = episode_with([marker(:titles, 0, 301)], scenes: scenes)
+  expect findings(episode) == [finding(:lands_early(scenes[1]), 301, 600)]
+  expect fix_for(episode, findings(episode)[0]) is none
+
+  // A recap can be, since it's only skipped for those who have seen what it covers.
+  both = [marker(:titles, 0, 301), marker(:recap, 300, 301, covers: [1])]
+  expect mended(episode_with(both, scenes: scenes)).markers
+    == [both[0], marker(:recap, 300, 600, covers: [1])]
+}
+
+test "a gap at the start of a marked recap is closed, which makes one skip with it" {
+  scenes = [scene(:titles, 0, 300), scene(:recap, 300, 600)]
+  apart = [marker(:titles, 0, 300), marker(:recap, 310, 600, covers: [1])]
+  expect mended(episode_with(apart, scenes: scenes)).markers == [marker(:titles, 0, 310), apart[1]]
+}
+
 test "a marker under story, and a recap of nothing, are noted" {
   episode =
     episode_with([marker(:story, 0, 300), marker(:titles, 0, 200), marker(:recap, 400, 600)])
