@@ -1,7 +1,6 @@
-// Looks over an episode for lost story and useless buttons, and mends what it finds.
+// Looks over an episode for lost story and useless buttons.
 import ./episode { Episode, Marker, Scene }
 import ./frames { Frame, Span }
-import ./offers
 import ./skips { is_story, is_whole_run, may_skip }
 
 // A button that shows for less than this is gone before anyone can find the remote.
@@ -201,49 +200,4 @@ fn notes(episode: Episode) -> List<Finding> {
   }
 
   found
-}
-
-// One edit that mends a finding.
-pub type Fix = add(Marker) | replace(Size, Marker) | remove(Size)
-
-pub fn fix_for(episode: Episode, finding: Finding) -> Fix? {
-  match finding.problem {
-    :lost_story(scene) => :add(Marker { kind: :story, span: scene.span })
-    :too_short => :remove(try only_marker_in(episode, finding.span))
-    :two_buttons | :short_of_the_end | :lands_early(_) => stretch_over(episode, finding.span)
-    :buried(index) => :remove(index)
-    :covers_nothing(index) if episode.number > 1 => {
-      covers = List.filled_by(episode.number - 1, i => i + 1)
-      :replace(index, Marker { ..episode.markers[index], covers })
-    }
-    :covers_nothing(_) | :story_kept(_) => none
-  }
-}
-
-// A marker that reaches outside this skip is doing a job elsewhere, so it isn't one to remove.
-fn only_marker_in(episode: Episode, skip: Span) -> Size? {
-  if offers.markers_in(episode, skip).size != 1 { return none }
-  episode.markers.find_where(marker => marker.span == skip)
-}
-
-// Titles or credits that took in a logged recap would skip it whatever the viewer had seen. So only
-// a recap is stretched over one, unless the skip is about to join a recap anyway.
-fn stretch_over(episode: Episode, gap: Span) -> Fix? {
-  needs_a_recap = episode.scenes.any(scene => scene.kind == :recap and scene.span.overlaps(gap))
-    and not episode.markers.any(marker => marker.kind == :recap and marker.span.start == gap.end)
-  index = try episode.markers.find_where(marker => {
-    marker.span.end == gap.start
-      and if needs_a_recap { marker.kind == :recap } else { marker.kind.is_skippable }
-  })
-
-  marker = episode.markers[index]
-  :replace(index, Marker { ..marker, span: Span { start: marker.span.start, end: gap.end } })
-}
-
-pub fn apply(edit episode: Episode, fix: Fix) {
-  match fix {
-    :add(marker) => episode.add(marker)
-    :replace(index, marker) => episode.replace(index, marker)
-    :remove(index) => episode.remove(index)
-  }
 }

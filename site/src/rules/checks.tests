@@ -1,4 +1,5 @@
 import ./episode { Kind }
+import ./fixes { applied, fix_for }
 import ./helpers { Sketch, episode_with, marker, painted_runs, sketched }
 
 fn scene(kind: Kind, start: Int, end: Int) -> Scene {
@@ -14,10 +15,8 @@ fn finding(problem: Problem, start: Int, end: Int) -> Finding {
   Finding { problem, span: Span { start, end } }
 }
 
-fn mended(take episode: Episode) -> Episode {
-  first = findings(episode)[0]
-  apply(edit episode, fix_for(episode, first) else panic("it has no fix"))
-  episode
+fn mended(episode: Episode) -> Episode {
+  applied(episode, fix_for(episode, findings(episode)[0]) else panic("it has no fix"))
 }
 
 test "logged story under a skip is lost, until it's marked" {
@@ -89,6 +88,11 @@ test "a gap at the start of a marked recap is closed, which makes one skip with 
   scenes = [scene(:titles, 0, 300), scene(:recap, 300, 600)]
   apart = [marker(:titles, 0, 300), marker(:recap, 310, 600, covers: [1])]
   expect mended(episode_with(apart, scenes: scenes)).markers == [marker(:titles, 0, 310), apart[1]]
+
+  // Story keeps this recap out of the skip, so the titles would take in the logged one alone.
+  buried = [marker(:titles, 0, 301), marker(:recap, 600, 700), marker(:story, 600, 700)]
+  episode = episode_with(buried, scenes: scenes)
+  expect fix_for(episode, finding(:lands_early(scenes[1]), 301, 600)) is none
 }
 
 test "a marker under story, and a recap of nothing, are noted" {
@@ -165,8 +169,7 @@ test "a fix ends its finding, and never loses more story" (
 ) {
   episode = sketched(sketches, scale: 30, logged: logged)
   for found in findings(episode) {
-    var after = copy episode
-    apply(edit after, fix_for(episode, found) else continue)
+    after = applied(episode, fix_for(episode, found) else continue)
     expect lost_frames(after) <= lost_frames(episode)
     expect findings(after).count(other => other == found) == 0
       or after.markers.size < episode.markers.size

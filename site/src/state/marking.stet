@@ -1,6 +1,6 @@
 // The marker that's selected, and the edits to the episode that's showing.
-import ../rules/checks
 import ../rules/episode { Kind, Marker }
+import ../rules/fixes
 import ../rules/frames { Frame }
 import ../rules/trimming { Edge }
 import ./document
@@ -73,10 +73,8 @@ pub fn delete() {
 }
 
 // The marker that the fix made or changed is selected, ready to be adjusted.
-pub fn mend(fix: checks.Fix) {
-  var episode = copy preview.episode
-  checks.apply(edit episode, fix)
-  document.put(episode)
+pub fn mend(fix: fixes.Fix) {
+  document.put(fixes.applied(preview.episode, fix))
   if fix is :add(marker) | :replace(_, marker) { select(marker) }
 }
 

@@ -2,6 +2,7 @@
 import icons { Icon }
 import ../rules/checks { Finding }
 import ../rules/episode { Episode }
+import ../rules/fixes
 import ../rules/timecode
 import ../state/document
 import ../state/marking
@@ -64,7 +65,7 @@ view Row(episode: Episode, finding: Finding) {
     </p>
     if @is_here {
       <p class="explanation">{explain(episode, finding)}</p>
-      if checks.fix_for(episode, finding) is some(fix) {
+      if fixes.fix_for(episode, finding) is some(fix) {
         // The second half of a double click would land on the next finding's button.
         <button class="small mend" on.click={if event.click_count < 2 { marking.mend(fix) }}>
           {remedy(finding)}
