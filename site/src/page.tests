@@ -1,5 +1,15 @@
 // Steps and readings that the page's tests share.
-import test_tabs { BrowserTab, css }
+import json
+import test_tabs { BrowserTab, css, open_blank_tab }
+import ./rules/season { Season }
+
+// Opens the page as if this season had been saved by an earlier visit.
+pub fn open_season(season: Season) -> BrowserTab {
+  tab = open_blank_tab()
+  tab.store(:local, "season", json.encode(season))
+  tab.visit("/")
+  tab
+}
 
 pub fn position(tab: BrowserTab) -> Text { tab.texts(css(".position b"))[0] }
 

@@ -1,5 +1,9 @@
-import test_tabs { BrowserTab, becomes_true, css, open_tab }
-import ../page { open_episode }
+import test_tabs { BrowserTab, becomes_true, css, open_tab, wait }
+import ../page { current_episode, open_episode, open_season, position }
+import ../rules/episode { Marker }
+import ../rules/helpers { episode_with, marker }
+import ../rules/season { Season }
+import ../rules/timecode
 
 with test_tabs
 
@@ -41,4 +45,62 @@ test "a file that can't be played is refused" {
   tab = add_with_video("These are only words.".bytes)
   expect becomes_true(20s, () => tab.is_visible("This browser can't play “cut.wav”."))
   expect tab.value("Length") == ""
+}
+
+// Two episodes, with videos of 60 and 50 seconds. The first has these markers, and is showing.
+fn watch_with(markers: [Marker]) -> BrowserTab {
+  var season = Season("Show", "One", 1440)
+  season.add_episode("Two", 1200)
+  season.put(episode_with(markers, number: 1, length: 1440))
+  tab = open_season(season)
+  for (number, seconds) in [(2, 50), (1, 60)] {
+    name = "{number}.wav"
+    open_episode(tab, number)
+    tab.add_file(name, "audio/wav", recording(seconds))
+    tab.click("Edit the episode")
+    tab.type(css(".chooser input[type=file]"), name)
+    expect becomes_true(20s, () => tab.is_visible("Using “{name}”."))
+    tab.click("Save")
+  }
+
+  tab.set_frame_rate(4)
+  tab
+}
+
+// What the video on the viewer's screen said when it was last steered.
+fn video(tab: BrowserTab, property: Str) -> Int? {
+  tab.attribute(css(".screen video"), "data-{property}")?.to_int()
+}
+
+fn playhead(tab: BrowserTab) -> Int { timecode.read(position(tab)) else panic("no timecode") }
+
+// The page's clock is simulated and the video's is real, so the two are always pulling apart.
+fn is_in_step(tab: BrowserTab, speed: Int = 1) -> Bool {
+  video(tab, "speed") == speed
+    and video(tab, "frame") is some(frame)
+    and (frame - playhead(tab)).abs() <= 10 * speed
+}
+
+test "a paused video shows the very frame at the playhead" {
+  tab = watch_with([marker(:titles, 0, 241)])
+  tab.click("Skip intro")
+  expect (video(tab, "frame"), video(tab, "speed")) == (241, 0)
+  tab.click("Back one frame")
+  expect video(tab, "frame") == 240
+}
+
+test "a video keeps in step through a skip, and the next episode's takes over" {
+  tab = watch_with([marker(:titles, 48, 720), marker(:credits, 1200, 1440)])
+  tab.click("3rd+")
+  tab.click("Play")
+  expect becomes_true(3s, () => playhead(tab) >= 720)
+  expect becomes_true(10s, () => is_in_step(tab))
+  expect video(tab, "seconds") == 60
+  expect becomes_true(30s, () => current_episode(tab) == "Two")
+  expect becomes_true(10s, () => is_in_step(tab) and video(tab, "seconds") == 50)
+  tab.click("4×")
+  wait(2s)
+  expect becomes_true(5s, () => is_in_step(tab, speed: 4))
+  tab.click("Pause")
+  expect (video(tab, "frame"), video(tab, "speed")) == (playhead(tab), 0)
 }

@@ -20,13 +20,14 @@ pub view Reel(file: File, frame: Frame, speed: Int) {
     if speed == 0 {
       video.pause()
       video.current_time = time
-      return
+      return report(video)
     }
 
     video.muted = speed != 1
     video.playback_rate = speed
     has_strayed = (video.current_time - time).abs() > allowed_drift * F64(speed)
     if has_strayed and not video.seeking { video.current_time = time }
+    report(video)
 
     // A pause or a seek interrupts this, and the next frame tries again.
     if video.paused and not video.ended {
@@ -35,4 +36,12 @@ pub view Reel(file: File, frame: Frame, speed: Int) {
   }
 
   <video file={file} playsinline aria-hidden="true" on.mount={@player = element}></video>
+}
+
+// A test can't read a video's properties, so this copies the video's own answers to attributes.
+fn report(video: HTMLVideoElement) {
+  frame = (video.current_time * F64(frames.per_second)).floor()
+  video.set_attribute("data-frame", frame.to_fixed(0))
+  video.set_attribute("data-speed", if video.paused { "0" } else { video.playback_rate.to_fixed(0) })
+  video.set_attribute("data-seconds", video.duration.to_fixed(0))
 }
