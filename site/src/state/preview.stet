@@ -24,6 +24,9 @@ pub var persona = Persona.newcomer
 pub var is_playing = false
 pub var speed = 1
 
+// Counts the moves that weren't made by playing, which a video has to take however short they are.
+pub var jumps = 0
+
 // What the player has just done by itself, which it says for a few seconds.
 pub var notice: Text? = none
 
@@ -55,6 +58,7 @@ fn arriving_at(number: Int, persona: Persona, autoplays: Bool) -> Viewer {
 
 pub fn open(number: Int) {
   @wanted = Sitting { number, viewer: arriving_at(number, @persona, @viewer.autoplays) }
+  @jumps += 1
   @notice = none
 }
 
@@ -73,6 +77,7 @@ pub fn leave_and_resume() {
   left = copy @number
   @wanted = @sitting
   @wanted.resume(document.season)
+  @jumps += 1
   announce(
     if @number == left {
       "Back the next day, at {timecode.clock(@frame)}"
@@ -85,6 +90,7 @@ pub fn leave_and_resume() {
 pub fn seek(frame: Int) {
   @wanted = @sitting
   @wanted.seek(frame.clamp(0, @episode.length))
+  @jumps += 1
   @notice = none
 }
 
@@ -110,6 +116,7 @@ pub fn toggle_playing() {
 pub fn press_button() {
   @wanted = @sitting
   @wanted.press(document.season)
+  @jumps += 1
   @notice = none
 }
 
@@ -141,7 +148,9 @@ task play {
 
 fn play_on(count: Frame) {
   @wanted = @sitting
-  match @wanted.play(document.season, count) {
+  outcome = @wanted.play(document.season, count)
+  if outcome != :played { @jumps += 1 }
+  match outcome {
     :played => {}
     :skipped(span) =>
       announce("Skipped {offers.contents(@episode, span)}, {timecode.duration(span.length())}")

@@ -82,6 +82,7 @@ fn is_in_step(tab: BrowserTab, speed: Int = 1) -> Bool {
 }
 
 test "a paused video shows the very frame at the playhead" {
+  set_time_limit(2m)
   tab = watch_with([marker(:titles, 0, 241)])
   tab.click("Skip intro")
   expect (video(tab, "frame"), video(tab, "speed")) == (241, 0)
@@ -90,12 +91,13 @@ test "a paused video shows the very frame at the playhead" {
 }
 
 test "a video keeps in step through a skip, and the next episode's takes over" {
+  set_time_limit(2m)
   tab = watch_with([marker(:titles, 48, 720), marker(:credits, 1200, 1440)])
   tab.click("3rd+")
   tab.click("Play")
   expect becomes_true(3s, () => playhead(tab) >= 720)
-  expect becomes_true(10s, () => is_in_step(tab))
-  expect video(tab, "seconds") == 60
+  expect is_in_step(tab)
+  expect becomes_true(15s, () => is_in_step(tab) and video(tab, "seconds") == 60)
   expect becomes_true(30s, () => current_episode(tab) == "Two")
   expect becomes_true(10s, () => is_in_step(tab) and video(tab, "seconds") == 50)
   tab.click("4×")
@@ -103,4 +105,36 @@ test "a video keeps in step through a skip, and the next episode's takes over" {
   expect becomes_true(5s, () => is_in_step(tab, speed: 4))
   tab.click("Pause")
   expect (video(tab, "frame"), video(tab, "speed")) == (playhead(tab), 0)
+}
+
+test "a playing video takes even a skip that's shorter than it may stray" {
+  set_time_limit(2m)
+  tab = watch_with([marker(:titles, 0, 150)])
+  tab.click("16×")
+  tab.set_frame_rate(1)
+  tab.click("Play")
+  tab.click("Skip intro")
+  expect (playhead(tab), video(tab, "frame")) == (150, 150)
+}
+
+test "a playing video takes an automatic skip of a few frames" {
+  set_time_limit(2m)
+  tab = watch_with([marker(:titles, 0, 4)])
+  tab.click("3rd+")
+  tab.click("16×")
+  tab.click("Play")
+  expect becomes_true(2s, () => playhead(tab) == 4)
+  expect video(tab, "frame") == 4
+}
+
+test "a video doesn't run on by itself while the tab is hidden" {
+  set_time_limit(2m)
+  tab = watch_with([marker(:titles, 480, 720)])
+  tab.click("Play")
+  expect becomes_true(10s, () => is_in_step(tab))
+  tab.hide()
+  wait(2s)
+  expect video(tab, "speed") == 0
+  tab.show()
+  expect becomes_true(10s, () => is_in_step(tab))
 }

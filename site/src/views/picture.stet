@@ -15,10 +15,10 @@ const crew = [
   ("Music", "The Skerry Quartet"), ("Edited by", "June Takahashi"),
 ]
 
-// `speed` is how fast the frames are going by, which only a video needs to know.
-pub view Picture(episode: Episode, frame: Frame, speed: Int = 0) {
+// Only a video needs `speed` and `jumps`, which say how the frames are going by.
+pub view Picture(episode: Episode, frame: Frame, speed: Int = 0, jumps: Int = 0) {
   if videos.of(episode) is some(file) {
-    <Reel file={file} frame={frame} speed={speed} key={file}/>
+    <Reel file={file} frame={frame} speed={speed} jumps={jumps} key={file}/>
   } else {
     <Sketch episode={episode} frame={frame}/>
   }

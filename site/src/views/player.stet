@@ -26,6 +26,7 @@ view Screen() {
       episode={preview.episode}
       frame={preview.frame}
       speed={if preview.is_playing { preview.speed } else { 0 }}
+      jumps={preview.jumps}
     />
     if preview.episode.scenes.is_empty() and videos.of(preview.episode) is none {
       <button class="attach small" on.click={dialogs.open(:edit_episode)}>

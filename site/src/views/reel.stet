@@ -6,17 +6,23 @@ import ../rules/frames { Frame }
 // While it plays, it may stray by this many seconds, since seeking on every frame would stutter.
 const allowed_drift = 0.4
 
-// A `speed` of 0 shows a still.
-pub view Reel(file: File, frame: Frame, speed: Int) {
+// The clock has stopped if no frame comes for this long, as in a hidden tab.
+const longest_wait = 400ms
+
+// A `speed` of 0 shows a still. `jumps` goes up whenever the frame moves other than by playing.
+pub view Reel(file: File, frame: Frame, speed: Int, jumps: Int) {
   var player: HTMLVideoElement? = none
+  var jumps_taken: Int? = none
 
   task keep_in_step {
-    restart on frame, speed, @player
+    restart on frame, speed, jumps, @player
 
     video = @player else return
 
     // The middle of the frame is safe from rounding into the one before.
     time = (F64(frame) + 0.5) / F64(frames.per_second)
+    has_jumped = @jumps_taken != jumps
+    @jumps_taken = jumps
     if speed == 0 {
       video.pause()
       video.current_time = time
@@ -26,13 +32,18 @@ pub view Reel(file: File, frame: Frame, speed: Int) {
     video.muted = speed != 1
     video.playback_rate = speed
     has_strayed = (video.current_time - time).abs() > allowed_drift * F64(speed)
-    if has_strayed and not video.seeking { video.current_time = time }
+    if has_jumped or (has_strayed and not video.seeking) { video.current_time = time }
     report(video)
 
     // A pause or a seek interrupts this, and the next frame tries again.
     if video.paused and not video.ended {
       await video.play() catch _ {}
     }
+
+    // Left alone, it would play on through every skip.
+    await sleep(longest_wait)
+    video.pause()
+    report(video)
   }
 
   <video file={file} playsinline aria-hidden="true" on.mount={@player = element}></video>
