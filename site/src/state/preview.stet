@@ -133,6 +133,10 @@ action announce(text: Text) {
 task play {
   run while @is_playing
 
+  // These may pass a recap that hasn't been seen, or change who is watching, so they take a person.
+  claim Sitting.press never called and Sitting.seek never called and Sitting.resume never called
+  claim open never called and Viewer.set_seen never called
+
   var last_time = await Window.next_frame(), owed = 0.0
   loop {
     now = await Window.next_frame()
