@@ -2,6 +2,7 @@
 import json
 import test_tabs { BrowserTab, css, open_blank_tab }
 import ./rules/season { Season }
+import ./rules/timecode
 
 // Opens the page as if this season had been saved by an earlier visit.
 pub fn open_season(season: Season) -> BrowserTab {
@@ -12,6 +13,9 @@ pub fn open_season(season: Season) -> BrowserTab {
 }
 
 pub fn position(tab: BrowserTab) -> Text { tab.texts(css(".position b"))[0] }
+
+// The same, as a number of frames.
+pub fn playhead(tab: BrowserTab) -> Int { timecode.read(position(tab)) else panic("no timecode") }
 
 // What the viewer is being offered on their screen.
 pub fn offered(tab: BrowserTab) -> List<Text> { tab.texts(css(".offer > *")) }

@@ -1,9 +1,8 @@
 import test_tabs { BrowserTab, becomes_true, css, open_tab, wait }
-import ../page { current_episode, open_episode, open_season, position }
+import ../page { current_episode, open_episode, open_season, playhead }
 import ../rules/episode { Marker }
 import ../rules/helpers { episode_with, marker }
 import ../rules/season { Season }
-import ../rules/timecode
 
 with test_tabs
 
@@ -71,8 +70,6 @@ fn watch_with(markers: [Marker]) -> BrowserTab {
 fn video(tab: BrowserTab, property: Str) -> Int? {
   tab.attribute(css(".screen video"), "data-{property}")?.to_int()
 }
-
-fn playhead(tab: BrowserTab) -> Int { timecode.read(position(tab)) else panic("no timecode") }
 
 // The page's clock is simulated and the video's is real, so the two are always pulling apart.
 fn is_in_step(tab: BrowserTab, speed: Int = 1) -> Bool {
