@@ -135,7 +135,7 @@ task play {
 
   // These may pass a recap that hasn't been seen, or change who is watching, so they take a person.
   claim Sitting.press never called and Sitting.seek never called and Sitting.resume never called
-  claim open never called and Viewer.set_seen never called
+  claim open never called and set_viewer never called
 
   var last_time = await Window.next_frame(), owed = 0.0
   loop {
