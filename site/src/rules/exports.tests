@@ -1,4 +1,4 @@
-import ./helpers { Sketch, episode_with, marker, sketched }
+import ./helpers { Sketch, episode_with, marker, painted_runs, sketched }
 
 fn example() -> Season {
   var season = Season("Show", "One", 1000)
@@ -68,6 +68,48 @@ test "a WebVTT cue is rounded inward" {
   expect as_web_vtt(example().episode(2), false)
     == "WEBVTT\n\n00:00:00.042 --> 00:00:04.083\nSkip recap &amp; intro\n"
   expect cue_time(3_723_004) == "01:02:03.004"
+}
+
+fn milliseconds_in(time: Str) -> Int {
+  parts = time.replace(".", ":").split(':').list().filter_map(part => part.parse_digits(10))
+  expect time.size == "00:00:00.000".size and parts.size == 4
+  ((parts[0] * 60 + parts[1]) * 60 + parts[2]) * 1000 + parts[3]
+}
+
+// The largest scale makes an episode of over an hour, whose frames fall between milliseconds.
+test "the WebVTT has a cue for each skip, which is within a millisecond inside it" (
+  sketches: List<Sketch>,
+  has_next: Bool,
+) {
+  episode = sketched(sketches, scale: each(1, 7501))
+  cues = as_web_vtt(episode, has_next).split_text("\n\n").list()[1..].map(cue => cue.lines())
+  runs = painted_runs(episode)
+  expect cues.size == runs.size
+  for i, run in runs {
+    (from, some(to)) = cues[i][0].cut_text(" --> ") else panic("it has no arrow")
+    expect 0 <= milliseconds_in(from) * 24 - run.start * 1000 < 24
+    expect 0 <= run.end * 1000 - milliseconds_in(to) * 24 < 24
+    expect (cues[i][1] == "Next episode") == (has_next and run.end == episode.length)
+  }
+}
+
+test "the CSV reads back as the markers, whatever the title" (sketches: List<Sketch>, title: Text) {
+  var season = example()
+  season.add_episode("Three", 1000)
+  var episode = sketched(sketches, scale: 7501)
+  episode.title = title
+  season.put(episode)
+  read_back = csv.rows(as_csv(season), ',').filter(row => row[0] == "3").map(row => {
+    expect (timecode.read(row[3]), timecode.read(row[4])) == (row[5].to_int(), row[6].to_int())
+    marker(
+      Kind.from_name(row[2]) else panic("it has no kind"),
+      row[5].to_int() else panic("it has no start"),
+      row[6].to_int() else panic("it has no end"),
+      covers: row[7].words().list().filter_map(word => word.to_int()),
+    )
+  })
+
+  expect read_back == episode.markers.sorted_by(each => each.span.start)
 }
 
 expect file_stem("The Lamplighter: Series 2") == "the-lamplighter-series-2"
