@@ -53,6 +53,9 @@ pub fn Episode.new(number: Int, title: Str, length: Length, scenes: [Scene] = []
 
 // Returns false, and changes nothing, if a marker or a scene would hang over the new end.
 pub fn Episode.set_length(edit self, length: Length) -> Bool {
+  claim @length == if result { length } else { old @length }
+  claim @markers == old @markers and @scenes == old @scenes
+
   if @markers.any(marker => marker.span.end > length) { return false }
   if @scenes.any(scene => scene.span.end > length) { return false }
   @length = length
@@ -81,12 +84,21 @@ pub fn Episode.add(edit self, marker: Marker) -> ignorable Bool {
 
 // Returns false, and changes nothing, if the marker doesn't fit or there's none at `index`.
 pub fn Episode.replace(edit self, index: Size, marker: Marker) -> ignorable Bool {
+  claim result == (index < old @markers.size and marker.fits(@number, @length))
+  claim @markers.size == old @markers.size
+  claim every place, now in @markers {
+    now == if result and place == index { marker } else { (old @markers)[place] }
+  }
+
   if index >= @markers.size or not marker.fits(@number, @length) { return false }
   @markers[index] = marker
   true
 }
 
 pub fn Episode.remove(edit self, index: Size) {
+  spec was = old @markers
+  claim @markers == if index < was.size { was[..index] + was[index + 1..] } else { was }
+
   if index < @markers.size { _ = @markers.remove(index) }
 }
 

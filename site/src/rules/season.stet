@@ -19,6 +19,8 @@ pub fn Season.add_episode(edit self, title: Str, length: Length, scenes: [Scene]
 
 // Only the last can go, so that the numbers in each recap go on meaning the same episodes.
 pub fn Season.remove_last_episode(edit self) {
+  claim @episodes == (old @episodes)[..max(1, old @episodes.size - 1)]
+
   if @episodes.size > 1 { _ = @episodes.pop() }
 }
 
@@ -26,6 +28,7 @@ pub fn Season.has(self, number: Int) -> Bool { 1 <= number <= @episodes.size }
 
 pub fn Season.episode(self, number: Int) -> read Episode {
   require @has(number)
+  claim result.number == number
 
   @episodes[number - 1]
 }
@@ -33,6 +36,10 @@ pub fn Season.episode(self, number: Int) -> read Episode {
 // Puts a changed episode back in its place.
 pub fn Season.put(edit self, episode: Episode) {
   require @has(episode.number)
+  claim @episodes.size == old @episodes.size
+  claim every index, now in @episodes {
+    now == if index + 1 == episode.number { episode } else { (old @episodes)[index] }
+  }
 
   @episodes[episode.number - 1] = episode
 }

@@ -53,6 +53,9 @@ pub view Reel(file: File, frame: Frame, speed: Int, jumps: Int) {
 fn report(video: HTMLVideoElement) {
   frame = (video.current_time * F64(frames.per_second)).floor()
   video.set_attribute("data-frame", frame.to_fixed(0))
-  video.set_attribute("data-speed", if video.paused { "0" } else { video.playback_rate.to_fixed(0) })
+  video.set_attribute(
+    "data-speed",
+    if video.paused { "0" } else { video.playback_rate.to_fixed(0) },
+  )
   video.set_attribute("data-seconds", video.duration.to_fixed(0))
 }
