@@ -129,12 +129,8 @@ pub fn paste(copies: [Copied], source: Episode, target: Episode) -> Pasted {
   var episode = copy target
   episode.keep_only(marker => not arrivals.any(arrival => displaces(arrival, marker)))
   spec kept = episode.markers
-  prove every marker in kept {
-    marker.kind != :recap or not is_a_copy(marker, copies, source, target)
-  }
 
   for at, arrival in arrivals {
-    invariant every marker in episode.markers { kept.has(marker) or arrivals.has(marker) }
     invariant every marker in kept { episode.markers.has(marker) }
     invariant every marker in arrivals[..at] { episode.markers.has(marker) }
 

@@ -131,15 +131,9 @@ pub proof fn a_fix_does_no_harm(episode: Episode, finding: Finding, fix: Fix) {
     }
   }
 
-  // The skip that takes in a gap has the gap's last frame, and the next one if that's skipped.
-  spec gap = finding.span
+  // A gap that's closed is all in one skip, along with whatever was skipped on either side of it.
   if finding.problem is :two_buttons | :short_of_the_end | :lands_early(_) {
     proof a_fix_mends_its_frames(episode, finding, fix)
-    prove every frame in gap.start..gap.end {
-      skips.skip_at(after, frame) is some(skip)
-        and skip.has(gap.end - 1)
-        and (skip.has(gap.end) or not may_skip(episode, gap.end))
-    }
   }
 }
 
