@@ -23,17 +23,29 @@ It opens on a made-up show that has a few mistakes in its markers. Episode 3 los
 These are proved for any markers, however they overlap and in whatever order. The claims are in site/src/rules.
 
 1. **No skip jumps over a frame that's marked as story.** That covers a button, an automatic skip, the countdown to the next episode, and resuming (skips.stet, sitting.stet).
-2. **A recap is skipped automatically only for a viewer who has seen every episode that it covers.** That holds when it touches the titles or lies in the credits too. A recap that names no episodes is never skipped automatically (offers.stet, sitting.stet).
-3. **Skippable ranges that touch or overlap make one skip,** unless story lies between them. It's the same skip from every frame in it, and pressing its button never lands inside another skip of that episode. Every frame that's marked as skippable, and not as story, is in a skip, and no other frame is (skips.stet, sitting.stet).
+2. **A recap is skipped automatically only for a viewer who has seen every episode that it covers.** That holds when it touches the titles or lies in the credits too. A recap that names no episodes is never skipped automatically (offers.stet, sitting.stet). Each persona starts with just the episodes that they should have seen. Playing, pressing and resuming add the episode that the viewer moves on from, and no other (viewer.stet, sitting.stet).
+3. **Skippable ranges that touch or overlap make one skip,** unless story lies between them. It's the same skip from every frame in it, and its button goes to its very end, which is never inside another skip of that episode. Every frame that's marked as skippable, and not as story, is in a skip, and no other frame is (skips.stet, sitting.stet).
 
-It's also proved that:
+Those rules are about the markers as they stand. A recap that's only marked as titles is skipped as titles, and story that nobody has marked can be lost, which is what the checks are for.
 
-- No marker runs past the end of its episode, or covers anything but earlier episodes.
-- The search for lost story finds every part of a logged story scene that's in a skip.
-- Carrying a range to another episode keeps its length and its distance from the chosen end, and fails only if it doesn't fit. Copying never removes a story marker.
-- The skips that are put together for the JSON hold no marked story, and their `has_seen` has every episode that their recaps cover. Writing them out as text is only tested.
+| About | What else is proved | Where the proof stops, and tests take over |
+|-|-|-|
+| Offers (offers.stet) | The offers for the viewer's list and lane are the episode's skips, each once and in order. A skip is automatic, or counts down, exactly when the decisions below say so. The offer for the screen agrees, unless its countdown was called off. | The wording of labels and reasons, apart from which button says "Next episode". |
+| Playing (sitting.stet) | It moves forward, and at any speed never runs past the start of a skip. It takes every automatic skip, and otherwise jumps only from a countdown or the very end. Resuming moves on just from those two, and otherwise never goes forward. | How long the countdown lasts, and how far resuming goes back. |
+| The JSON (exports.stet) | Its text reads back with every episode, every marker, and each skip once and in order. No skip holds marked story, and `has_seen` has every episode that its recaps cover. A player that follows `automatic` jumps for just the viewers that the preview does. | The names of its fields, and the titles. |
+| The WebVTT (exports.stet) | A skip's ends are rounded inward, by under a millisecond. | That each skip gets a cue, and its text. The CSV is only tested too. |
+| Copying (copying.stet) | Each copy keeps its length and its distance from the chosen end, or is reported as not fitting. Nothing else is added. A marker only goes for an overlapping copy of its own kind, and story never does. A copied recap covers all that the recaps that it overlaps did, or else nothing, so that it always asks. | That the overlapped markers do go, and that a copied recap covers no more than they did. |
+| The checks (checks.stet) | Every part of a logged story scene that's in a skip is listed, and nothing else is called lost. | The total of lost frames, and finding the useless buttons and the notes. |
+| The fixes (fixes.stet) | A fix adds, changes or removes one marker, and alters what's skipped only in its finding's frames or lost scene, which it puts right. It keeps every story marker, and loses no more logged story. A recap that's still skipped only comes to count as seen for someone who has seen every earlier episode. A logged recap is only added to a skip that has a recap marker. | That a fix is offered at all. |
+| Edits (episode.stet, season.stet) | No marker runs past the end of its episode, or covers anything but earlier episodes. Replacing or removing a marker, or putting an episode back, leaves the others as they were. | Which marker the page asks to change. |
 
-**Only tested:** that a skip does become automatic when it should, what a viewer's history is, that playing moves forward, the checks for useless buttons, the fixes, the rest of copying, timecodes, the CSV and the WebVTT, and all that the page draws and does. That includes showing one button for each skip, dragging, Undo and saving. That an attached video keeps in step with the preview was only tried by hand.
+The task that plays the preview is proved never to press a button, seek, resume, or call the functions that choose an episode or a viewer (state/preview.stet). That rests on Stet's experimental model of a page.
+
+**Checked at run time:** a saved season or a project file is refused if a marker doesn't fit its episode, or the episodes aren't numbered in order. The `require` lines, such as that an episode exists, are guards wherever they aren't proved.
+
+**Only tested:** timecodes, and all else that the page draws and does, including dragging, Undo and saving. No claim says that the page hands the rules the right viewer and episode, or draws one button for each skip. So state/preview.tests compares the list, the lane, the buttons and the seconds that are played with a slow model.
+
+An attached video is tested in Chromium: paused, through a skip, into the next episode, at speed, and in a hidden tab. Those tests play a silent WAV file and read back the position that the `<video>` reports, so they don't see its picture.
 
 ## What was decided where the brief is silent
 
@@ -43,8 +55,10 @@ It's also proved that:
 - Resuming goes back five seconds and starts a new sitting. It moves on to the next episode only from a countdown or the very end. An episode counts as seen once the viewer moves on from it, and choosing one from the list starts the persona over.
 - Since marked story can't be lost, *lost story* means story that nobody has marked. It's found by comparing the skips with the episode's scene log. The sample has one, and a project file can carry one in `scenes`, but the page can't edit it. Without a log, the page says that the loss is unknown.
 - A button is *useless* if its skip is under five seconds, if it lands under three seconds before another skip or the end with no story between, or if it lands with over two seconds of a logged recap, titles or credits still to go.
-- A copy replaces the markers of its own kind that it overlaps, apart from story. A copied recap doesn't bring the episodes that it covered, since each recap retells different ones.
+- A fix extends titles or credits over a logged recap only if that joins them to a marked recap. Otherwise the recap would be skipped whatever the viewer had seen, so that finding has no one-click fix.
+- A copy replaces the markers of its own kind that it overlaps, apart from story. A copied recap doesn't bring the episodes that it covered, since each recap retells different ones. It keeps those of the recaps that it replaces.
 - In the JSON, a skip without `automatic` is a button for everyone. One that has it and `ends_episode` is a countdown. The CSV has the markers as they were drawn, so a player should use the JSON.
+- An attached video is on the very frame while it's paused, and takes every jump. While it plays, it may stray by 0.4 seconds, times the speed. It stops when the preview does, as in a hidden tab.
 - Only the last episode can be removed, so that the numbers in recaps keep their meaning.
 
 ## The code
