@@ -35,7 +35,7 @@ Those rules are about the markers as they stand. A recap that's only marked as t
 | The JSON (exports.stet) | Its text reads back with every episode, every marker, and each skip once and in order. No skip holds marked story, and `has_seen` has every episode that its recaps cover. A player that follows `automatic` jumps for just the viewers that the preview does. | The names of its fields, and the titles. |
 | The WebVTT (exports.stet) | A skip's ends are rounded inward, by under a millisecond. | That each skip gets a cue, and its text. The CSV is only tested too. |
 | Copying (copying.stet) | Each copy keeps its length and its distance from the chosen end, or is reported as not fitting. Nothing else is added. A marker only goes for an overlapping copy of its own kind, and story never does. A copied recap covers all that the recaps that it overlaps did, or else nothing, so that it always asks. | That the overlapped markers do go, and that a copied recap covers no more than they did. |
-| The checks (checks.stet) | Every part of a logged story scene that's in a skip is listed, and nothing else is called lost. | The total of lost frames, and finding the useless buttons and the notes. |
+| The checks (checks.stet) | Every part of a logged story scene that's in a skip is listed, and every finding of lost story is such a part. | The total of lost frames, and finding the useless buttons and the notes. |
 | The fixes (fixes.stet) | A fix adds, changes or removes one marker, and alters what's skipped only in its finding's frames or lost scene, which it puts right. It keeps every story marker, and loses no more logged story. A recap that's still skipped only comes to count as seen for someone who has seen every earlier episode. A logged recap is only added to a skip that has a recap marker. | That a fix is offered at all. |
 | Edits (episode.stet, season.stet) | No marker runs past the end of its episode, or covers anything but earlier episodes. Replacing or removing a marker, or putting an episode back, leaves the others as they were. | Which marker the page asks to change. |
 
@@ -58,7 +58,7 @@ An attached video is tested in Chromium: paused, through a skip, into the next e
 - A fix extends titles or credits over a logged recap only if that joins them to a marked recap. Otherwise the recap would be skipped whatever the viewer had seen, so that finding has no one-click fix.
 - A copy replaces the markers of its own kind that it overlaps, apart from story. A copied recap doesn't bring the episodes that it covered, since each recap retells different ones. It keeps those of the recaps that it replaces.
 - In the JSON, a skip without `automatic` is a button for everyone. One that has it and `ends_episode` is a countdown. The CSV has the markers as they were drawn, so a player should use the JSON.
-- An attached video is on the very frame while it's paused, and takes every jump. While it plays, it may stray by 0.4 seconds, times the speed. It stops when the preview does, as in a hidden tab.
+- An attached video is on the very frame while it's paused, and takes every jump. While it plays, it's put back once it has strayed by 0.4 seconds, times the speed. It stops when the preview does, as in a hidden tab.
 - Only the last episode can be removed, so that the numbers in recaps keep their meaning.
 
 ## The code
