@@ -69,3 +69,18 @@ test "the preview flags the very frames that are lost, and the skip that loses t
   tab.click("Back one frame")
   expect not tab.is_visible("Anyone who skips misses this")
 }
+
+test "a logged recap that's only marked as titles is found, and can be marked" {
+  tab = open_tab("/")
+  open_episode(tab, 2)
+  tab.click("3rd+")
+  tab.press_in("Recap 0:00–0:30", "enter")
+  tab.type("Kind", "Titles")
+  expect journey(tab)[0] == "Auto-skips intro 0:00–1:12"
+  expect standings(tab)[1] == "1" and tab.count(css(".verdict")) == 0
+  expect explanations(tab) == [
+    "A skip takes in 30 s of “Recap of episode 1” with no recap marker, so it doesn't ask what the viewer has seen.",
+  ]
+  tab.click("Mark it as a recap")
+  expect journey(tab)[0] == "Skip intro & recap 0:00–1:12" and standings(tab)[1] == "✓"
+}
