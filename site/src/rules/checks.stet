@@ -2,6 +2,8 @@
 import ./episode { Episode, Marker, Scene }
 import ./frames { Frame, Span }
 import ./skips { is_story, is_whole_run, may_skip }
+import ./viewer { Viewer }
+import ./offers
 
 // A button that shows for less than this is gone before anyone can find the remote.
 pub const shortest_useful_skip = frames.seconds(5)
@@ -91,6 +93,37 @@ pub fn problems(episode: Episode) -> List<Finding> {
   claim has_every_loss(result, episode)
 
   findings(episode).filter(finding => finding.problem.severity != :note)
+}
+
+// A recap marker on these frames names some episodes, and the viewer has seen them all.
+spec fn is_known_recap(episode: Episode, start: Int, end: Int, viewer: Viewer) -> Bool {
+  any marker in episode.markers {
+    marker.kind == :recap
+      and marker.span.start < end
+      and start < marker.span.end
+      and marker.covers.size > 0
+      and every number in marker.covers { viewer.seen.has(number) }
+  }
+}
+
+// Where the checks find no problem, a logged recap is only skipped unasked for those who know it.
+pub proof fn a_clean_episode_keeps_unseen_recaps(
+  episode: Episode,
+  scene: Scene,
+  skip: Span,
+  viewer: Viewer,
+  has_next: Bool,
+) {
+  require problems(episode).is_empty()
+  require episode.scenes.has(scene) and scene.kind == :recap
+  require skips.skips_of(episode).has(skip) and skip.overlaps(scene.span)
+  claim offers.manner_of(episode, skip, viewer, has_next) == :button
+    or is_known_recap(
+      episode,
+      max(scene.span.start, skip.start),
+      min(scene.span.end, skip.end),
+      viewer,
+    )
 }
 
 // Marked story is never skipped. This finds story that's in the log, but that nobody has marked.
