@@ -13,7 +13,7 @@ It opens on a made-up show that has a few mistakes in its markers. Episode 3 los
 
 - **Mark.** Drag along a lane to make a marker, drag its edges to trim it, or type a timecode. Press `?` for the keys.
 - **Preview.** Choose a viewer and press Play. The screen has the buttons that they'd get, and the list beside it says why. "Leave and resume" shows where they'd come back.
-- **Check.** The checks list lost story and useless buttons, and can mend most with a click.
+- **Check.** The checks list lost story, unmarked recaps and useless buttons, and can mend most with a click.
 - **Copy.** "Copy markers…" measures each marker from the start or the end, and shows what each episode would become.
 - **Export** JSON for a player, CSV for a spreadsheet, or one episode's skips as WebVTT.
 - **Bring your own season** from the menu under the show's name. An episode can play a video from your device, which has to be chosen again after a reload.
@@ -26,7 +26,7 @@ These are proved for any markers, however they overlap and in whatever order. Th
 2. **A recap is skipped automatically only for a viewer who has seen every episode that it covers.** That holds when it touches the titles or lies in the credits too. A recap that names no episodes is never skipped automatically (offers.stet, sitting.stet). Each persona starts with just the episodes that they should have seen. Playing, pressing and resuming add the episode that the viewer moves on from, and no other (viewer.stet, sitting.stet).
 3. **Skippable ranges that touch or overlap make one skip,** unless story lies between them. It's the same skip from every frame in it, and its button goes to its very end, which is never inside another skip of that episode. Every frame that's marked as skippable, and not as story, is in a skip, and no other frame is (skips.stet, sitting.stet).
 
-Those rules are about the markers as they stand. A recap that's only marked as titles is skipped as titles, and story that nobody has marked can be lost, which is what the checks are for.
+Those rules are about the markers as they stand. A recap that's only marked as titles is skipped as titles, and story that nobody has marked can be lost. The checks find both, where the episode has a scene log.
 
 | About | What else is proved | Where the proof stops, and tests take over |
 |-|-|-|
@@ -35,7 +35,7 @@ Those rules are about the markers as they stand. A recap that's only marked as t
 | The JSON (exports.stet) | Its text reads back with every episode, every marker, and each skip once and in order. No skip holds marked story, and `has_seen` has every episode that its recaps cover. A player that follows `automatic` jumps for just the viewers that the preview does. | The names of its fields, and the titles. |
 | The WebVTT (exports.stet) | A skip's ends are rounded inward, by under a millisecond. | That each skip gets a cue, and its text. The CSV is only tested too. |
 | Copying (copying.stet) | Each copy keeps its length and its distance from the chosen end, or is reported as not fitting. Nothing else is added. A marker only goes for an overlapping copy of its own kind, and story never does. A copied recap covers all that the recaps that it overlaps did, or else nothing, so that it always asks. | That the overlapped markers do go, and that a copied recap covers no more than they did. |
-| The checks (checks.stet) | Every part of a logged story scene that's in a skip is listed, and every finding of lost story is such a part. | The total of lost frames, and finding the useless buttons and the notes. |
+| The checks (checks.stet) | Every part of a logged story scene that's in a skip is listed, and every finding of lost story is such a part. So is every part of a logged recap that's in a skip with no recap marker on it. If they find no problem, a logged recap is only skipped automatically for someone who has seen what its marker covers. | The total of lost frames, and finding the useless buttons and the notes. |
 | The fixes (fixes.stet) | A fix adds, changes or removes one marker, and alters what's skipped only in its finding's frames or lost scene, which it puts right. It keeps every story marker, and loses no more logged story. A recap that's still skipped only comes to count as seen for someone who has seen every earlier episode. A logged recap is only added to a skip that has a recap marker. | That a fix is offered at all. |
 | Edits (episode.stet, season.stet) | No marker runs past the end of its episode, or covers anything but earlier episodes. Replacing or removing a marker, or putting an episode back, leaves the others as they were. | Which marker the page asks to change. |
 
@@ -54,6 +54,7 @@ An attached video is tested in Chromium: paused, through a skip, into the next e
 - With autoplay on, a recap that's been seen is skipped from the second episode in a row, and titles from the third. A skip is automatic only if all of it would be. Credits that stop before the end always ask.
 - Resuming goes back five seconds and starts a new sitting. It moves on to the next episode only from a countdown or the very end. An episode counts as seen once the viewer moves on from it, and choosing one from the list starts the persona over.
 - Since marked story can't be lost, *lost story* means story that nobody has marked. It's found by comparing the skips with the episode's scene log. The sample has one, and a project file can carry one in `scenes`, but the page can't edit it. Without a log, the page says that the loss is unknown.
+- A logged recap is *unmarked* if a skip takes frames from it, and no recap marker lies on any of them. Its fix adds a recap that covers nothing, which always asks.
 - A button is *useless* if its skip is under five seconds, if it lands under three seconds before another skip or the end with no story between, or if it lands with over two seconds of a logged recap, titles or credits still to go.
 - A fix extends titles or credits over a logged recap only if that joins them to a marked recap. Otherwise the recap would be skipped whatever the viewer had seen, so that finding has no one-click fix.
 - A copy replaces the markers of its own kind that it overlaps, apart from story. A copied recap doesn't bring the episodes that it covered, since each recap retells different ones. It keeps those of the recaps that it replaces.

@@ -1,4 +1,4 @@
-// Looks over an episode for lost story and useless buttons.
+// Looks over an episode for lost story, unmarked recaps and useless buttons.
 import ./episode { Episode, Marker, Scene }
 import ./frames { Frame, Span }
 import ./skips { is_story, is_whole_run, may_skip }
@@ -16,6 +16,7 @@ const allowed_lead_in = frames.seconds(2)
 
 pub table Severity | label: Str {
   lost             | "Lost story"
+  unmarked         | "Unmarked recap"
   useless          | "Useless button"
   note             | "Note"
 }
@@ -23,6 +24,7 @@ pub table Severity | label: Str {
 // A `marker` is a place in the episode's list.
 pub table Problem              | severity: Severity {
   lost_story(scene: Scene)     | :lost
+  unmarked_recap(scene: Scene) | :unmarked
   too_short                    | :useless
   two_buttons                  | :useless
   short_of_the_end             | :useless
@@ -49,6 +51,12 @@ pub spec fn is_true_of(episode: Episode, finding: Finding) -> Bool {
       and scene.kind == :story
       and scene.span.start <= start
       and end <= scene.span.end
+      and every frame in start..end { may_skip(episode, frame) }
+    :unmarked_recap(scene) => episode.scenes.has(scene)
+      and scene.kind == :recap
+      and scene.span.start <= start
+      and end <= scene.span.end
+      and not has_recap_marker(episode, start, end)
       and every frame in start..end { may_skip(episode, frame) }
     :too_short => is_whole_run(episode, finding.span) and end - start < shortest_useful_skip
     :two_buttons | :short_of_the_end | :lands_early(_) => is_idle_gap(episode, finding.span)
@@ -78,12 +86,44 @@ spec fn has_every_loss(found: [Finding], episode: Episode) -> Bool {
   }
 }
 
+spec fn has_recap_marker(episode: Episode, start: Int, end: Int) -> Bool {
+  any marker in episode.markers {
+    marker.kind == :recap and marker.span.start < end and start < marker.span.end
+  }
+}
+
+// If this skip takes any frames from this recap, a recap marker is on them or a finding has them.
+spec fn is_marked_or_reported(
+  found: [Finding],
+  episode: Episode,
+  scene: Scene,
+  skip: Span,
+) -> Bool {
+  (start, end) = (max(scene.span.start, skip.start), min(scene.span.end, skip.end))
+  scene.kind != :recap
+    or start >= end
+    or has_recap_marker(episode, start, end)
+    or any finding in found {
+      finding.problem == :unmarked_recap(scene)
+        and finding.span.start == start
+        and finding.span.end == end
+    }
+}
+
+spec fn has_every_unmarked_recap(found: [Finding], episode: Episode) -> Bool {
+  every scene in episode.scenes {
+    every skip in skips.skips_of(episode) { is_marked_or_reported(found, episode, scene, skip) }
+  }
+}
+
 // The worst come first, and those of one severity are in the order that they play.
 pub fn findings(episode: Episode) -> List<Finding> {
   claim has_every_loss(result, episode)
+  claim has_every_unmarked_recap(result, episode)
   claim every finding in result { is_true_of(episode, finding) }
 
-  var found = lost_story(episode) + useless_buttons(episode) + notes(episode)
+  var found =
+    lost_story(episode) + unmarked_recaps(episode) + useless_buttons(episode) + notes(episode)
   found.sort_by(finding => (Int(finding.problem.severity), finding.span.start))
   found
 }
@@ -91,6 +131,7 @@ pub fn findings(episode: Episode) -> List<Finding> {
 // The findings that viewers would suffer from, which leaves out the notes.
 pub fn problems(episode: Episode) -> List<Finding> {
   claim has_every_loss(result, episode)
+  claim has_every_unmarked_recap(result, episode)
 
   findings(episode).filter(finding => finding.problem.severity != :note)
 }
@@ -170,6 +211,35 @@ pub fn lost_frames(episode: Episode) -> Int {
   }
 
   total
+}
+
+// Only a recap marker makes a skip ask what the viewer has seen, so each logged recap needs one.
+fn unmarked_recaps(episode: Episode) -> List<Finding> {
+  claim has_every_unmarked_recap(result, episode)
+  claim every finding in result { is_true_of(episode, finding) }
+
+  all_skips = skips.skips_of(episode)
+  var found = List<Finding>()
+  for scene in episode.scenes { found.append(unmarked_in(episode, scene, all_skips)) }
+
+  found
+}
+
+fn unmarked_in(episode: Episode, scene: Scene, all_skips: [Span]) -> List<Finding> {
+  claim every skip in all_skips { is_marked_or_reported(result, episode, scene, skip) }
+
+  var found = List<Finding>()
+  for skip in all_skips {
+    if scene.kind == :recap
+        and skip.shared_with(scene.span) is some(span)
+        and not episode.markers.any(
+          marker => marker.kind == :recap and marker.span.overlaps(span)
+        ) {
+      found.push(Finding { problem: :unmarked_recap(scene), span })
+    }
+  }
+
+  found
 }
 
 fn useless_buttons(episode: Episode) -> List<Finding> {

@@ -33,6 +33,15 @@ test "a frame that two scenes share is only lost once" {
   expect lost_frames(episode_with([marker(:titles, 0, 200)], scenes: scenes)) == 200
 }
 
+test "a logged recap in a skip needs a recap marker on it" {
+  scenes = [scene(:recap, 0, 300), scene(:recap, 300, 600), scene(:titles, 600, 900)]
+  episode =
+    episode_with([marker(:recap, 0, 300, covers: [1]), marker(:titles, 300, 900)], scenes: scenes)
+  expect findings(episode) == [finding(:unmarked_recap(scenes[1]), 300, 600)]
+  expect findings(mended(episode)) == [finding(:covers_nothing(2), 300, 600)]
+  expect findings(episode_with([marker(:titles, 600, 900)], scenes: scenes)) == []
+}
+
 test "a skip of under five seconds is useless" {
   expect findings(episode_with([marker(:titles, 0, 120)])) == []
   episode = episode_with([marker(:titles, 0, 119)])
@@ -75,8 +84,9 @@ test "a skip may land two seconds before the titles end, and no more" {
 test "titles that run a frame into a logged recap aren't extended over it" {
   scenes = [scene(:titles, 0, 300), scene(:recap, 300, 600)]
   episode = episode_with([marker(:titles, 0, 301)], scenes: scenes)
-  expect findings(episode) == [finding(:lands_early(scenes[1]), 301, 600)]
-  expect fix_for(episode, findings(episode)[0]) is none
+  expect findings(episode)
+    == [finding(:unmarked_recap(scenes[1]), 300, 301), finding(:lands_early(scenes[1]), 301, 600)]
+  expect fix_for(episode, findings(episode)[1]) is none
 
   // A recap can be, since it's only skipped for those who have seen what it covers.
   both = [marker(:titles, 0, 301), marker(:recap, 300, 301, covers: [1])]

@@ -134,9 +134,14 @@ view Outcome(before: Episode, pasted: Pasted) {
 fn remarks(before: Episode, pasted: Pasted) -> List<(Severity, Text)> {
   var found = List<(Severity, Text)>()
   lost = checks.lost_frames(pasted.episode)
-  useless = checks.problems(pasted.episode).count(finding => finding.problem.severity == :useless)
+  problems = checks.problems(pasted.episode)
+  useless = problems.count(finding => finding.problem.severity == :useless)
   if lost > 0 {
     found.push((:lost, "Loses {timecode.duration(lost)} of story."))
+  }
+
+  if problems.any(finding => finding.problem.severity == :unmarked) {
+    found.push((:unmarked, "Skips an unmarked recap."))
   }
 
   if useless > 0 {

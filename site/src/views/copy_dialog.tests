@@ -66,3 +66,9 @@ test "each episode's bar is drawn as it would be after the copy" {
   tab.click("Copy Credits 9:10–10:10")
   expect tab.count(css(".after [data-kind=credits]")) == 4
 }
+
+test "a copy that would leave a logged recap under titles says so first" {
+  tab = copying_from(2)
+  expect tab.texts(css(".outcome"))[4]
+    == "Loses 33 s of story. Skips an unmarked recap. Adds 3. Removes 2."
+}

@@ -55,17 +55,23 @@ pub view ExportDialog(on.close) {
 
 view Cautions() {
   live losing = numbers_with(:lost)
+  live unasked = numbers_with(:unmarked)
   live cluttered = numbers_with(:useless)
 
   if not @losing.is_empty() {
     <p class="alert danger">"Viewers will lose unmarked story in {reasons.episodes(@losing)}."</p>
+  }
+  if not @unasked.is_empty() {
+    <p class="alert danger">
+      "Viewers may miss a recap that isn't marked as one in {reasons.episodes(@unasked)}."
+    </p>
   }
   if not @cluttered.is_empty() {
     <p class="alert warning">
       "Viewers will get useless buttons in {reasons.episodes(@cluttered)}."
     </p>
   }
-  if @losing.is_empty() and @cluttered.is_empty() {
+  if document.season.episodes.all(episode => checks.problems(episode).is_empty()) {
     <p class="alert success">"The checks found nothing wrong."</p>
   }
 }

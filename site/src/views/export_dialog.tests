@@ -42,3 +42,12 @@ test "each format downloads with the latest edit in it" {
     "00:10:15.000 --> 00:10:40.000",
   ]
 }
+
+test "the export warns of a recap that's only marked as titles" {
+  tab = open_tab("/")
+  tab.press_in("Recap 0:00–0:30", "enter")
+  tab.type("Kind", "Titles")
+  tab.click("Export")
+  expect tab.texts(css("dialog .alert"))[1]
+    == "Viewers may miss a recap that isn't marked as one in episode 3."
+}

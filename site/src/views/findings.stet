@@ -87,6 +87,7 @@ fn explain(episode: Episode, finding: Finding) -> Text {
   match finding.problem {
     :lost_story(scene) =>
       "A skip jumps over {length} of “{scene.name}”, which nobody has marked as story."
+    :unmarked_recap(scene) => "A skip takes in {length} of “{scene.name}” with no recap marker, so it doesn't ask what the viewer has seen."
     :too_short => "This skip lasts only {length}, so its button is gone before anyone can press it."
     :two_buttons => "A gap of {length} splits one skip into two, so viewers have to press twice."
     :short_of_the_end => "This skip lands {length} before the end, with nothing left to watch."
@@ -102,6 +103,7 @@ fn explain(episode: Episode, finding: Finding) -> Text {
 fn remedy(finding: Finding) -> Str {
   match finding.problem {
     :lost_story(_) => "Mark the scene as story"
+    :unmarked_recap(_) => "Mark it as a recap"
     :too_short | :buried(_) => "Remove the marker"
     :two_buttons => "Close the gap"
     :short_of_the_end => "Extend it to the end"
