@@ -105,6 +105,22 @@ test "a gap at the start of a marked recap is closed, which makes one skip with 
   expect fix_for(episode, finding(:lands_early(scenes[1]), 301, 600)) is none
 }
 
+test "a fix doesn't take in one recap on the strength of the next one's marker" {
+  scenes = [scene(:titles, 0, 300), scene(:recap, 300, 600), scene(:recap, 600, 900)]
+  markers = [marker(:titles, 0, 301), marker(:recap, 600, 900, covers: [2])]
+  episode = episode_with(markers, scenes: scenes)
+  early = finding(:lands_early(scenes[1]), 301, 600)
+  expect findings(episode).has(early) and fix_for(episode, early) is none
+}
+
+test "closing a gap doesn't take in a short recap that no marker is on" {
+  scenes = [scene(:recap, 0, 300), scene(:recap, 300, 360), scene(:titles, 360, 900)]
+  markers = [marker(:recap, 0, 300, covers: [1]), marker(:titles, 360, 900)]
+  episode = episode_with(markers, scenes: scenes)
+  expect findings(episode) == [finding(:two_buttons, 300, 360)]
+  expect fix_for(episode, findings(episode)[0]) is none
+}
+
 test "a marker under story, and a recap of nothing, are noted" {
   episode =
     episode_with([marker(:story, 0, 300), marker(:titles, 0, 200), marker(:recap, 400, 600)])
