@@ -123,12 +123,14 @@ pub proof fn a_fix_does_no_harm(episode: Episode, finding: Finding, fix: Fix) {
     }
   }
 
-  // A logged recap is only added to a skip that has a recap marker, and so asks what's been seen.
+  // More of a logged recap is only skipped where the skip has a recap marker that was already on
+  // it.
   claim every scene in episode.scenes {
     every frame in scene.span.start..scene.span.end {
       if scene.kind == :recap and may_skip(after, frame) and not may_skip(episode, frame) {
-        skips.skip_at(after, frame) is some(skip)
-          and any marker in after.markers { marker.kind == :recap and marker.span.overlaps(skip) }
+        skips.skip_at(after, frame) is some(skip) and any marker in episode.markers {
+          marker.kind == :recap and marker.span.overlaps(skip) and marker.span.overlaps(scene.span)
+        }
       }
     }
   }
