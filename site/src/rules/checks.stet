@@ -59,7 +59,8 @@ pub spec fn is_true_of(episode: Episode, finding: Finding) -> Bool {
       and not has_recap_marker(episode, start, end)
       and every frame in start..end { may_skip(episode, frame) }
     :too_short => is_whole_run(episode, finding.span) and end - start < shortest_useful_skip
-    :two_buttons | :short_of_the_end | :lands_early(_) => is_idle_gap(episode, finding.span)
+    :two_buttons | :short_of_the_end | :lands_early(_) =>
+      may_skip(episode, start - 1) and is_idle_gap(episode, finding.span)
     :buried(index) => index < episode.markers.size
       and episode.markers[index].kind != :story
       and episode.markers[index].span == finding.span

@@ -35,16 +35,18 @@ fn only_marker_in(episode: Episode, skip: Span) -> Size? {
   episode.markers.find_where(marker => marker.span == skip)
 }
 
-// Titles or credits that took in a logged recap would skip it whatever the viewer had seen. So only
-// a recap is stretched over one, unless the skip is about to join a recap anyway.
+// A marker that took in a logged recap would skip it whether or not the viewer had seen what that
+// one retells. So each recap in the gap needs its own marker on one side: either the one that's
+// stretched, or one that the skip is about to join.
 fn stretch_over(episode: Episode, gap: Span) -> Fix? {
   joins_a_recap = skips.skip_at(episode, gap.end) is not none
     and episode.markers.any(marker => marker.kind == :recap and marker.span.has(gap.end))
-  needs_a_recap = not joins_a_recap
-    and episode.scenes.any(scene => scene.kind == :recap and scene.span.overlaps(gap))
+  recaps = episode.scenes.filter(scene => scene.kind == :recap and scene.span.overlaps(gap))
   index = try episode.markers.find_where(marker => {
-    marker.span.end == gap.start
-      and if needs_a_recap { marker.kind == :recap } else { marker.kind.is_skippable }
+    marker.span.end == gap.start and marker.kind.is_skippable and recaps.all(recap => {
+      (marker.kind == :recap and recap.span.has(gap.start - 1))
+        or (joins_a_recap and recap.span.has(gap.end))
+    })
   })
 
   marker = episode.markers[index]
