@@ -81,6 +81,21 @@ test "a skip may land two seconds before the titles end, and no more" {
   expect mended(episode).markers == [marker(:titles, 0, 300)]
 }
 
+test "a skip lands early at or near a cut, if the same thing goes on after it" {
+  scenes = [scene(:credits, 0, 300), scene(:credits, 300, 600), scene(:story, 600, 1000)]
+  for end in [200, 290, 300] {
+    episode = episode_with([marker(:credits, 0, end)], scenes: scenes)
+    expect findings(episode).map(each => each.span) == [Span { start: end, end: 600 }]
+    expect mended(episode).markers == [marker(:credits, 0, 600)]
+  }
+}
+
+test "a skip lands early even if story is marked further on in the same credits" {
+  scenes = [scene(:credits, 0, 1000)]
+  episode = episode_with([marker(:credits, 0, 200), marker(:story, 600, 700)], scenes: scenes)
+  expect findings(episode) == [finding(:lands_early(scenes[0]), 200, 600)]
+}
+
 test "titles that run a frame into a logged recap aren't extended over it" {
   scenes = [scene(:titles, 0, 300), scene(:recap, 300, 600)]
   episode = episode_with([marker(:titles, 0, 301)], scenes: scenes)

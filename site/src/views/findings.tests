@@ -84,3 +84,11 @@ test "a logged recap that's only marked as titles is found, and can be marked" {
   tab.click("Mark it as a recap")
   expect journey(tab)[0] == "Skip intro & recap 0:00–1:12" and standings(tab)[1] == "✓"
 }
+
+test "a skip that lands on the cut between two parts of a recap is useless" {
+  tab = open_tab("/")
+  open_episode(tab, 5)
+  tab.click("Add recap at the playhead")
+  expect markers(tab) == ["Recap 0:00–0:15"] and standings(tab)[4] == "1"
+  expect explanations(tab)[0] == "This skip lands with 15 s of the recap still to go."
+}
