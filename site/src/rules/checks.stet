@@ -1,5 +1,5 @@
 // Looks over an episode for lost story, unmarked recaps and useless buttons.
-import ./episode { Episode, Marker, Scene }
+import ./episode { Episode, Kind, Marker, Scene }
 import ./frames { Frame, Span }
 import ./skips { is_story, is_whole_run, may_skip }
 import ./viewer { Viewer }
@@ -117,10 +117,40 @@ spec fn has_every_unmarked_recap(found: [Finding], episode: Episode) -> Bool {
   }
 }
 
+spec fn is_logged_as(episode: Episode, kind: Kind, frame: Int) -> Bool {
+  any scene in episode.scenes {
+    scene.kind == kind and scene.span.start <= frame < scene.span.end
+  }
+}
+
+// A viewer who lands here is partway through a recap, titles or credits, and sits through over two
+// seconds more of it, however the log cuts that into scenes.
+spec fn is_early_landing(episode: Episode, landing: Int) -> Bool {
+  any kind: Kind {
+    is_logged_as(episode, kind, landing - 1) and every frame in landing..=landing + 48 {
+      is_logged_as(episode, kind, frame)
+        and not may_skip(episode, frame)
+        and not is_story(episode, frame)
+        and not is_logged_story(episode, frame)
+    }
+  }
+}
+
+spec fn has_every_early_landing(found: [Finding], episode: Episode) -> Bool {
+  every skip in skips.skips_of(episode) {
+    if is_early_landing(episode, skip.end) {
+      any finding in found {
+        finding.problem.severity == :useless and finding.span.start == skip.end
+      }
+    }
+  }
+}
+
 // The worst come first, and those of one severity are in the order that they play.
 pub fn findings(episode: Episode) -> List<Finding> {
   claim has_every_loss(result, episode)
   claim has_every_unmarked_recap(result, episode)
+  claim has_every_early_landing(result, episode)
   claim every finding in result { is_true_of(episode, finding) }
 
   var found =
@@ -133,6 +163,7 @@ pub fn findings(episode: Episode) -> List<Finding> {
 pub fn problems(episode: Episode) -> List<Finding> {
   claim has_every_loss(result, episode)
   claim has_every_unmarked_recap(result, episode)
+  claim has_every_early_landing(result, episode)
 
   findings(episode).filter(finding => finding.problem.severity != :note)
 }
@@ -244,6 +275,7 @@ fn unmarked_in(episode: Episode, scene: Scene, all_skips: [Span]) -> List<Findin
 }
 
 fn useless_buttons(episode: Episode) -> List<Finding> {
+  claim has_every_early_landing(result, episode)
   claim every finding in result { is_true_of(episode, finding) }
 
   all_skips = skips.skips_of(episode)

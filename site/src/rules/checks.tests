@@ -144,8 +144,8 @@ test "a marker under story, and a recap of nothing, are noted" {
     == [marker(:story, 0, 300), marker(:recap, 400, 600, covers: [1, 2])]
 }
 
-fn is_logged_as_story(episode: Episode, frame: Int) -> Bool {
-  episode.scenes.any(each => each.kind == :story and each.span.has(frame))
+fn is_in_log(episode: Episode, kind: Kind, frame: Int) -> Bool {
+  episode.scenes.any(each => each.kind == kind and each.span.has(frame))
 }
 
 // Counts the frames from `from` for which nothing stops it, up to the end of the episode.
@@ -163,7 +163,7 @@ fn useless_by_hand(episode: Episode) -> List<Finding> {
     if run.end - run.start < 120 { found.push(finding(:too_short, run.start, run.end)) }
     gap = frames_until(episode, run.end, frame => runs.any(other => other.start == frame))
     idle = frames_until(episode, run.end, frame => {
-      is_logged_as_story(episode, frame)
+      is_in_log(episode, :story, frame)
         or episode.markers.any(each => each.kind == :story and each.span.has(frame))
     })
 
@@ -175,10 +175,16 @@ fn useless_by_hand(episode: Episode) -> List<Finding> {
       }
 
       found.push(finding(problem, run.end, run.end + gap))
-    } else if episode.scenes.first_where(each => each.span.has(run.end)) is some(landing) {
-      left = min(gap, landing.span.end - run.end)
-      if landing.span.start < run.end and 48 < left <= idle {
+      continue
+    }
+
+    for landing in episode.scenes.filter(each => each.span.has(run.end)) {
+      same =
+        frames_until(episode, run.end - 1, frame => not is_in_log(episode, landing.kind, frame))
+      left = min(same - 1, min(gap, idle))
+      if left > 48 {
         found.push(finding(:lands_early(landing), run.end, run.end + left))
+        break
       }
     }
   }
@@ -197,7 +203,7 @@ test "the checks find what a walk through the frames finds" (sketches: Few, logg
   var lost = 0
   for run in painted_runs(episode) {
     for frame in run.start..run.end {
-      if is_logged_as_story(episode, frame) { lost += 1 }
+      if is_in_log(episode, :story, frame) { lost += 1 }
     }
   }
 
