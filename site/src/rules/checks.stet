@@ -126,24 +126,26 @@ spec fn is_logged_as(episode: Episode, kind: Kind, frame: Int) -> Bool {
 // A viewer who lands here is partway through a recap, titles or credits, and sits through over two
 // seconds more of it, however the log cuts that into scenes.
 spec fn is_early_landing(episode: Episode, landing: Int) -> Bool {
-  any kind: Kind {
-    is_logged_as(episode, kind, landing - 1) and every frame in landing..=landing + 48 {
-      is_logged_as(episode, kind, frame)
-        and not may_skip(episode, frame)
-        and not is_story(episode, frame)
-        and not is_logged_story(episode, frame)
-    }
+  any kind: Kind { goes_on(episode, kind, landing) }
+}
+
+spec fn goes_on(episode: Episode, kind: Kind, landing: Int) -> Bool {
+  is_logged_as(episode, kind, landing - 1) and every frame in landing..=landing + 48 {
+    is_logged_as(episode, kind, frame)
+      and not may_skip(episode, frame)
+      and not is_story(episode, frame)
+      and not is_logged_story(episode, frame)
+  }
+}
+
+spec fn is_listed_if_early(found: [Finding], episode: Episode, landing: Int) -> Bool {
+  not is_early_landing(episode, landing) or any finding in found {
+    finding.problem.severity == :useless and finding.span.start == landing
   }
 }
 
 spec fn has_every_early_landing(found: [Finding], episode: Episode) -> Bool {
-  every skip in skips.skips_of(episode) {
-    if is_early_landing(episode, skip.end) {
-      any finding in found {
-        finding.problem.severity == :useless and finding.span.start == skip.end
-      }
-    }
-  }
+  every skip in skips.skips_of(episode) { is_listed_if_early(found, episode, skip.end) }
 }
 
 // The worst come first, and those of one severity are in the order that they play.
@@ -281,6 +283,8 @@ fn useless_buttons(episode: Episode) -> List<Finding> {
   all_skips = skips.skips_of(episode)
   var found = List<Finding>()
   for index, skip in all_skips {
+    invariant every done in all_skips[..index] { is_listed_if_early(found, episode, done.end) }
+
     if skip.length() < shortest_useful_skip {
       found.push(Finding { problem: :too_short, span: skip })
     }
@@ -295,21 +299,62 @@ fn useless_buttons(episode: Episode) -> List<Finding> {
 
 // `gap` runs from where a skip lands to the next skip, or to the end of the episode.
 fn bad_landing(episode: Episode, gap: Span) -> Finding? {
-  if gap.length() < shortest_useful_gap and not has_story(episode, gap) {
+  claim if result is some(finding) {
+    finding.problem.severity == :useless and finding.span.start == gap.start
+  } else {
+    gap.length() <= 48 or not is_early_landing(episode, gap.start)
+  }
+
+  story_start = first_story(episode, gap)
+  if gap.length() < shortest_useful_gap and story_start == gap.end {
     problem: Problem = if gap.end == episode.length { :short_of_the_end } else { :two_buttons }
     return Finding { problem, span: gap }
   }
 
-  scene = try episode.scene_at(gap.start)
-  rest = try gap.shared_with(scene.span)
-  is_partway = scene.span.start < gap.start and rest.length() > allowed_lead_in
-  if not is_partway or has_story(episode, rest) { return none }
-  Finding { problem: :lands_early(scene), span: rest }
+  for at, scene in episode.scenes {
+    invariant gap.length() <= 48 or every done in episode.scenes[..at] {
+      not done.span.has(gap.start) or not goes_on(episode, done.kind, gap.start)
+    }
+
+    if not scene.span.has(gap.start) { continue }
+
+    // This starts from the last frame that's skipped, so a skip that ends with its sequence is
+    // fine.
+    end = min(end_of_sequence(episode, scene.kind, gap.start - 1), story_start)
+    if end - gap.start > allowed_lead_in {
+      return Finding { problem: :lands_early(scene), span: Span { start: gap.start, end } }
+    }
+  }
+
+  none
 }
 
-fn has_story(episode: Episode, span: Span) -> Bool {
-  episode.markers.any(marker => marker.kind == :story and marker.span.overlaps(span))
-    or episode.scenes.any(scene => scene.kind == :story and scene.span.overlaps(span))
+// The first frame from `from` on that isn't logged as this kind. A recap or the credits may be
+// logged as several scenes in a row.
+fn end_of_sequence(episode: Episode, kind: Kind, from: Int) -> Int {
+  claim result >= from and not is_logged_as(episode, kind, result)
+  claim every frame in from..result { is_logged_as(episode, kind, frame) }
+
+  var end = from
+  while episode.scenes.first_where(each => each.kind == kind and each.span.has(end))
+      is some(scene) {
+    end = scene.span.end
+  }
+
+  end
+}
+
+// The first frame of the gap that's story, by the markers or by the log, or else the gap's end.
+fn first_story(episode: Episode, gap: Span) -> Frame {
+  claim gap.start <= result <= gap.end
+  claim result == gap.end or is_story(episode, result) or is_logged_story(episode, result)
+  claim every frame in gap.start..result {
+    not is_story(episode, frame) and not is_logged_story(episode, frame)
+  }
+
+  stories = episode.markers.filter(marker => marker.kind == :story).map(marker => marker.span)
+    + episode.scenes.filter(scene => scene.kind == :story).map(scene => scene.span)
+  stories.filter_map(story => story.shared_with(gap)?.start).min() else gap.end
 }
 
 fn notes(episode: Episode) -> List<Finding> {

@@ -91,7 +91,7 @@ fn explain(episode: Episode, finding: Finding) -> Text {
     :too_short => "This skip lasts only {length}, so its button is gone before anyone can press it."
     :two_buttons => "A gap of {length} splits one skip into two, so viewers have to press twice."
     :short_of_the_end => "This skip lands {length} before the end, with nothing left to watch."
-    :lands_early(scene) => "This skip lands with {length} of “{scene.name}” still to go."
+    :lands_early(scene) => "This skip lands with {length} of the {scene.kind.name} still to go."
     :buried(index) => "Story covers this whole {episode.markers[index].kind.name} marker, so it never gets a button."
     :covers_nothing(_) =>
       "This recap doesn't say which episodes it covers, so it's never skipped automatically."
