@@ -1,5 +1,6 @@
 import test_tabs { css, open_tab }
-import ../page { open_episode }
+import ../page { open_episode, open_season }
+import ../rules/season { Season }
 
 with test_tabs
 
@@ -50,4 +51,13 @@ test "the export warns of a recap that's only marked as titles" {
   tab.click("Export")
   expect tab.texts(css("dialog .alert"))[1]
     == "Viewers may miss a recap that isn't marked as one in episode 3."
+}
+
+test "the export doesn't give the all-clear to skips that it couldn't check" {
+  tab = open_season(Season("Show", "One", 1000))
+  tab.click("Add titles at the playhead")
+  tab.click("Export")
+  expect tab.texts(css("dialog .alert")) == [
+    "Some skips in episode 1 have no scene log, so only story that you've marked is safe there.",
+  ]
 }

@@ -92,3 +92,18 @@ test "a skip that lands on the cut between two parts of a recap is useless" {
   expect markers(tab) == ["Recap 0:00–0:15"] and standings(tab)[4] == "1"
   expect explanations(tab)[0] == "This skip lands with 15 s of the recap still to go."
 }
+
+test "a skip over frames that the log doesn't reach isn't said to lose nothing" {
+  tab = open_tab("/")
+  open_episode(tab, 1)
+  tab.click("Edit the episode")
+  tab.type("Length", "12:00")
+  tab.click("Save")
+  expect totals(tab)[2] == "None"
+  tab.press_in("Credits 9:40–10:40", "enter")
+  tab.type("Out", "12:00")
+  tab.press("enter")
+  expect totals(tab)[2] == "Unknown"
+  expect tab.texts(css(".verdict"))
+    == ["No useless buttons. Where there's no scene log, only story that you mark is safe."]
+}
