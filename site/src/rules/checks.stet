@@ -247,6 +247,17 @@ pub fn lost_frames(episode: Episode) -> Int {
   total
 }
 
+// Whether the log says what's in every frame that's skipped. If not, more may be lost than is
+// found.
+pub fn are_skips_logged(episode: Episode) -> Bool {
+  claim result == every frame in 0..episode.length {
+    not may_skip(episode, frame)
+      or any scene in episode.scenes { scene.span.start <= frame < scene.span.end }
+  }
+
+  not episode.scenes.is_empty()
+}
+
 // Only a recap marker makes a skip ask what the viewer has seen, so each logged recap needs one.
 fn unmarked_recaps(episode: Episode) -> List<Finding> {
   claim has_every_unmarked_recap(result, episode)

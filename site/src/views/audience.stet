@@ -101,7 +101,7 @@ view Journey() {
     <div class.is-lost={@lost > 0}>
       <dt>"Story lost"</dt>
       <dd>
-        if preview.episode.scenes.is_empty() {
+        if not checks.are_skips_logged(preview.episode) {
           "Unknown"
         } else if @lost > 0 {
           {timecode.duration(@lost)}

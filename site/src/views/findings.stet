@@ -42,7 +42,7 @@ view Verdict(episode: Episode) {
     if episode.markers.is_empty() {
       <Icon name={icons.circle_dashed}/>
       "No markers yet. Draw some, or copy them from another episode."
-    } else if episode.scenes.is_empty() {
+    } else if not checks.are_skips_logged(episode) {
       <Icon name={icons.circle_check}/>
       "No useless buttons. With no scene log, only story that you mark is safe."
     } else {
