@@ -35,7 +35,7 @@ Those rules are about the markers as they stand. A recap that's only marked as t
 | The JSON (exports.stet) | Its text reads back with every episode, every marker, and each skip once and in order. No skip holds marked story, and `has_seen` has every episode that its recaps cover. A player that follows `automatic` jumps for just the viewers that the preview does. | The names of its fields, and the titles. |
 | The WebVTT (exports.stet) | A skip's ends are rounded inward, by under a millisecond. | That each skip gets a cue, and its text. The CSV is only tested too. |
 | Copying (copying.stet) | Each copy keeps its length and its distance from the chosen end, or is reported as not fitting. Nothing else is added. A marker only goes for an overlapping copy of its own kind, and story never does. A copied recap covers all that the recaps that it overlaps did, or else nothing, so that it always asks. | That the overlapped markers do go, and that a copied recap covers no more than they did. |
-| The checks (checks.stet) | Every part of a logged story scene that's in a skip is listed, and every finding of lost story is such a part. So is every part of a logged recap that's in a skip with no recap marker on it. If they find no problem, a logged recap is only skipped automatically for someone who has seen what its marker covers. Every skip that lands too early in a logged recap, titles or credits is listed as useless. | The total of lost frames, and finding the other useless buttons and the notes. |
+| The checks (checks.stet) | Every part of a logged story scene that's in a skip is listed, and every finding of lost story is such a part. So is every part of a logged recap that's in a skip with no recap marker on it. If they find no problem, a logged recap is only skipped automatically for someone who has seen what its marker covers. Every skip that lands too early in a logged recap, titles or credits is listed as useless. The log counts as complete just when it reaches every skipped frame. | The total of lost frames, and finding the other useless buttons and the notes. |
 | The fixes (fixes.stet) | A fix adds, changes or removes one marker, and alters what's skipped only in its finding's frames or lost scene, which it puts right. It keeps every story marker, and loses no more logged story. A recap that's still skipped only comes to count as seen for someone who has seen every earlier episode. More of a logged recap is only skipped if the skip has a recap marker that was already on it. | That a fix is offered at all. |
 | Edits (episode.stet, season.stet) | No marker runs past the end of its episode, or covers anything but earlier episodes. Replacing or removing a marker, or putting an episode back, leaves the others as they were. | Which marker the page asks to change. |
 
@@ -53,7 +53,7 @@ An attached video is tested in Chromium: paused, through a skip, into the next e
 - Unmarked frames are never skipped. So "Next episode" is only offered by a skip that reaches the very end, and it counts down for eight seconds.
 - With autoplay on, a recap that's been seen is skipped from the second episode in a row, and titles from the third. A skip is automatic only if all of it would be. Credits that stop before the end always ask.
 - Resuming goes back five seconds and starts a new sitting. It moves on to the next episode only from a countdown or the very end. An episode counts as seen once the viewer moves on from it, and choosing one from the list starts the persona over.
-- Since marked story can't be lost, *lost story* means story that nobody has marked. It's found by comparing the skips with the episode's scene log. The sample has one, and a project file can carry one in `scenes`, but the page can't edit it. Without a log, the page says that the loss is unknown.
+- Since marked story can't be lost, *lost story* means story that nobody has marked. It's found by comparing the skips with the episode's scene log. The sample has one, and a project file can carry one in `scenes`, but the page can't edit it. If a skip takes in frames that no log reaches, the page says that the loss is unknown, apart from any that it has found.
 - A logged recap is *unmarked* if a skip takes frames from it, and no recap marker lies on any of them. Its fix adds a recap that covers nothing, which always asks.
 - A button is *useless* if its skip is under five seconds, if it lands under three seconds before another skip or the end with no story between, or if it lands partway through a logged recap, titles or credits, with over two seconds still to go before any story or skip. Scenes of one kind that follow each other count as one.
 - A fix extends a skip over a logged recap only if a recap marker is on that very scene, just before the gap or just after it. Otherwise nothing says what the scene retells, so that finding has no one-click fix.

@@ -255,7 +255,7 @@ pub fn are_skips_logged(episode: Episode) -> Bool {
       or any scene in episode.scenes { scene.span.start <= frame < scene.span.end }
   }
 
-  not episode.scenes.is_empty()
+  skips.skips_of(episode).all(skip => first_outside(episode.scenes, skip.start) >= skip.end)
 }
 
 // Only a recap marker makes a skip ask what the viewer has seen, so each logged recap needs one.
@@ -329,9 +329,10 @@ fn bad_landing(episode: Episode, gap: Span) -> Finding? {
 
     if not scene.span.has(gap.start) { continue }
 
-    // This starts from the last frame that's skipped, so a skip that ends with its sequence is
-    // fine.
-    end = min(end_of_sequence(episode, scene.kind, gap.start - 1), story_start)
+    // A sequence may be logged as several scenes in a row. It's followed from the last frame that's
+    // skipped, so landing on its very start is fine.
+    alike = episode.scenes.filter(other => other.kind == scene.kind)
+    end = min(first_outside(alike, gap.start - 1), story_start)
     if end - gap.start > allowed_lead_in {
       return Finding { problem: :lands_early(scene), span: Span { start: gap.start, end } }
     }
@@ -340,17 +341,15 @@ fn bad_landing(episode: Episode, gap: Span) -> Finding? {
   none
 }
 
-// The first frame from `from` on that isn't logged as this kind. A recap or the credits may be
-// logged as several scenes in a row.
-fn end_of_sequence(episode: Episode, kind: Kind, from: Int) -> Int {
-  claim result >= from and not is_logged_as(episode, kind, result)
-  claim every frame in from..result { is_logged_as(episode, kind, frame) }
+// The first frame from `from` on that's in none of these scenes.
+fn first_outside(scenes: [Scene], from: Int) -> Int {
+  claim result >= from and not any scene in scenes { scene.span.has(result) }
+  claim every frame in from..result {
+    any scene in scenes { scene.span.has(frame) }
+  }
 
   var end = from
-  while episode.scenes.first_where(each => each.kind == kind and each.span.has(end))
-      is some(scene) {
-    end = scene.span.end
-  }
+  while scenes.first_where(each => each.span.has(end)) is some(scene) { end = scene.span.end }
 
   end
 }

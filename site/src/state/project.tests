@@ -23,7 +23,9 @@ test "a new season starts bare, and Undo brings the old one back" {
   expect tab.texts(css(".episodes time")) == ["42:10"] and tab.is_visible("Night Shift")
   tab.click("Add titles at the playhead")
   expect journey(tab) == ["Skip intro 0:00–0:10"] and totals(tab) == ["42:00", "0:10", "Unknown"]
-  expect tab.is_visible("No useless buttons. With no scene log, only story that you mark is safe.")
+  expect tab.is_visible(
+    "No useless buttons. Where there's no scene log, only story that you mark is safe."
+  )
   tab.click("Undo")
   tab.click("Undo")
   expect standings(tab).size == 6

@@ -101,12 +101,12 @@ view Journey() {
     <div class.is-lost={@lost > 0}>
       <dt>"Story lost"</dt>
       <dd>
-        if not checks.are_skips_logged(preview.episode) {
-          "Unknown"
-        } else if @lost > 0 {
+        if @lost > 0 {
           {timecode.duration(@lost)}
-        } else {
+        } else if checks.are_skips_logged(preview.episode) {
           "None"
+        } else {
+          "Unknown"
         }
       </dd>
     </div>

@@ -57,6 +57,9 @@ view Cautions() {
   live losing = numbers_with(:lost)
   live unasked = numbers_with(:unmarked)
   live cluttered = numbers_with(:useless)
+  live unchecked = document.season.episodes
+    .filter(episode => not checks.are_skips_logged(episode))
+    .map(episode => episode.number)
 
   if not @losing.is_empty() {
     <p class="alert danger">"Viewers will lose unmarked story in {reasons.episodes(@losing)}."</p>
@@ -71,7 +74,11 @@ view Cautions() {
       "Viewers will get useless buttons in {reasons.episodes(@cluttered)}."
     </p>
   }
-  if document.season.episodes.all(episode => checks.problems(episode).is_empty()) {
+  if not @unchecked.is_empty() {
+    <p class="alert">
+      "Some skips in {reasons.episodes(@unchecked)} have no scene log, so only story that you've marked is safe there."
+    </p>
+  } else if document.season.episodes.all(episode => checks.problems(episode).is_empty()) {
     <p class="alert success">"The checks found nothing wrong."</p>
   }
 }

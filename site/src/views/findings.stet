@@ -44,7 +44,7 @@ view Verdict(episode: Episode) {
       "No markers yet. Draw some, or copy them from another episode."
     } else if not checks.are_skips_logged(episode) {
       <Icon name={icons.circle_check}/>
-      "No useless buttons. With no scene log, only story that you mark is safe."
+      "No useless buttons. Where there's no scene log, only story that you mark is safe."
     } else {
       <Icon name={icons.circle_check}/>"No story is lost, and every button earns its place."
     }
