@@ -84,3 +84,12 @@ test "a file that isn't a project changes nothing" {
   open_project(tab, `{"show":"Mine","episodes":[{"number":2,"title":"Two","length":100}]}`)
   expect tab.has_text(css(".toast"), "“mine.json” isn't a project file") and tab.is_disabled("Undo")
 }
+
+test "autoplay stays off when the episode that's showing is removed" {
+  tab = open_tab("/")
+  tab.click("Autoplay")
+  open_episode(tab, 6)
+  tab.click("Edit the episode")
+  tab.click("Remove episode")
+  expect not tab.is_checked("Autoplay")
+}
