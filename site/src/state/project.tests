@@ -3,6 +3,8 @@ import ../page { current_episode, journey, markers, open_episode, position, stan
 
 with test_tabs
 
+const one_episode = `{"show":"Mine","episodes":[{"number":1,"title":"One","length":1440}]}`
+
 fn choose(tab: BrowserTab, command: Str) {
   tab.click("Season")
   tab.click(command)
@@ -92,4 +94,40 @@ test "autoplay stays off when the episode that's showing is removed" {
   tab.click("Edit the episode")
   tab.click("Remove episode")
   expect not tab.is_checked("Autoplay")
+}
+
+type Upheaval = add | remove | start_over | restore | open_file | other_tab
+
+fn go_through(tab: BrowserTab, upheaval: Upheaval) {
+  match upheaval {
+    :add => {
+      tab.click("Add an episode")
+      tab.type("Length", "1:00")
+      tab.click("Add")
+    }
+    :remove => {
+      tab.click("Edit the episode")
+      tab.click("Remove episode")
+    }
+    :start_over => {
+      choose(tab, "New season…")
+      tab.type("Length", "1:00")
+      tab.click("Start the season")
+    }
+    :restore => choose(tab, "Restore the sample")
+    :open_file => open_project(tab, one_episode)
+    :other_tab => open_project(open_tab("/"), one_episode)
+  }
+}
+
+test "autoplay outlasts every change to the list of episodes, and its Undo and Redo" {
+  (upheaval, is_on) = (Upheaval.all[each(0..Upheaval.all.size)], each(true, false))
+  tab = open_tab("/")
+  if not is_on { tab.click("Autoplay") }
+  open_episode(tab, 6)
+  go_through(tab, upheaval)
+  for key in ["ctrl+z", "ctrl+y", "n"] {
+    expect tab.is_checked("Autoplay") == is_on
+    tab.press(key)
+  }
 }
