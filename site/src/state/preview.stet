@@ -34,7 +34,7 @@ pub var notice: Text? = none
 pub live sitting = if document.season.has(@wanted.number) {
   Sitting { ..@wanted, frame: min(@wanted.frame, document.season.episode(@wanted.number).length) }
 } else {
-  Sitting { number: 1, viewer: @persona.at(1) }
+  Sitting { number: 1, viewer: arriving_at(1, @persona, @wanted.viewer.autoplays) }
 }
 
 // Each of these has its own name, so that what reads it isn't redrawn on every frame.
