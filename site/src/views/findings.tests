@@ -107,3 +107,13 @@ test "a skip over frames that the log doesn't reach isn't said to lose nothing" 
   expect tab.texts(css(".verdict"))
     == ["No useless buttons. Where there's no scene log, only story that you mark is safe."]
 }
+
+test "a click on a fix doesn't make another one, which a half-entered time has put in its place" {
+  tab = open_tab("/")
+  tab.click("Titles 0:30–1:12")
+  tab.type("Out", "1:20")
+  tab.point_at(css(".mend"), 10.0, 10.0)
+  tab.pointer_down()
+  tab.pointer_up()
+  expect markers(tab) == ["Recap 0:00–0:30", "Titles 0:30–1:20", "Credits 9:16–10:40"]
+}
