@@ -1,4 +1,4 @@
-import test_tabs { BrowserTab, css, open_tab }
+import test_tabs { BrowserTab, css, open_tab, wait }
 import ../page {
   current_episode, journey, markers, offered, open_episode, position, standings, totals,
 }
@@ -116,4 +116,30 @@ test "a click on a fix doesn't make another one, which a half-entered time has p
   tab.pointer_down()
   tab.pointer_up()
   expect markers(tab) == ["Recap 0:00–0:30", "Titles 0:30–1:20", "Credits 9:16–10:40"]
+}
+
+type Interruption = key | other_tab | playing_on
+
+test "whatever replaces a finding while its fix is held down, letting go changes nothing" {
+  interruption = Interruption.all[each(0..Interruption.all.size)]
+  tab = open_tab("/")
+  tab.set_frame_rate(4)
+  tab.click("9:51")
+  if interruption == :playing_on { tab.click("Play") }
+  tab.point_at(css(".mend"), 10.0, 10.0)
+  tab.pointer_down()
+  match interruption {
+    :key => tab.press("n")
+    :playing_on => wait(9s)
+    :other_tab => {
+      other = open_tab("/")
+      other.press_in("Titles 0:30–1:12", "enter")
+      other.click("Out a frame later")
+    }
+  }
+
+  before = tab.stored(:local, "season")
+  expect not explanations(tab)[0].contains("Someone rings the bell")
+  tab.pointer_up()
+  expect tab.stored(:local, "season") == before
 }
