@@ -21,7 +21,10 @@ pub view Findings() {
       <Verdict episode={preview.episode}/>
     }
     <ul class="here">
-      for i, finding in @here key i { <Row episode={preview.episode} finding={finding}/> }
+      // A new finding gets a new button, so that a press that began on one fix can't make another.
+      for i, finding in @here key (preview.number, i, finding) {
+        <Row episode={preview.episode} finding={finding}/>
+      }
     </ul>
     if not @elsewhere.is_empty() {
       <h2 class="eyebrow">"Elsewhere in the season"</h2>
