@@ -1,4 +1,4 @@
-import test_tabs { open_blank_tab, open_tab, role }
+import test_tabs { BrowserTab, css, open_blank_tab, open_tab, role }
 import ../page { current_episode, markers, open_episode }
 
 with test_tabs
@@ -42,4 +42,18 @@ test "a damaged save gives the sample, and the page says so" {
   tab.store(:local, "season", `{"show":"Mine","episodes":[]}`)
   tab.visit("/")
   expect tab.has_text(role(:alert), "couldn't be read") and markers(tab).size == 3
+}
+
+fn fill_in(tab: BrowserTab, field: Str, text: Str) {
+  tab.type(field, text)
+  tab.click("Save")
+}
+
+test "renaming an episode keeps the length that another tab has given it meanwhile" {
+  (tab, other) = (open_tab("/"), open_tab("/"))
+  tab.click("Edit the episode")
+  other.click("Edit the episode")
+  fill_in(other, "Length", "12:00")
+  fill_in(tab, "Episode title", "The Bell")
+  expect current_episode(other) == "The Bell" and other.texts(css(".episodes time"))[2] == "12:00"
 }
