@@ -57,3 +57,24 @@ test "renaming an episode keeps the length that another tab has given it meanwhi
   fill_in(tab, "Episode title", "The Bell")
   expect current_episode(other) == "The Bell" and other.texts(css(".episodes time"))[2] == "12:00"
 }
+
+test "two tabs that edit one episode at once each change just the fields that they typed in" {
+  edits = [
+    ("Episode title", "Bell"), ("Length", "12:00"), ("Episode title", "Chapel"),
+    ("Length", "13:00"),
+  ]
+  (first, second) = (edits[each(0, 1)], edits[each(2, 3)])
+  (tab, other) = (open_tab("/"), open_tab("/"))
+  tab.click("Edit the episode")
+  other.click("Edit the episode")
+  var expected: Map<Str, Str> =
+    Map.of([("Episode title", "The Drowned Bell"), ("Length", "10:40")], pair => pair)
+  fill_in(other, first.0, first.1)
+  other.click("Add story at the playhead")
+  fill_in(tab, second.0, second.1)
+  for (field, text) in [first, second] { expected[field] = text }
+
+  expect [current_episode(tab), tab.texts(css(".episodes time"))[2]]
+    == expected.values().map(text => "{text}")
+  expect markers(tab).size == 4
+}
