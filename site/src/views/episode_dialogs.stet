@@ -56,12 +56,14 @@ pub view AddEpisode(on.close) {
 }
 
 pub view EditEpisode(on.close) {
+  var opened = preview.episode
   var is_too_short = false
 
+  // Another tab may have changed the episode since, so a field that was left alone isn't saved.
   fn save(details: Details) {
     var episode = copy preview.episode
-    episode.title = details.title
-    @is_too_short = not episode.set_length(details.length)
+    if details.title != @opened.title { episode.title = details.title }
+    @is_too_short = details.length != @opened.length and not episode.set_length(details.length)
     if @is_too_short { return }
     document.put(episode)
     attach_video(details)
