@@ -135,3 +135,31 @@ test "a video doesn't run on by itself while the tab is hidden" {
   tab.show()
   expect becomes_true(10s, () => is_in_step(tab))
 }
+
+// Chooses a video of this many seconds in the dialog that's open, and accepts that.
+fn choose_video(tab: BrowserTab, seconds: Int, accept: Str) {
+  tab.add_file("cut.wav", "audio/wav", recording(seconds))
+  tab.type(css(".chooser input[type=file]"), "cut.wav")
+  expect becomes_true(20s, () => tab.is_visible("Using “cut.wav”."))
+  tab.click(accept)
+  expect tab.count(css(".screen video")) == 1
+}
+
+test "Undo doesn't leave a new season's video on the old season's episode" {
+  tab = open_season(Season("Show", "One", 1440))
+  tab.click("Season")
+  tab.click("New season…")
+  choose_video(tab, 60, "Start the season")
+  tab.click("Undo")
+  expect current_episode(tab) == "One" and tab.count(css("video")) == 0
+}
+
+test "an episode keeps its video when its length is corrected" {
+  tab = open_season(Season("Show", "One", 1440))
+  tab.click("Edit the episode")
+  choose_video(tab, 60, "Save")
+  tab.click("Edit the episode")
+  tab.type("Length", "00:59:23")
+  tab.click("Save")
+  expect tab.count(css(".screen video")) == 1
+}
