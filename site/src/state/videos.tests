@@ -1,3 +1,4 @@
+import json
 import test_tabs { BrowserTab, becomes_true, css, open_tab, wait }
 import ../page { current_episode, open_episode, open_season, playhead }
 import ../rules/episode { Marker }
@@ -161,5 +162,29 @@ test "an episode keeps its video when its length is corrected" {
   tab.click("Edit the episode")
   tab.type("Length", "00:59:23")
   tab.click("Save")
+  expect tab.count(css(".screen video")) == 1
+}
+
+test "a video shows for its own episode, and for no other that takes its place" {
+  set_time_limit(2m)
+  tab = open_season(Season("Show", "One", 1440))
+  tab.click("Edit the episode")
+  choose_video(tab, 60, "Save")
+  for show in ["Other show", "Show"] {
+    for title in ["Other title", "One"] {
+      for length in [1441, 1440] {
+        tab.store(:local, "season", json.encode(Season(show, title, length)))
+        is_its_own = (show, title, length) == ("Show", "One", 1440)
+        expect current_episode(tab) == title
+        expect tab.count(css(".screen video")) == if is_its_own { 1 } else { 0 }
+      }
+    }
+  }
+
+  tab.click("Edit the episode")
+  tab.type("Episode title", "Renamed")
+  tab.click("Save")
+  expect tab.count(css(".screen video")) == 1
+  tab.click("Undo")
   expect tab.count(css(".screen video")) == 1
 }
