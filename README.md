@@ -60,6 +60,7 @@ An attached video is tested in Chromium: paused, through a skip, into the next e
 - A copy replaces the markers of its own kind that it overlaps, apart from story. A copied recap doesn't bring the episodes that it covered, since each recap retells different ones. It keeps those of the recaps that it replaces.
 - In the JSON, a skip without `automatic` is a button for everyone. One that has it and `ends_episode` is a countdown. The CSV has the markers as they were drawn, so a player should use the JSON.
 - An attached video is on the very frame while it's paused, and takes every jump. While it plays, it's put back once it has strayed by 0.4 seconds, times the speed. It stops when the preview does, as in a hidden tab.
+- A video belongs to an episode's show, number, title and length, and follows an edit that's made in the same tab. Two episodes that are alike in all four aren't told apart after an Undo or another tab's change.
 - Only the last episode can be removed, so that the numbers in recaps keep their meaning.
 
 ## The code

@@ -3,16 +3,29 @@
 import browser
 import ../rules/episode { Episode, Length }
 import ../rules/frames
+import ./document
 
-// An Undo can put another episode at the same number, so the length has to match too.
-var attached = Map<(Int, Int), File>()
+// An Undo or another tab can put a different episode at the same number, so all of this has to
+// match.
+data Label { show: Text, number: Int, title: Text, length: Length }
 
-pub fn of(episode: Episode) -> File? { @attached.get((episode.number, episode.length)) }
+var attached = Map<Label, File>()
 
-pub fn attach(episode: Episode, file: File) { @attached[(episode.number, episode.length)] = file }
+fn label_of(episode: Episode) -> Label {
+  Label {
+    show: document.saved.show,
+    number: episode.number,
+    title: episode.title,
+    length: episode.length,
+  }
+}
 
-// Other episodes are taking these numbers, and may well be of the same length.
-pub fn forget_from(first: Int) { @attached.retain(((number, _), _) => number < first) }
+pub fn of(episode: Episode) -> File? { @attached.get(label_of(episode)) }
+
+pub fn attach(episode: Episode, file: File) { @attached[label_of(episode)] = file }
+
+// New episodes are taking these numbers, and may well have the same titles and lengths.
+pub fn forget_from(first: Int) { @attached.retain((label, _) => label.number < first) }
 
 // This is none for a stream with no end, and for a video that's too long to have a timecode.
 pub fn length_of(video: HTMLVideoElement) -> Length? {

@@ -12,8 +12,8 @@ import ./video_chooser { VideoChooser }
 data Details { title: Text, length: Length, video: File? }
 
 // Each dialog ends with its episode showing, so that's the one that the video is for.
-fn attach_video(details: Details) {
-  if details.video is some(file) { videos.attach(preview.episode, file) }
+fn attach_video(video: File?) {
+  if video is some(file) { videos.attach(preview.episode, file) }
 }
 
 pub view NewSeason(on.close) {
@@ -22,7 +22,7 @@ pub view NewSeason(on.close) {
   fn start(details: Details) {
     name = if @show.is_blank() { "Untitled show" } else { @show.trim() }
     project.switch_to(Season(name, details.title, details.length))
-    attach_video(details)
+    attach_video(details.video)
     on.close()
   }
 
@@ -41,7 +41,7 @@ pub view NewSeason(on.close) {
 pub view AddEpisode(on.close) {
   fn add(details: Details) {
     project.add_episode(details.title, details.length)
-    attach_video(details)
+    attach_video(details.video)
     on.close()
   }
 
@@ -65,8 +65,11 @@ pub view EditEpisode(on.close) {
     if details.title != @opened.title { episode.title = details.title }
     @is_too_short = details.length != @opened.length and not episode.set_length(details.length)
     if @is_too_short { return }
+
+    // The video is found by the title and the length, so it has to be carried over to the new ones.
+    video = details.video else videos.of(preview.episode)
     document.put(episode)
-    attach_video(details)
+    attach_video(video)
     on.close()
   }
 
