@@ -96,6 +96,14 @@ test "autoplay stays off when the episode that's showing is removed" {
   expect not tab.is_checked("Autoplay")
 }
 
+test "one slip in the season's menu doesn't lose the work for good" {
+  tab = open_tab("/")
+  tab.click("Mark the scene as story")
+  choose(tab, "Restore the sample")
+  tab.reload()
+  expect markers(tab).last() == "Story 9:51–10:15"
+}
+
 type Upheaval = add | remove | start_over | restore | open_file | other_tab
 
 fn go_through(tab: BrowserTab, upheaval: Upheaval) {
