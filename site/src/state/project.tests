@@ -139,3 +139,18 @@ test "autoplay outlasts every change to the list of episodes, and its Undo and R
     tab.press(key)
   }
 }
+
+test "a season with work in it is only replaced after a yes" {
+  upheaval = [Upheaval.start_over, :restore, :open_file][each(0..3)]
+  is_agreed = each(false, true)
+  tab = open_tab("/")
+  tab.click("Mark the scene as story")
+  work = tab.stored(:local, "season")
+  go_through(tab, upheaval)
+  expect tab.stored(:local, "season") == work
+  tab.click(if is_agreed { "Replace it" } else { "Keep it" })
+  expect (tab.stored(:local, "season") != work) == is_agreed
+
+  // What was typed for a new season is still there after a no.
+  expect tab.is_visible("Start the season") == (upheaval == :start_over and not is_agreed)
+}
