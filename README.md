@@ -16,7 +16,7 @@ It opens on a made-up show that has a few mistakes in its markers. Episode 3 los
 - **Check.** The checks list lost story, unmarked recaps and useless buttons, and can mend most with a click.
 - **Copy.** "Copy markers…" measures each marker from the start or the end, and shows what each episode would become.
 - **Export** JSON for a player, CSV for a spreadsheet, or one episode's skips as WebVTT.
-- **Bring your own season** from the menu under the show's name. An episode can play a video from your device, which has to be chosen again after a reload.
+- **Bring your own season** from the menu under the show's name. The browser keeps one season, so the page asks before it replaces any but the untouched sample. An episode can play a video from your device, which has to be chosen again after a reload.
 
 ## The rules, and what's proved
 

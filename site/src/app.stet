@@ -1,3 +1,4 @@
+import widgets/dialog
 import widgets/toasts
 import widgets/tooltips
 import ./state/dialogs
@@ -24,6 +25,7 @@ view Page() {
       <Findings/>
     </main>
     <OpenDialog/>
+    <dialog.ConfirmDialog/>
     <toasts.ToastList/>
     <tooltips.Tooltips/>
   </div>

@@ -1,21 +1,37 @@
 // Whole seasons and episodes: starting, opening and saving them.
 import browser
 import json
+import widgets/dialog
 import widgets/toasts
 import ../rules/episode { Length }
 import ../rules/exports
 import ../rules/season { Season }
+import ../sample
 import ./document
 import ./preview
 import ./videos
 
-// It's one step like any other, so there's no need to ask first.
-pub fn switch_to(season: Season) {
+// Undo doesn't outlast the page, so this asks before it replaces anyone's work. It returns false if
+// they say no.
+pub fn switch_to(season: Season) -> ignorable Bool {
+  if document.saved != sample.season() {
+    is_agreed = await dialog.confirm(
+      "Replace “{document.saved.show}”?",
+      detail: "This browser keeps only one season, and Undo is lost when the page closes. To keep this one, save a project file first.",
+      accept: "Replace it",
+      decline: "Keep it",
+      is_destructive: true,
+    )
+
+    if not is_agreed { return false }
+  }
+
   document.change(current => current = season)
   videos.forget_from(1)
   preview.pause()
   preview.open(1)
   toasts.show("Opened “{season.show}”. Undo brings back what was here.")
+  true
 }
 
 pub fn add_episode(title: Str, length: Length) {
@@ -43,5 +59,5 @@ pub action open_file(file: File) {
     return
   }
 
-  switch_to(season)
+  await switch_to(season)
 }

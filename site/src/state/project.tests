@@ -75,6 +75,7 @@ test "a project file brings back the season that was saved in it" {
   tab.click("Mark the scene as story")
   choose(tab, "Save a project file")
   choose(tab, "Restore the sample")
+  tab.click("Replace it")
   expect standings(tab)[2] == "1"
   open_project(tab, tab.downloads()[0].text())
   open_episode(tab, 3)

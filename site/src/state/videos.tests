@@ -137,12 +137,12 @@ test "a video doesn't run on by itself while the tab is hidden" {
   expect becomes_true(10s, () => is_in_step(tab))
 }
 
-// Chooses a video of this many seconds in the dialog that's open, and accepts that.
-fn choose_video(tab: BrowserTab, seconds: Int, accept: Str) {
+// Chooses a video of this many seconds in the dialog that's open, and presses these buttons.
+fn choose_video(tab: BrowserTab, seconds: Int, buttons: [Str]) {
   tab.add_file("cut.wav", "audio/wav", recording(seconds))
   tab.type(css(".chooser input[type=file]"), "cut.wav")
   expect becomes_true(20s, () => tab.is_visible("Using “cut.wav”."))
-  tab.click(accept)
+  for label in buttons { tab.click(label) }
   expect tab.count(css(".screen video")) == 1
 }
 
@@ -150,7 +150,7 @@ test "Undo doesn't leave a new season's video on the old season's episode" {
   tab = open_season(Season("Show", "One", 1440))
   tab.click("Season")
   tab.click("New season…")
-  choose_video(tab, 60, "Start the season")
+  choose_video(tab, 60, ["Start the season", "Replace it"])
   tab.click("Undo")
   expect current_episode(tab) == "One" and tab.count(css("video")) == 0
 }
@@ -158,7 +158,7 @@ test "Undo doesn't leave a new season's video on the old season's episode" {
 test "an episode keeps its video when its length is corrected" {
   tab = open_season(Season("Show", "One", 1440))
   tab.click("Edit the episode")
-  choose_video(tab, 60, "Save")
+  choose_video(tab, 60, ["Save"])
   tab.click("Edit the episode")
   tab.type("Length", "00:59:23")
   tab.click("Save")
@@ -169,7 +169,7 @@ test "a video shows for its own episode, and for no other that takes its place" 
   set_time_limit(2m)
   tab = open_season(Season("Show", "One", 1440))
   tab.click("Edit the episode")
-  choose_video(tab, 60, "Save")
+  choose_video(tab, 60, ["Save"])
   for show in ["Other show", "Show"] {
     for title in ["Other title", "One"] {
       for length in [1441, 1440] {

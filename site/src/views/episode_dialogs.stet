@@ -19,11 +19,13 @@ fn attach_video(video: File?) {
 pub view NewSeason(on.close) {
   var show = ""
 
-  fn start(details: Details) {
+  action start(details: Details) {
+    skip if running
+
     name = if @show.is_blank() { "Untitled show" } else { @show.trim() }
-    project.switch_to(Season(name, details.title, details.length))
+    if not await project.switch_to(Season(name, details.title, details.length)) { return }
     attach_video(details.video)
-    on.close()
+    await on.close()
   }
 
   <EpisodeForm

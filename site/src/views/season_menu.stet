@@ -46,7 +46,7 @@ pub view SeasonMenu() {
         class="ghost"
         on.click={
           menus.close_popover()
-          project.switch_to(sample.season())
+          await project.switch_to(sample.season())
         }
       >
         <Icon name={icons.rotate_ccw}/>"Restore the sample"
