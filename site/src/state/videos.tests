@@ -125,6 +125,24 @@ test "a playing video takes an automatic skip of a few frames" {
   expect video(tab, "frame") == 4
 }
 
+// A WAV file is never slow, so this plays the part of a video that is, between two of its events.
+fn check_waits_between(begins: Str, ends: Str) {
+  tab = watch_with([marker(:titles, 0, 240)])
+  tab.click("Skip intro")
+  expect becomes_true(20s, () => tab.attribute(css(".screen"), "aria-busy") != "true")
+  tab.fire_event(css(".screen video"), begins)
+  tab.click("Play")
+  wait(2s)
+  expect playhead(tab) == 240
+  tab.fire_event(css(".screen video"), ends)
+  expect becomes_true(10s, () => playhead(tab) > 240) and playhead(tab) <= 246
+}
+
+test "the story after a skip isn't passed while the video is still looking for it" {
+  set_time_limit(2m)
+  check_waits_between("seeking", "seeked")
+}
+
 test "a video doesn't run on by itself while the tab is hidden" {
   set_time_limit(2m)
   tab = watch_with([marker(:titles, 480, 720)])
