@@ -143,6 +143,13 @@ test "the story after a skip isn't passed while the video is still looking for i
   check_waits_between("seeking", "seeked")
 }
 
+test "the preview waits out every delay of a video's, and goes on if the video breaks" {
+  set_time_limit(2m)
+  (begins, ends) =
+    [("loadstart", "loadeddata"), ("loadstart", "error"), ("seeking", "error")][each(0..3)]
+  check_waits_between(begins, ends)
+}
+
 test "a video doesn't run on by itself while the tab is hidden" {
   set_time_limit(2m)
   tab = watch_with([marker(:titles, 480, 720)])
