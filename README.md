@@ -45,7 +45,7 @@ The task that plays the preview is proved never to press a button, seek, resume,
 
 **Only tested:** timecodes, and all else that the page draws and does, including dragging, Undo and saving. No claim says that the page hands the rules the right viewer and episode, or draws one button for each skip. So state/preview.tests compares the list, the lane, the buttons and the seconds that are played with a slow model.
 
-An attached video is tested in Chromium: paused, through a skip, into the next episode, at speed, and in a hidden tab. Those tests play a silent WAV file and read back the position that the `<video>` reports, so they don't see its picture.
+An attached video is tested in Chromium: paused, through a skip, into the next episode, at speed, while it's slow to load or seek, and in a hidden tab. Those tests play a silent WAV file and read back the position that the `<video>` reports, so they don't see its picture.
 
 ## What was decided where the brief is silent
 
@@ -59,7 +59,7 @@ An attached video is tested in Chromium: paused, through a skip, into the next e
 - A fix extends a skip over a logged recap only if a recap marker is on that very scene, just before the gap or just after it. Otherwise nothing says what the scene retells, so that finding has no one-click fix.
 - A copy replaces the markers of its own kind that it overlaps, apart from story. A copied recap doesn't bring the episodes that it covered, since each recap retells different ones. It keeps those of the recaps that it replaces.
 - In the JSON, a skip without `automatic` is a button for everyone. One that has it and `ends_episode` is a countdown. The CSV has the markers as they were drawn, so a player should use the JSON.
-- An attached video is on the very frame while it's paused, and takes every jump. While it plays, it's put back once it has strayed by 0.4 seconds, times the speed. It stops when the preview does, as in a hidden tab.
+- An attached video is on the very frame while it's paused, and takes every jump. The preview waits while it loads or seeks. While it plays, it's put back once it has strayed by 0.4 seconds, times the speed. It stops when the preview does, as in a hidden tab.
 - A video belongs to an episode's show, number, title and length, and follows an edit that's made in the same tab. Two episodes that are alike in all four aren't told apart after an Undo or another tab's change.
 - Only the last episode can be removed, so that the numbers in recaps keep their meaning.
 

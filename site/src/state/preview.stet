@@ -8,6 +8,7 @@ import ../rules/timecode
 import ../rules/viewer { Persona, Viewer }
 import ../sample
 import ./document
+import ./videos
 
 pub const speeds = [1, 4, 16]
 
@@ -26,6 +27,9 @@ pub var speed = 1
 
 // Counts the moves that weren't made by playing, which a video has to take however short they are.
 pub var jumps = 0
+
+// Whether the latest video on the screen has yet to load, or to find the frame that it was sent to.
+var is_video_busy = false
 
 // What the player has just done by itself, which it says for a few seconds.
 pub var notice: Text? = none
@@ -47,6 +51,8 @@ pub live has_ended = @frame >= @episode.length
 pub live offer = @sitting.offer(document.season)
 pub live lost_story = checks.lost_story(@episode)
 pub live all_offers = offers.offers_in(@episode, @viewer, @has_next)
+
+pub live is_waiting = @is_video_busy and videos.of(@episode) is not none
 
 // Whether the viewer is still just as the chosen persona would be here.
 pub live is_in_character = @viewer == arriving_at(@number, @persona, @viewer.autoplays)
@@ -106,6 +112,8 @@ fn cues(all: [offers.Offer]) -> List<Int> { all.map(offer => max(0, offer.span.s
 
 pub fn set_speed(speed: Int) { @speed = speed }
 
+pub fn set_video_busy(is_busy: Bool) { @is_video_busy = is_busy }
+
 pub fn pause() { @is_playing = false }
 
 pub fn toggle_playing() {
@@ -142,8 +150,12 @@ task play {
     now = await Window.next_frame()
 
     // A hidden tab gets no frames, so a long gap counts as a short one.
-    owed += min(now - last_time, 250.0) / 1000.0 * F64(frames.per_second * @speed)
+    elapsed = min(now - last_time, 250.0)
     last_time = now
+
+    // If the clock ran on, the video would have to jump over story to catch up with it.
+    if @is_waiting { continue }
+    owed += elapsed / 1000.0 * F64(frames.per_second * @speed)
     count = owed.floor().to_int_clamped(0, frames.longest)
     owed -= F64(count)
     play_on(count)

@@ -63,8 +63,13 @@ fn watch_with(markers: [Marker]) -> BrowserTab {
     tab.click("Save")
   }
 
+  wait_for_video(tab)
   tab.set_frame_rate(4)
   tab
+}
+
+fn wait_for_video(tab: BrowserTab) {
+  expect becomes_true(20s, () => tab.attribute(css(".screen"), "aria-busy") != "true")
 }
 
 // What the video on the viewer's screen said when it was last steered.
@@ -93,10 +98,10 @@ test "a video keeps in step through a skip, and the next episode's takes over" {
   tab = watch_with([marker(:titles, 48, 720), marker(:credits, 1200, 1440)])
   tab.click("3rd+")
   tab.click("Play")
-  expect becomes_true(3s, () => playhead(tab) >= 720)
-  expect is_in_step(tab)
+  expect becomes_true(15s, () => playhead(tab) >= 720)
+  expect (playhead(tab), video(tab, "frame")) == (720, 720)
   expect becomes_true(15s, () => is_in_step(tab) and video(tab, "seconds") == 60)
-  expect becomes_true(30s, () => current_episode(tab) == "Two")
+  expect becomes_true(90s, () => current_episode(tab) == "Two")
   expect becomes_true(10s, () => is_in_step(tab) and video(tab, "seconds") == 50)
   tab.click("4×")
   wait(2s)
@@ -129,7 +134,7 @@ test "a playing video takes an automatic skip of a few frames" {
 fn check_waits_between(begins: Str, ends: Str) {
   tab = watch_with([marker(:titles, 0, 240)])
   tab.click("Skip intro")
-  expect becomes_true(20s, () => tab.attribute(css(".screen"), "aria-busy") != "true")
+  wait_for_video(tab)
   tab.fire_event(css(".screen video"), begins)
   tab.click("Play")
   wait(2s)

@@ -21,12 +21,13 @@ pub view Player() {
 view Screen() {
   live scene = preview.episode.scene_at(preview.frame)
 
-  <div class="screen" tabindex="-1">
+  <div class="screen" tabindex="-1" aria-busy={preview.is_waiting}>
     <Picture
       episode={preview.episode}
       frame={preview.frame}
       speed={if preview.is_playing { preview.speed } else { 0 }}
       jumps={preview.jumps}
+      on.busy={preview.set_video_busy(value)}
     />
     if preview.episode.scenes.is_empty() and videos.of(preview.episode) is none {
       <button class="attach small" on.click={dialogs.open(:edit_episode)}>

@@ -10,7 +10,8 @@ const allowed_drift = 0.4
 const longest_wait = 400ms
 
 // A `speed` of 0 shows a still. `jumps` goes up whenever the frame moves other than by playing.
-pub view Reel(file: File, frame: Frame, speed: Int, jumps: Int) {
+// `on.busy` says when the video starts and stops waiting for a frame.
+pub view Reel(file: File, frame: Frame, speed: Int, jumps: Int, on.busy: Bool) {
   var player: HTMLVideoElement? = none
   var jumps_taken: Int? = none
 
@@ -46,7 +47,7 @@ pub view Reel(file: File, frame: Frame, speed: Int, jumps: Int) {
     report(video)
   }
 
-  <video file={file} playsinline aria-hidden="true" on.mount={@player = element}></video>
+  <video file={file} playsinline aria-hidden="true" on.mount={@player = element} on.loadstart={on.busy(true)} on.seeking={on.busy(true)} on.loadeddata={on.busy(false)} on.seeked={on.busy(false)} on.error={on.busy(false)}></video>
 }
 
 // A test can't read a video's properties, so this copies the video's own answers to attributes.
