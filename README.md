@@ -7,6 +7,16 @@ A web page for marking the recaps, titles, credits and story in a season, and fo
     stet test           # runs the tests, some of them in Chromium
     stet release        # writes the site to site/dist
 
+## Open questions for the owner
+
+Each of these is allowed by the claims, and can hurt a viewer or an editor.
+
+1. **Should a copy be allowed to shorten a marked recap?** Copy a recap at 0:00–0:20 and titles at 0:25–1:02 onto an episode whose recap runs to 0:50. Its last 25 seconds become titles, and are skipped for someone who hasn't seen what it covers. The dialog warns of that only if a scene log has the recap. It could keep the longer recap instead.
+2. **Should the scene log say what each recap retells?** It doesn't, so nothing checks a marker's list of episodes. A recap marker with one frame in a logged recap speaks for all of that scene, and "Extend the marker" keeps its list.
+3. **When has an episode been seen?** Moving on from it counts, even after scrubbing straight to its credits, and the next recap is then skipped. It could take having played its story.
+4. **Is every video 24 frames to a second?** At another rate, a marker's edge can fall inside a real frame, so a skip can take part of a frame of story. An episode could have a rate of its own.
+5. **Is the browser's own storage enough?** A browser that's killed can lose its last minute of saves, and a save that fails is reported but doesn't stop the tab from closing. Stet's `:unsent` area outlasts a crash, but saved seasons would have to be moved there.
+
 ## Using it
 
 It opens on a made-up show that has a few mistakes in its markers. Episode 3 loses a scene that's hidden in its credits.
@@ -59,7 +69,7 @@ An attached video is tested in Chromium: paused, through a skip, into the next e
 - A fix extends a skip over a logged recap only if a recap marker is on that very scene, just before the gap or just after it. Otherwise nothing says what the scene retells, so that finding has no one-click fix.
 - A copy replaces the markers of its own kind that it overlaps, apart from story. A copied recap doesn't bring the episodes that it covered, since each recap retells different ones. It keeps those of the recaps that it replaces.
 - In the JSON, a skip without `automatic` is a button for everyone. One that has it and `ends_episode` is a countdown. The CSV has the markers as they were drawn, so a player should use the JSON.
-- An attached video is on the very frame while it's paused, and takes every jump. The preview waits while it loads or seeks. While it plays, it's put back once it has strayed by 0.4 seconds, times the speed. It stops when the preview does, as in a hidden tab.
+- An attached video is on the very frame while it's paused, and takes every jump. The preview waits while it loads or seeks. While it plays, it's put back once it has strayed by 0.4 seconds, times the speed, so a video that falls behind can leave that much unshown. It stops when the preview does, as in a hidden tab.
 - A video belongs to an episode's show, number, title and length, and follows an edit that's made in the same tab. Two episodes that are alike in all four aren't told apart after an Undo or another tab's change.
 - Only the last episode can be removed, so that the numbers in recaps keep their meaning.
 

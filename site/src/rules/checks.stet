@@ -123,6 +123,9 @@ spec fn is_logged_as(episode: Episode, kind: Kind, frame: Int) -> Bool {
   }
 }
 
+// The claims have their own figure, so that they don't follow a slip in `allowed_lead_in`.
+const two_seconds = 48
+
 // A viewer who lands here is partway through a recap, titles or credits, and sits through over two
 // seconds more of it, however the log cuts that into scenes.
 spec fn is_early_landing(episode: Episode, landing: Int) -> Bool {
@@ -130,7 +133,7 @@ spec fn is_early_landing(episode: Episode, landing: Int) -> Bool {
 }
 
 spec fn goes_on(episode: Episode, kind: Kind, landing: Int) -> Bool {
-  is_logged_as(episode, kind, landing - 1) and every frame in landing..=landing + 48 {
+  is_logged_as(episode, kind, landing - 1) and every frame in landing..=landing + two_seconds {
     is_logged_as(episode, kind, frame)
       and not may_skip(episode, frame)
       and not is_story(episode, frame)
@@ -247,8 +250,7 @@ pub fn lost_frames(episode: Episode) -> Int {
   total
 }
 
-// Whether the log says what's in every frame that's skipped. If not, more may be lost than is
-// found.
+// Whether the log reaches every frame that's skipped. If not, more may be lost than is found.
 pub fn are_skips_logged(episode: Episode) -> Bool {
   claim result == every frame in 0..episode.length {
     not may_skip(episode, frame)
@@ -313,7 +315,7 @@ fn bad_landing(episode: Episode, gap: Span) -> Finding? {
   claim if result is some(finding) {
     finding.problem.severity == :useless and finding.span.start == gap.start
   } else {
-    gap.length() <= 48 or not is_early_landing(episode, gap.start)
+    gap.length() <= two_seconds or not is_early_landing(episode, gap.start)
   }
 
   story_start = first_story(episode, gap)
@@ -323,7 +325,7 @@ fn bad_landing(episode: Episode, gap: Span) -> Finding? {
   }
 
   for at, scene in episode.scenes {
-    invariant gap.length() <= 48 or every done in episode.scenes[..at] {
+    invariant gap.length() <= two_seconds or every done in episode.scenes[..at] {
       not done.span.has(gap.start) or not goes_on(episode, done.kind, gap.start)
     }
 

@@ -18,7 +18,14 @@ const crew = [
 // Only a video needs `speed` and `jumps`, which say how the frames are going by, and `on.busy`.
 pub view Picture(episode: Episode, frame: Frame, speed: Int = 0, jumps: Int = 0, on.busy: Bool) {
   if videos.of(episode) is some(file) {
-    <Reel file={file} frame={frame} speed={speed} jumps={jumps} on.busy={on.busy(value)} key={file}/>
+    <Reel
+      file={file}
+      frame={frame}
+      speed={speed}
+      jumps={jumps}
+      on.busy={on.busy(value)}
+      key={file}
+    />
   } else {
     <Sketch episode={episode} frame={frame}/>
   }

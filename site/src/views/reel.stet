@@ -47,7 +47,17 @@ pub view Reel(file: File, frame: Frame, speed: Int, jumps: Int, on.busy: Bool) {
     report(video)
   }
 
-  <video file={file} playsinline aria-hidden="true" on.mount={@player = element} on.loadstart={on.busy(true)} on.seeking={on.busy(true)} on.loadeddata={on.busy(false)} on.seeked={on.busy(false)} on.error={on.busy(false)}></video>
+  <video
+    file={file}
+    playsinline
+    aria-hidden="true"
+    on.mount={@player = element}
+    on.loadstart={on.busy(true)}
+    on.seeking={on.busy(true)}
+    on.loadeddata={on.busy(false)}
+    on.seeked={on.busy(false)}
+    on.error={on.busy(false)}
+  ></video>
 }
 
 // A test can't read a video's properties, so this copies the video's own answers to attributes.
