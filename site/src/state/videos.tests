@@ -155,6 +155,16 @@ test "the preview waits out every delay of a video's, and goes on if the video b
   check_waits_between(begins, ends)
 }
 
+test "once a video has broken, the preview doesn't wait for anything that it starts" {
+  set_time_limit(2m)
+  tab = watch_with([])
+  tab.fire_event(css(".screen video"), "error")
+  tab.fire_event(css(".screen video"), "seeking")
+  expect tab.attribute(css(".screen"), "aria-busy") != "true"
+  tab.click("Play")
+  expect becomes_true(10s, () => playhead(tab) > 0)
+}
+
 test "a video doesn't run on by itself while the tab is hidden" {
   set_time_limit(2m)
   tab = watch_with([marker(:titles, 480, 720)])
