@@ -15,6 +15,9 @@ pub view Reel(file: File, frame: Frame, speed: Int, jumps: Int, on.busy: Bool) {
   var player: HTMLVideoElement? = none
   var jumps_taken: Int? = none
 
+  // A video that has broken still starts a seek, but never ends one.
+  var is_broken = false
+
   task keep_in_step {
     restart on frame, speed, jumps, @player
 
@@ -53,10 +56,13 @@ pub view Reel(file: File, frame: Frame, speed: Int, jumps: Int, on.busy: Bool) {
     aria-hidden="true"
     on.mount={@player = element}
     on.loadstart={on.busy(true)}
-    on.seeking={on.busy(true)}
+    on.seeking={on.busy(not @is_broken)}
     on.loadeddata={on.busy(false)}
     on.seeked={on.busy(false)}
-    on.error={on.busy(false)}
+    on.error={
+      @is_broken = true
+      on.busy(false)
+    }
   ></video>
 }
 
