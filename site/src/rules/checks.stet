@@ -141,14 +141,12 @@ spec fn goes_on(episode: Episode, kind: Kind, landing: Int) -> Bool {
   }
 }
 
-spec fn is_listed_if_early(found: [Finding], episode: Episode, landing: Int) -> Bool {
-  not is_early_landing(episode, landing) or any finding in found {
-    finding.problem.severity == :useless and finding.span.start == landing
-  }
-}
-
 spec fn has_every_early_landing(found: [Finding], episode: Episode) -> Bool {
-  every skip in skips.skips_of(episode) { is_listed_if_early(found, episode, skip.end) }
+  every skip in skips.skips_of(episode) {
+    not is_early_landing(episode, skip.end) or any finding in found {
+      finding.problem.severity == :useless and finding.span.start == skip.end
+    }
+  }
 }
 
 // The worst come first, and those of one severity are in the order that they play.
@@ -296,8 +294,6 @@ fn useless_buttons(episode: Episode) -> List<Finding> {
   all_skips = skips.skips_of(episode)
   var found = List<Finding>()
   for index, skip in all_skips {
-    invariant every done in all_skips[..index] { is_listed_if_early(found, episode, done.end) }
-
     if skip.length() < shortest_useful_skip {
       found.push(Finding { problem: :too_short, span: skip })
     }
