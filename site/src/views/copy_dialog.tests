@@ -1,5 +1,10 @@
+import json
 import test_tabs { BrowserTab, css, open_tab }
-import ../page { markers, open_episode, standings }
+import ../page { journey, markers, open_episode, open_season, standings }
+import ../rules/episode { Kind, Marker }
+import ../rules/frames { seconds }
+import ../rules/helpers { marker }
+import ../rules/season { Season }
 
 with test_tabs
 
@@ -71,4 +76,62 @@ test "a copy that would leave a logged recap under titles says so first" {
   tab = copying_from(2)
   expect tab.texts(css(".outcome"))[4]
     == "Loses 33 s of story. Skips an unmarked recap. Adds 3. Removes 2."
+}
+
+// The times are in seconds.
+fn timed(kind: Kind, start: Int, end: Int, covers: List<Int> = []) -> Marker {
+  marker(kind, seconds(start), seconds(end), covers: covers)
+}
+
+// Four episodes of 25:00 with no scene log, of which the second and the fourth have markers.
+fn season_with(second: [Marker], fourth: [Marker]) -> Season {
+  var made = Season("Show", "One", seconds(1500))
+  for title in ["Two", "Three", "Four"] { made.add_episode(title, seconds(1500)) }
+  for (number, wanted) in [(2, second), (4, fourth)] {
+    var changed = copy made.episode(number)
+    for each in wanted { expect changed.add(each) }
+    made.put(changed)
+  }
+
+  made
+}
+
+fn copying_from_second(season: Season) -> BrowserTab {
+  tab = open_season(season)
+  open_episode(tab, 2)
+  tab.click("Copy markers…")
+  tab
+}
+
+fn copy_to_fourth(tab: BrowserTab) {
+  tick(tab, "4. Four")
+  tab.click("Copy to 1 episode")
+}
+
+fn saved_markers(tab: BrowserTab, number: Int) -> List<Marker> {
+  text = tab.stored(:local, "season") else panic("nothing is saved")
+  json.decode<Season>(text).episode(number).markers
+}
+
+fn fourth_for(tab: BrowserTab, persona: Str) -> List<Text> {
+  tab.click(persona)
+  open_episode(tab, 4)
+  journey(tab)
+}
+
+test "a shorter recap doesn't cut the episode's own, and the titles are still copied" {
+  (own, titles) = (timed(:recap, 0, 50, covers: [1, 2, 3]), timed(:titles, 25, 62))
+  tab = copying_from_second(season_with([timed(:recap, 0, 20, covers: [1]), titles], [own]))
+  copy_to_fourth(tab)
+  expect fourth_for(tab, "Late starter") == ["Skip recap & intro 0:00–1:02"]
+  expect fourth_for(tab, "Third in a row") == ["Auto-skips recap & intro 0:00–1:02"]
+  expect saved_markers(tab, 4) == [own, titles]
+}
+
+test "a longer recap doesn't stretch the episode's own" {
+  own = timed(:recap, 0, 20, covers: [3])
+  tab = copying_from_second(season_with([timed(:recap, 0, 50, covers: [1])], [own]))
+  copy_to_fourth(tab)
+  expect fourth_for(tab, "Third in a row") == ["Auto-skips recap 0:00–0:20"]
+  expect saved_markers(tab, 4) == [own]
 }
