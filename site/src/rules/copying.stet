@@ -2,6 +2,8 @@
 // credits usually keep theirs from the end.
 import ./episode { Episode, Marker }
 import ./frames { Span }
+import ./offers { recaps_are_seen }
+import ./viewer { Viewer }
 
 pub type Anchor = start | end
 
@@ -59,6 +61,17 @@ spec fn are_alike_and_overlap(a: Marker, b: Marker) -> Bool {
   a.kind == b.kind and a.span.start < b.span.end and b.span.start < a.span.end
 }
 
+spec fn recaps_in(markers: [Marker]) -> [Marker] { markers.filter(marker => marker.kind == :recap) }
+
+// Every recap is still there, with the same frames and the same list. Any new ones come after
+// those, and cover nothing.
+spec fn keeps_recaps(before: Episode, after: Episode) -> Bool {
+  (own, now) = (recaps_in(before.markers), recaps_in(after.markers))
+  own.size <= now.size
+    and now[..own.size] == own
+    and every recap in now[own.size..] { recap.covers.size == 0 }
+}
+
 // Anyone for whom `recap` counts as seen has seen all of each recap that it overlaps in the target.
 // One that covers nothing is never seen.
 spec fn asks_as_much(recap: Marker, target: Episode) -> Bool {
@@ -76,6 +89,20 @@ pub fn paste(copies: [Copied], source: Episode, target: Episode) -> Pasted {
   // Copying can't expose story, since it never removes or moves a story marker.
   claim every marker in target.markers {
     marker.kind != :story or result.episode.markers.has(marker)
+  }
+
+  claim keeps_recaps(target, result.episode)
+
+  // A recap is only skipped automatically where `recaps_are_seen`. Copying never makes that so for
+  // someone who'd have been shown the frame, and it's so for nobody in a recap that has arrived.
+  claim every viewer: Viewer {
+    every frame: Int {
+      if recaps_are_seen(result.episode, viewer, frame) {
+        recaps_are_seen(target, viewer, frame) and every recap in result.episode.markers {
+          if recap.kind == :recap and recap.span.has(frame) { target.markers.has(recap) }
+        }
+      }
+    }
   }
 
   // A copied recap is never skipped for someone who'd have been shown one that it replaces.
