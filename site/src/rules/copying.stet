@@ -35,19 +35,35 @@ pub fn carried(span: Span, anchor: Anchor, from_length: Int, to_length: Int) -> 
   frames.span(span.start + shift, span.end + shift)
 }
 
-// `misfits` are the markers that were left out.
+// `misfits` are the markers that there was no room for.
 pub data Pasted { episode: Episode, misfits: List<Marker> }
+
+spec fn shift_of(copied: Copied, source: Episode, target: Episode) -> Int {
+  if copied.anchor == :end { target.length - source.length } else { 0 }
+}
 
 // `marker` is this copy, where it would come to lie in the target.
 spec fn is_placed(marker: Marker, copied: Copied, source: Episode, target: Episode) -> Bool {
-  shift = if copied.anchor == :end { target.length - source.length } else { 0 }
+  shift = shift_of(copied, source, target)
   marker.kind == copied.marker.kind
     and marker.span.start == copied.marker.span.start + shift
     and marker.span.end == copied.marker.span.end + shift
 }
 
+// This is a recap that would share a frame with one that the target already has.
+spec fn meets_own_recap(copied: Copied, source: Episode, target: Episode) -> Bool {
+  shift = shift_of(copied, source, target)
+  copied.marker.kind == :recap and any own in target.markers {
+    own.kind == :recap
+      and own.span.start < copied.marker.span.end + shift
+      and copied.marker.span.start + shift < own.span.end
+  }
+}
+
 spec fn is_a_copy(marker: Marker, copies: [Copied], source: Episode, target: Episode) -> Bool {
-  any copied in copies { is_placed(marker, copied, source, target) }
+  any copied in copies {
+    is_placed(marker, copied, source, target) and not meets_own_recap(copied, source, target)
+  }
 }
 
 spec fn fits(copied: Copied, source: Episode, target: Episode) -> Bool {
@@ -72,19 +88,9 @@ spec fn keeps_recaps(before: Episode, after: Episode) -> Bool {
     and every recap in now[own.size..] { recap.covers.size == 0 }
 }
 
-// Anyone for whom `recap` counts as seen has seen all of each recap that it overlaps in the target.
-// One that covers nothing is never seen.
-spec fn asks_as_much(recap: Marker, target: Episode) -> Bool {
-  recap.kind != :recap or recap.covers.size == 0 or every earlier in target.markers {
-    if are_alike_and_overlap(recap, earlier) {
-      earlier.covers.size > 0 and every number in earlier.covers { recap.covers.has(number) }
-    }
-  }
-}
-
-// A copy replaces the skippable markers of its own kind that it overlaps. Each recap retells
-// something different, so a copied one covers nothing until someone says what, or else keeps what
-// the recap that it replaces had covered.
+// Copied titles and credits replace those of their own kind that they overlap. Each recap has its
+// own length and retells something different, so a copied one gives way to the episode's own, and
+// otherwise covers nothing until someone says what.
 pub fn paste(copies: [Copied], source: Episode, target: Episode) -> Pasted {
   // Copying can't expose story, since it never removes or moves a story marker.
   claim every marker in target.markers {
@@ -105,14 +111,10 @@ pub fn paste(copies: [Copied], source: Episode, target: Episode) -> Pasted {
     }
   }
 
-  // A copied recap is never skipped for someone who'd have been shown one that it replaces.
-  claim every marker in result.episode.markers {
-    if is_a_copy(marker, copies, source, target) { asks_as_much(marker, target) }
-  }
-
-  // Each copy that fits is there, the others are reported, and nothing else is new.
+  // Each copy that fits is there, unless it meets a recap. The misfits are reported, and nothing
+  // else is new.
   claim every copied in copies {
-    if fits(copied, source, target) {
+    if fits(copied, source, target) and not meets_own_recap(copied, source, target) {
       any marker in result.episode.markers { is_placed(marker, copied, source, target) }
     }
   }
@@ -138,16 +140,16 @@ pub fn paste(copies: [Copied], source: Episode, target: Episode) -> Pasted {
       arrival.fits(target.number, target.length) and is_a_copy(arrival, copies, source, target)
     }
 
-    invariant every arrival in arrivals { asks_as_much(arrival, target) }
+    invariant every arrival in arrivals { arrival.covers.size == 0 }
     invariant every done in copies[..at] {
-      if fits(done, source, target) {
+      if fits(done, source, target) and not meets_own_recap(done, source, target) {
         any arrival in arrivals { is_placed(arrival, done, source, target) }
       }
     }
 
     kind = copied.marker.kind
     if carried(copied.marker.span, copied.anchor, source.length, target.length) is some(span) {
-      arrivals.push(Marker { kind, span, covers: covers_at(target, Marker { kind, span }) })
+      if kind != :recap or not has_recap_in(target, span) { arrivals.push(Marker { kind, span }) }
     } else {
       misfits.push(copied.marker)
     }
@@ -156,8 +158,10 @@ pub fn paste(copies: [Copied], source: Episode, target: Episode) -> Pasted {
   var episode = copy target
   episode.keep_only(marker => not arrivals.any(arrival => displaces(arrival, marker)))
   spec kept = episode.markers
+  proof no_recap_is_displaced(arrivals, target.markers)
 
   for at, arrival in arrivals {
+    invariant keeps_recaps(target, episode)
     invariant every marker in kept { episode.markers.has(marker) }
     invariant every marker in arrivals[..at] { episode.markers.has(marker) }
 
@@ -167,16 +171,19 @@ pub fn paste(copies: [Copied], source: Episode, target: Episode) -> Pasted {
   Pasted { episode, misfits }
 }
 
-fn displaces(arrival: Marker, marker: Marker) -> Bool {
-  marker.kind.is_skippable and marker.kind == arrival.kind and marker.span.overlaps(arrival.span)
+fn has_recap_in(episode: Episode, span: Span) -> Bool {
+  episode.markers.any(marker => marker.kind == :recap and marker.span.overlaps(span))
 }
 
-// If any of the replaced recaps hadn't said what it covers, the new one can't say either.
-fn covers_at(target: Episode, arrival: Marker) -> List<Int> {
-  claim every number in result { 1 <= number < target.number }
-  claim asks_as_much(Marker { ..arrival, covers: result }, target)
+fn displaces(arrival: Marker, marker: Marker) -> Bool {
+  marker.kind is :titles | :credits
+    and marker.kind == arrival.kind
+    and marker.span.overlaps(arrival.span)
+}
 
-  replaced = target.markers.filter(marker => displaces(arrival, marker))
-  if replaced.any(marker => marker.covers.is_empty()) { return [] }
-  Set.of(replaced.flat_map(marker => copy marker.covers)).keys().sorted()
+proof fn no_recap_is_displaced(arrivals: [Marker], markers: [Marker]) {
+  claim recaps_in(markers.filter(marker => not arrivals.any(arrival => displaces(arrival, marker))))
+    == recaps_in(markers)
+
+  if markers.size > 0 { no_recap_is_displaced(arrivals, markers[..markers.size - 1]) }
 }

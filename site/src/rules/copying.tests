@@ -35,15 +35,24 @@ test "story is added to, and copying twice is the same as once" {
     == once.sorted_by(each => each.span.start)
 }
 
-test "a copied recap doesn't bring what it covered, but keeps what was there" {
-  recap = [Copied { marker: marker(:recap, 0, 100, covers: [1]), anchor: :start }]
-  expect pasted(recap, []).episode.markers == [marker(:recap, 0, 100)]
-  expect pasted(recap, [
+fn recap_at(start: Int, end: Int) -> Copied {
+  Copied { marker: marker(:recap, start, end, covers: [1]), anchor: :start }
+}
+
+test "a copied recap doesn't bring what it covered, and gives way to those that were there" {
+  expect pasted([recap_at(0, 100)], []).episode.markers == [marker(:recap, 0, 100)]
+  own: List<Marker> = [
     marker(:recap, 0, 50, covers: [2]),
-    marker(:recap, 50, 90, covers: [1, 2]),
-  ]).episode.markers == [marker(:recap, 0, 100, covers: [1, 2])]
-  expect pasted(recap, [marker(:recap, 0, 50, covers: [2]), marker(:recap, 50, 90)]).episode.markers
-    == [marker(:recap, 0, 100)]
+    each(marker(:recap, 50, 90, covers: [1, 2]), marker(:recap, 50, 90)),
+  ]
+  outcome = pasted([recap_at(0, 100)], own)
+  expect outcome.episode.markers == own and outcome.misfits == []
+}
+
+test "a copied recap gives way to neither another copy nor another kind of marker" {
+  others: List<Marker> = [marker(:titles, 0, 50), marker(:story, 40, 70), marker(:credits, 60, 90)]
+  expect pasted([recap_at(0, 60), recap_at(30, 90)], others).episode.markers
+    == others + [marker(:recap, 0, 60), marker(:recap, 30, 90)]
 }
 
 test "a marker is measured from the end that it's nearer to" {

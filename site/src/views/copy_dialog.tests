@@ -27,7 +27,12 @@ test "credits are copied from the end, and titles from the start, as one step" {
   tick(tab, "5. The Other Light")
   tick(tab, "4. Slack Water")
   tab.click("Copy to 2 episodes")
-  expect tab.is_visible("Copied to episodes 4 and 5.") and standings(tab)[3..5] == ["✓", "✓"]
+
+  // Episode 4 keeps its own recap, which stops ten frames short of the titles.
+  expect tab.is_visible("Copied to episodes 4 and 5.") and standings(tab)[3..5] == ["1", "✓"]
+  open_episode(tab, 4)
+  expect markers(tab)
+    == ["Recap 0:00–0:29", "Titles 0:30–1:12", "Credits 10:10–11:10", "Story 10:25–10:45"]
   open_episode(tab, 5)
   expect markers(tab) == ["Recap 0:00–0:30", "Titles 0:30–1:12", "Credits 9:53–10:53"]
   tab.click("Undo")
@@ -74,8 +79,17 @@ test "each episode's bar is drawn as it would be after the copy" {
 
 test "a copy that would leave a logged recap under titles says so first" {
   tab = copying_from(2)
+  expect tab.texts(css(".outcome"))[4] == "Loses 33 s of story. Adds 2. Removes 1."
+  tab.click("Cancel")
+
+  // Once its own recap is deleted, the episode takes the shorter one.
+  open_episode(tab, 6)
+  tab.press_in("Recap 0:00–0:48", "enter")
+  tab.press("delete")
+  open_episode(tab, 2)
+  tab.click("Copy markers…")
   expect tab.texts(css(".outcome"))[4]
-    == "Loses 33 s of story. Skips an unmarked recap. Adds 3. Removes 2."
+    == "Loses 33 s of story. Skips an unmarked recap. Adds 3. Removes 1."
 }
 
 // The times are in seconds.
