@@ -35,8 +35,9 @@ pub fn carried(span: Span, anchor: Anchor, from_length: Int, to_length: Int) -> 
   frames.span(span.start + shift, span.end + shift)
 }
 
-// `misfits` are the markers that there was no room for.
-pub data Pasted { episode: Episode, misfits: List<Marker> }
+// `misfits` are the markers that there was no room for. `keeps_own_recap` says that a recap which
+// had room was left out, in favor of the episode's own.
+pub data Pasted { episode: Episode, misfits: List<Marker>, keeps_own_recap: Bool }
 
 spec fn shift_of(copied: Copied, source: Episode, target: Episode) -> Int {
   if copied.anchor == :end { target.length - source.length } else { 0 }
@@ -111,8 +112,8 @@ pub fn paste(copies: [Copied], source: Episode, target: Episode) -> Pasted {
     }
   }
 
-  // Each copy that fits is there, unless it meets a recap. The misfits are reported, and nothing
-  // else is new.
+  // Each copy that fits is there, unless it meets a recap. What's left out is reported with its
+  // reason, and nothing else is new.
   claim every copied in copies {
     if fits(copied, source, target) and not meets_own_recap(copied, source, target) {
       any marker in result.episode.markers { is_placed(marker, copied, source, target) }
@@ -121,6 +122,10 @@ pub fn paste(copies: [Copied], source: Episode, target: Episode) -> Pasted {
 
   claim result.misfits
     == copies.filter(each => not fits(each, source, target)).map(each => each.marker)
+  claim result.keeps_own_recap == any copied in copies {
+    fits(copied, source, target) and meets_own_recap(copied, source, target)
+  }
+
   claim every marker in result.episode.markers {
     target.markers.has(marker) or is_a_copy(marker, copies, source, target)
   }
@@ -134,7 +139,7 @@ pub fn paste(copies: [Copied], source: Episode, target: Episode) -> Pasted {
 
   claim result.episode.is_same_footage(target)
 
-  var arrivals = List<Marker>(), misfits = List<Marker>()
+  var arrivals = List<Marker>(), misfits = List<Marker>(), keeps_own_recap = false
   for at, copied in copies {
     invariant every arrival in arrivals {
       arrival.fits(target.number, target.length) and is_a_copy(arrival, copies, source, target)
@@ -149,7 +154,11 @@ pub fn paste(copies: [Copied], source: Episode, target: Episode) -> Pasted {
 
     kind = copied.marker.kind
     if carried(copied.marker.span, copied.anchor, source.length, target.length) is some(span) {
-      if kind != :recap or not has_recap_in(target, span) { arrivals.push(Marker { kind, span }) }
+      if kind == :recap and has_recap_in(target, span) {
+        keeps_own_recap = true
+      } else {
+        arrivals.push(Marker { kind, span })
+      }
     } else {
       misfits.push(copied.marker)
     }
@@ -168,7 +177,7 @@ pub fn paste(copies: [Copied], source: Episode, target: Episode) -> Pasted {
     if not episode.markers.has(arrival) { episode.add(arrival) }
   }
 
-  Pasted { episode, misfits }
+  Pasted { episode, misfits, keeps_own_recap }
 }
 
 fn has_recap_in(episode: Episode, span: Span) -> Bool {

@@ -46,7 +46,12 @@ test "a copied recap doesn't bring what it covered, and gives way to those that 
     each(marker(:recap, 50, 90, covers: [1, 2]), marker(:recap, 50, 90)),
   ]
   outcome = pasted([recap_at(0, 100)], own)
-  expect outcome.episode.markers == own and outcome.misfits == []
+  expect outcome.episode.markers == own and outcome.keeps_own_recap and outcome.misfits == []
+}
+
+test "a recap that hangs over the end has no room, whatever the rest of it would lie on" {
+  outcome = pasted([recap_at(0, 100)], [marker(:recap, 0, 50)], length: 99)
+  expect outcome.misfits == [recap_at(0, 100).marker] and not outcome.keeps_own_recap
 }
 
 test "a copied recap gives way to neither another copy nor another kind of marker" {

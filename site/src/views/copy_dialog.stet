@@ -152,6 +152,8 @@ fn remarks(before: Episode, pasted: Pasted) -> List<(Severity, Text)> {
     found.push((:useless, "No room for {pasted.misfits.size.with_noun("marker", "markers")}."))
   }
 
+  if pasted.keeps_own_recap { found.push((:note, "Keeps its own recap.")) }
+
   arrived = pasted.episode.markers.count(marker => not before.markers.has(marker))
   gone = before.markers.count(marker => not pasted.episode.markers.has(marker))
   if arrived > 0 { found.push((:note, "Adds {arrived}.")) }

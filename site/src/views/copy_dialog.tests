@@ -5,6 +5,7 @@ import ../rules/episode { Kind, Marker }
 import ../rules/frames { seconds }
 import ../rules/helpers { marker }
 import ../rules/season { Season }
+import ../rules/viewer { Persona }
 
 with test_tabs
 
@@ -79,7 +80,8 @@ test "each episode's bar is drawn as it would be after the copy" {
 
 test "a copy that would leave a logged recap under titles says so first" {
   tab = copying_from(2)
-  expect tab.texts(css(".outcome"))[4] == "Loses 33 s of story. Adds 2. Removes 1."
+  expect tab.texts(css(".outcome"))[4]
+    == "Loses 33 s of story. Keeps its own recap. Adds 2. Removes 1."
   tab.click("Cancel")
 
   // Once its own recap is deleted, the episode takes the shorter one.
@@ -98,9 +100,10 @@ fn timed(kind: Kind, start: Int, end: Int, covers: List<Int> = []) -> Marker {
 }
 
 // Four episodes of 25:00 with no scene log, of which the second and the fourth have markers.
-fn season_with(second: [Marker], fourth: [Marker]) -> Season {
+fn season_with(second: [Marker], fourth: [Marker], fourth_length: Int = 1500) -> Season {
   var made = Season("Show", "One", seconds(1500))
-  for title in ["Two", "Three", "Four"] { made.add_episode(title, seconds(1500)) }
+  for title in ["Two", "Three"] { made.add_episode(title, seconds(1500)) }
+  made.add_episode("Four", seconds(fourth_length))
   for (number, wanted) in [(2, second), (4, fourth)] {
     var changed = copy made.episode(number)
     for each in wanted { expect changed.add(each) }
@@ -116,6 +119,8 @@ fn copying_from_second(season: Season) -> BrowserTab {
   tab.click("Copy markers…")
   tab
 }
+
+fn fourth_row(tab: BrowserTab) -> Text { tab.texts(css(".outcome"))[2] }
 
 fn copy_to_fourth(tab: BrowserTab) {
   tick(tab, "4. Four")
@@ -136,7 +141,9 @@ fn fourth_for(tab: BrowserTab, persona: Str) -> List<Text> {
 test "a shorter recap doesn't cut the episode's own, and the titles are still copied" {
   (own, titles) = (timed(:recap, 0, 50, covers: [1, 2, 3]), timed(:titles, 25, 62))
   tab = copying_from_second(season_with([timed(:recap, 0, 20, covers: [1]), titles], [own]))
+  expect fourth_row(tab) == "Keeps its own recap. Adds 1."
   copy_to_fourth(tab)
+  expect tab.is_visible("Copied to episode 4.")
   expect fourth_for(tab, "Late starter") == ["Skip recap & intro 0:00–1:02"]
   expect fourth_for(tab, "Third in a row") == ["Auto-skips recap & intro 0:00–1:02"]
   expect saved_markers(tab, 4) == [own, titles]
@@ -145,7 +152,74 @@ test "a shorter recap doesn't cut the episode's own, and the titles are still co
 test "a longer recap doesn't stretch the episode's own" {
   own = timed(:recap, 0, 20, covers: [3])
   tab = copying_from_second(season_with([timed(:recap, 0, 50, covers: [1])], [own]))
+  expect fourth_row(tab) == "Keeps its own recap. No change."
   copy_to_fourth(tab)
   expect fourth_for(tab, "Third in a row") == ["Auto-skips recap 0:00–0:20"]
   expect saved_markers(tab, 4) == [own]
+}
+
+test "a recap that only touches the episode's own is added, and everyone is asked" {
+  own = timed(:recap, 0, 20, covers: [3])
+  tab = copying_from_second(season_with([timed(:recap, 20, 40, covers: [1])], [own]))
+  expect fourth_row(tab) == "Adds 1."
+  copy_to_fourth(tab)
+  expect saved_markers(tab, 4) == [own, timed(:recap, 20, 40)]
+  for persona in Persona.all {
+    expect fourth_for(tab, persona.label) == ["Skip recap 0:00–0:40"]
+  }
+}
+
+test "a recap that shares one frame with the episode's own is left out" {
+  (own, sooner) = (timed(:recap, 0, 20, covers: [3]), marker(:recap, seconds(20) - 1, seconds(40)))
+  tab = copying_from_second(season_with([sooner], [own]))
+  expect fourth_row(tab) == "Keeps its own recap. No change."
+  copy_to_fourth(tab)
+  expect saved_markers(tab, 4) == [own]
+}
+
+test "each recap is judged by itself in each episode, and one Undo puts them all back" {
+  (early, late, own) = (timed(:recap, 0, 20), timed(:recap, 120, 150), timed(:recap, 10, 16))
+  tab = copying_from_second(season_with([early, late], [own]))
+  expect tab.texts(css(".outcome"))[1..] == ["Adds 2.", "Keeps its own recap. Adds 1."]
+
+  // The last bar is episode 4's, on which the recaps start where they will after the copy.
+  bar = tab.bounding_boxes(css(".after .outline"))[2]
+  starts = tab.bounding_boxes(css(".after [data-kind=recap]"))
+    .filter(box => box.y >= bar.y)
+    .map(box => ((box.x - bar.x) / bar.width * 1500.0).round())
+  expect starts == [10.0, 120.0]
+
+  tick(tab, "3. Three")
+  tick(tab, "4. Four")
+  tab.click("Copy to 2 episodes")
+  expect tab.is_visible("Copied to episodes 3 and 4.")
+  expect saved_markers(tab, 3) == [early, late] and saved_markers(tab, 4) == [own, late]
+  tab.click("Undo")
+  expect saved_markers(tab, 3) == [] and saved_markers(tab, 4) == [own]
+}
+
+test "a row says once that it keeps its recap, and counts only the markers that have no room" {
+  copies = [timed(:recap, 0, 20), timed(:recap, 30, 40), timed(:credits, 1440, 1500)]
+  tab = copying_from_second(season_with(copies, [timed(:recap, 0, 50)], fourth_length: 1440))
+  tab.click("24:00 from the start")
+  expect fourth_row(tab) == "No room for 1 marker. Keeps its own recap. No change."
+  copy_to_fourth(tab)
+  expect tab.is_visible("Copied what fits to episode 4, and left out 1 marker.")
+}
+
+test "a recap is judged where it would come to lie" {
+  (copied, own) = (timed(:recap, 1440, 1470), timed(:recap, 1400, 1420))
+  tab = copying_from_second(season_with([copied], [own], fourth_length: 1440))
+  tab.click("24:00 from the start")
+  expect fourth_row(tab) == "No room for 1 marker. No change."
+  tab.click("1:00 before the end")
+  expect fourth_row(tab) == "Keeps its own recap. No change."
+}
+
+test "titles still replace the episode's own" {
+  titles = timed(:titles, 25, 62)
+  tab = copying_from_second(season_with([titles], [timed(:titles, 30, 70)]))
+  expect fourth_row(tab) == "Adds 1. Removes 1."
+  copy_to_fourth(tab)
+  expect saved_markers(tab, 4) == [titles]
 }
