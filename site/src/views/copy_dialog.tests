@@ -223,3 +223,11 @@ test "titles still replace the episode's own" {
   copy_to_fourth(tab)
   expect saved_markers(tab, 4) == [titles]
 }
+
+test "copying keeps a recap that another tab has trimmed, before this one has heard of it" {
+  (titles, trimmed) = (timed(:titles, 60, 90), timed(:recap, 0, 50, covers: [1, 2, 3]))
+  tab = copying_from_second(season_with([titles], [timed(:recap, 0, 20, covers: [3])]))
+  tab.store(:local, "season", json.encode(season_with([titles], [trimmed])), is_heard: false)
+  copy_to_fourth(tab)
+  expect saved_markers(tab, 4) == [trimmed, titles]
+}
