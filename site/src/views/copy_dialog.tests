@@ -231,3 +231,26 @@ test "copying keeps a recap that another tab has trimmed, before this one has he
   copy_to_fourth(tab)
   expect saved_markers(tab, 4) == [trimmed, titles]
 }
+
+test "a copy goes onto whatever was last saved, whether or not this tab has heard of it" {
+  (recap, titles) = (timed(:recap, 0, 20), timed(:titles, 60, 90))
+  (moved, relisted) = (timed(:recap, 20, 40, covers: [3]), timed(:recap, 0, 30, covers: [1]))
+  story = timed(:story, 70, 80)
+
+  // What another tab leaves in episode 4, and what's there after the copy.
+  cases: List<(List<Marker>, List<Marker>)> = [
+    ([], [recap, titles]),
+    ([moved], [moved, recap, titles]),
+    ([relisted], [relisted, titles]),
+    ([relisted, moved, story], [relisted, moved, story, titles]),
+  ]
+  (theirs, expected) = cases[each(0..4)]
+
+  tab = copying_from_second(season_with([recap, titles], [timed(:recap, 0, 30, covers: [3])]))
+  saved = json.encode(season_with([recap, titles], theirs))
+  tab.store(:local, "season", saved, is_heard: each(true, false))
+  copy_to_fourth(tab)
+  expect saved_markers(tab, 4) == expected
+  tab.click("Undo")
+  expect saved_markers(tab, 4) == theirs
+}
