@@ -41,11 +41,16 @@ pub view CopyDialog(source: Episode, on.close) {
   )
   live targets = @others.filter(episode => @table.selected.has("{episode.number}"))
 
+  // Another tab may have saved since the rows were drawn, so this pastes onto the latest episodes.
   fn copy_markers() {
-    results = @targets.map(target => copying.paste(@copies, source, target))
+    numbers = @targets.map(target => target.number)
+    var results = List<Pasted>()
     document.change(season => {
-      for pasted in results {
-        if season.has(pasted.episode.number) { season.put(pasted.episode) }
+      for number in numbers {
+        if not season.has(number) { continue }
+        pasted = copying.paste(@copies, source, season.episode(number))
+        season.put(pasted.episode)
+        results.push(pasted)
       }
     })
 
