@@ -7,16 +7,6 @@ A web page for marking the recaps, titles, credits and story in a season, and fo
     stet test           # runs the tests, some of them in Chromium
     stet release        # writes the site to site/dist
 
-## Open questions for the owner
-
-Each of these is allowed by the claims, and can hurt a viewer or an editor.
-
-1. **Should a copy be allowed to shorten a marked recap?** Copy a recap at 0:00–0:20 and titles at 0:25–1:02 onto an episode whose recap runs to 0:50. Its last 25 seconds become titles, and are skipped for someone who hasn't seen what it covers. The dialog warns of that only if a scene log has the recap. It could keep the longer recap instead.
-2. **Should the scene log say what each recap retells?** It doesn't, so nothing checks a marker's list of episodes. A recap marker with one frame in a logged recap speaks for all of that scene, and "Extend the marker" keeps its list.
-3. **When has an episode been seen?** Moving on from it counts, even after scrubbing straight to its credits, and the next recap is then skipped. It could take having played its story.
-4. **Is every video 24 frames to a second?** At another rate, a marker's edge can fall inside a real frame, so a skip can take part of a frame of story. An episode could have a rate of its own.
-5. **Is the browser's own storage enough?** A browser that's killed can lose its last minute of saves, and a save that fails is reported but doesn't stop the tab from closing. Stet's `:unsent` area outlasts a crash, but saved seasons would have to be moved there.
-
 ## Using it
 
 It opens on a made-up show that has a few mistakes in its markers. Episode 3 loses a scene that's hidden in its credits.
@@ -24,7 +14,7 @@ It opens on a made-up show that has a few mistakes in its markers. Episode 3 los
 - **Mark.** Drag along a lane to make a marker, drag its edges to trim it, or type a timecode. Press `?` for the keys.
 - **Preview.** Choose a viewer and press Play. The screen has the buttons that they'd get, and the list beside it says why. "Leave and resume" shows where they'd come back.
 - **Check.** The checks list lost story, unmarked recaps and useless buttons, and can mend most with a click.
-- **Copy.** "Copy markers…" measures each marker from the start or the end, and shows what each episode would become.
+- **Copy.** "Copy markers…" measures each marker from the start or the end, and shows what each episode would become. An episode keeps its own recap. To give it the other one, delete its own and then copy.
 - **Export** JSON for a player, CSV for a spreadsheet, or one episode's skips as WebVTT.
 - **Bring your own season** from the menu under the show's name. The browser keeps one season, so the page asks before it replaces any but the untouched sample. An episode can play a video from your device, which has to be chosen again after a reload.
 
@@ -35,6 +25,8 @@ These are proved for any markers, however they overlap and in whatever order. Th
 1. **No skip jumps over a frame that's marked as story.** That covers a button, an automatic skip, the countdown to the next episode, and resuming (skips.stet, sitting.stet).
 2. **A recap is skipped automatically only for a viewer who has seen every episode that it covers.** That holds when it touches the titles or lies in the credits too. A recap that names no episodes is never skipped automatically (offers.stet, sitting.stet). Each persona starts with just the episodes that they should have seen. Playing, pressing and resuming add the episode that the viewer moves on from, and no other (viewer.stet, sitting.stet).
 3. **Skippable ranges that touch or overlap make one skip,** unless story lies between them. It's the same skip from every frame in it, and its button goes to its very end, which is never inside another skip of that episode. Every frame that's marked as skippable, and not as story, is in a skip, and no other frame is (skips.stet, sitting.stet).
+4. **Copying never removes, moves or resizes a recap that an episode already has, or changes what it covers** (copying.stet).
+5. **A recap that arrives by copying covers nothing,** so it's never skipped automatically until someone says what it covers (copying.stet, with rule 2).
 
 Those rules are about the markers as they stand. A recap that's only marked as titles is skipped as titles, and story that nobody has marked can be lost. The checks find both, where the episode has a scene log.
 
@@ -44,7 +36,7 @@ Those rules are about the markers as they stand. A recap that's only marked as t
 | Playing (sitting.stet) | It moves forward, and at any speed never runs past the start of a skip. It takes every automatic skip, and otherwise jumps only from a countdown or the very end. Resuming moves on just from those two, and otherwise never goes forward. | How long the countdown lasts, and how far resuming goes back. |
 | The JSON (exports.stet) | Its text reads back with every episode, every marker, and each skip once and in order. No skip holds marked story, and `has_seen` has every episode that its recaps cover. A player that follows `automatic` jumps for just the viewers that the preview does. | The names of its fields, and the titles. |
 | The WebVTT (exports.stet) | A skip's ends are rounded inward, by under a millisecond. | That each skip gets a cue, and its text. The CSV is only tested too. |
-| Copying (copying.stet) | Each copy keeps its length and its distance from the chosen end, or is reported as not fitting. Nothing else is added. A marker only goes for an overlapping copy of its own kind, and story never does. A copied recap covers all that the recaps that it overlaps did, or else nothing, so that it always asks. | That the overlapped markers do go, and that a copied recap covers no more than they did. |
+| Copying (copying.stet) | Each copy keeps its length and its distance from the chosen end. It's left out just when it doesn't fit, or is a recap that would share a frame with one of the episode's own, and the two are reported apart. Nothing else is added. A marker only goes for an overlapping copy of its own kind, and story and recaps never do. No frame of a recap comes to count as seen for someone who'd have been shown it. | That the overlapped titles and credits do go. That the dialog shows the result, and copies onto the episodes as they were last saved. |
 | The checks (checks.stet) | Every part of a logged story scene that's in a skip is listed, and every finding of lost story is such a part. So is every part of a logged recap that's in a skip with no recap marker on it. If they find no problem, a logged recap is only skipped automatically for someone who has seen what its marker covers. Every skip that lands too early in a logged recap, titles or credits is listed as useless. The log counts as complete just when it reaches every skipped frame. | The total of lost frames, and finding the other useless buttons and the notes. |
 | The fixes (fixes.stet) | A fix adds, changes or removes one marker, and alters what's skipped only in its finding's frames or lost scene, which it puts right. It keeps every story marker, and loses no more logged story. A recap that's still skipped only comes to count as seen for someone who has seen every earlier episode. More of a logged recap is only skipped if the skip has a recap marker that was already on it. | That a fix is offered at all. |
 | Edits (episode.stet, season.stet) | No marker runs past the end of its episode, or covers anything but earlier episodes. Replacing or removing a marker, or putting an episode back, leaves the others as they were. | Which marker the page asks to change. |
@@ -57,20 +49,24 @@ The task that plays the preview is proved never to press a button, seek, resume,
 
 An attached video is tested in Chromium: paused, through a skip, into the next episode, at speed, while it's slow to load or seek, and in a hidden tab. Those tests play a silent WAV file and read back the position that the `<video>` reports, so they don't see its picture.
 
-## What was decided where the brief is silent
+## Decisions and limits
 
-- There are 24 frames to a second, even for a video that has another rate. A timecode is minutes, seconds and frames. Out is the first frame after a marker.
+- Every episode has 24 frames to a second, even if its video has another rate. A timecode is minutes, seconds and frames. Out is the first frame after a marker.
 - Unmarked frames are never skipped. So "Next episode" is only offered by a skip that reaches the very end, and it counts down for eight seconds.
 - With autoplay on, a recap that's been seen is skipped from the second episode in a row, and titles from the third. A skip is automatic only if all of it would be. Credits that stop before the end always ask.
-- Resuming goes back five seconds and starts a new sitting. It moves on to the next episode only from a countdown or the very end. An episode counts as seen once the viewer moves on from it, and choosing one from the list starts the persona over.
+- Resuming goes back five seconds and starts a new sitting. It moves on to the next episode only from a countdown or the very end.
+- An episode counts as seen once the viewer moves on from it, even after scrubbing. Scrubbing is how an editor gets through a preview, and isn't something that the viewer did. Choosing an episode from the list starts the persona over.
 - Since marked story can't be lost, *lost story* means story that nobody has marked. It's found by comparing the skips with the episode's scene log. The sample has one, and a project file can carry one in `scenes`, but the page can't edit it. If a skip takes in frames that no log reaches, the page says that the loss is unknown, apart from any that it has found.
-- A logged recap is *unmarked* if a skip takes frames from it, and no recap marker lies on any of them. Its fix adds a recap that covers nothing, which always asks.
+- A logged recap is *unmarked* if a skip takes frames from it, and no recap marker lies on any of them. So one that's only marked as titles is a finding. Its fix adds a recap that covers nothing, which always asks.
+- The scene log doesn't say what a recap retells. A marker's list of episodes is the editor's word, and nothing checks it.
 - A button is *useless* if its skip is under five seconds, if it lands under three seconds before another skip or the end with no story between, or if it lands partway through a logged recap, titles or credits, with over two seconds still to go before any story or skip. Scenes of one kind that follow each other count as one.
 - A fix extends a skip over a logged recap only if a recap marker is on that very scene, just before the gap or just after it. Otherwise nothing says what the scene retells, so that finding has no one-click fix.
-- A copy replaces the markers of its own kind that it overlaps, apart from story. A copied recap doesn't bring the episodes that it covered, since each recap retells different ones. It keeps those of the recaps that it replaces.
+- Copied titles and credits replace the markers of their own kind that they overlap. Copied story is only added.
+- A copied recap is left out if it would share even one frame with a recap that the episode had before the copy, and the row says "Keeps its own recap." Each is judged by itself, where it would come to lie, and one that only touches is added. One that would hang over an end counts as having no room, even if the rest of it lies on a recap, since deleting that recap wouldn't let it in.
 - In the JSON, a skip without `automatic` is a button for everyone. One that has it and `ends_episode` is a countdown. The CSV has the markers as they were drawn, so a player should use the JSON.
-- An attached video is on the very frame while it's paused, and takes every jump. The preview waits while it loads or seeks. While it plays, it's put back once it has strayed by 0.4 seconds, times the speed, so a video that falls behind can leave that much unshown. It stops when the preview does, as in a hidden tab.
+- An attached video is on the very frame while it's paused, and takes every jump. The preview waits while it loads or seeks. While it plays, it's put back once it has strayed by 0.4 seconds, times the speed, so a video that can't keep up at speed can leave that much unshown. It stops when the preview does, as in a hidden tab.
 - A video belongs to an episode's show, number, title and length, and follows an edit that's made in the same tab. Two episodes that are alike in all four aren't told apart after an Undo or another tab's change.
+- The season is kept in the browser's own storage. A browser that's killed can lose its last minute of saves, so a project file is the way to keep a season safe.
 - Only the last episode can be removed, so that the numbers in recaps keep their meaning.
 
 ## The code
