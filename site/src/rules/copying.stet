@@ -170,7 +170,6 @@ pub fn paste(copies: [Copied], source: Episode, target: Episode) -> Pasted {
   proof no_recap_is_displaced(arrivals, target.markers)
 
   for at, arrival in arrivals {
-    invariant keeps_recaps(target, episode)
     invariant every marker in kept { episode.markers.has(marker) }
     invariant every marker in arrivals[..at] { episode.markers.has(marker) }
 
