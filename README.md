@@ -13,10 +13,29 @@ It opens on a made-up show that has a few mistakes in its markers. Episode 3 los
 
 - **Mark.** Drag along a lane to make a marker, drag its edges to trim it, or type a timecode. Press `?` for the keys.
 - **Preview.** Choose a viewer and press Play. The screen has the buttons that they'd get, and the list beside it says why. "Leave and resume" shows where they'd come back.
-- **Check.** The checks list lost story, unmarked recaps and useless buttons, and can mend most with a click.
+- **Check.** The checks list lost story, unmarked and incomplete recaps, and useless buttons, and can mend most with a click.
 - **Copy.** "Copy markers…" measures each marker from the start or the end, and shows what each episode would become. An episode keeps its own recap. To give it the other one, delete its own and then copy.
+- **Import a scene log** from the menu under the show's name, to start the markers from it and have them checked against it. The file is described below.
 - **Export** JSON for a player, CSV for a spreadsheet, or one episode's skips as WebVTT.
 - **Bring your own season** from the menu under the show's name. The browser keeps one season, so the page asks before it replaces any but the untouched sample. An episode can play a video from your device, which has to be chosen again after a reload.
+
+## The scene log
+
+It's a CSV file with a row for each scene. Its header names these columns, in any order. Letter case, other columns, blank rows and spaces around values don't matter.
+
+| Column | What it holds |
+|-|-|
+| episode | The episode's number. |
+| kind | recap, titles, credits or story. |
+| in, out | hours:minutes:seconds:frames, all four. Out is the first frame after the scene. The dialog's "First frame" is subtracted from both. |
+| name | Any text. |
+| retells (optional) | Only for a recap: earlier episodes' numbers, with spaces between. Blank means that the log doesn't say. |
+| title (optional) | A new episode takes its first filled one, or else "Untitled". |
+
+- Rows may come in any order and leave gaps. Each episode in the file gets its scenes in place of its log. Numbers that follow on from the last episode add episodes, each lasting until its latest out.
+- Importing never changes the markers of an episode that has any, or an existing episode's title or length. One Undo takes it all back.
+- One bad row refuses the whole file, which then changes nothing. The dialog names every bad row and says why: a value that breaks the table above, a scene with no frames, one outside its episode, two that share a frame, or a number that would leave an episode missing.
+- "Mark unmarked episodes from the log" affects only the file's episodes that have no markers at all. Each run of touching scenes of one kind becomes one marker, story included. A recap marker covers everything that its scenes retell, or nothing if any of them doesn't say. Such an episode then has no lost story, and no unmarked or incomplete recap.
 
 ## The rules, and what's proved
 
@@ -56,9 +75,10 @@ An attached video is tested in Chromium: paused, through a skip, into the next e
 - With autoplay on, a recap that's been seen is skipped from the second episode in a row, and titles from the third. A skip is automatic only if all of it would be. Credits that stop before the end always ask.
 - Resuming goes back five seconds and starts a new sitting. It moves on to the next episode only from a countdown or the very end.
 - An episode counts as seen once the viewer moves on from it, even after scrubbing. Scrubbing is how an editor gets through a preview, and isn't something that the viewer did. Choosing an episode from the list starts the persona over.
-- Since marked story can't be lost, *lost story* means story that nobody has marked. It's found by comparing the skips with the episode's scene log. The sample has one, and a project file can carry one in `scenes`, but the page can't edit it. If a skip takes in frames that no log reaches, the page says that the loss is unknown, apart from any that it has found.
+- Since marked story can't be lost, *lost story* means story that nobody has marked. It's found by comparing the skips with the episode's scene log. The sample has one, and others are imported or come in a project file, but the page can't edit a scene. If a skip takes in frames that no log reaches, the page says that the loss is unknown, apart from any that it has found, and an episode with no problem says "Unchecked" in place of its tick. Export names those episodes, and the ones without markers.
 - A logged recap is *unmarked* if a skip takes frames from it, and no recap marker lies on any of them. So one that's only marked as titles is a finding. Its fix adds a recap that covers nothing, which always asks.
-- The scene log doesn't say what a recap retells. A marker's list of episodes is the editor's word, and nothing checks it.
+- A recap marker is *incomplete* if it covers some episodes, but shares a skipped frame with a logged recap that retells another. Each such marker is one finding, and its fix adds just the missing episodes. So where the checks find no problem, nobody automatically skips any of a logged recap without having seen everything that it retells. Skips still go by the markers alone, and where the log doesn't say what a recap retells, the marker's list is the editor's word.
+- With no video, an imported scene shows its name and kind.
 - A button is *useless* if its skip is under five seconds, if it lands under three seconds before another skip or the end with no story between, or if it lands partway through a logged recap, titles or credits, with over two seconds still to go before any story or skip. Scenes of one kind that follow each other count as one.
 - A fix extends a skip over a logged recap only if a recap marker is on that very scene, just before the gap or just after it. Otherwise nothing says what the scene retells, so that finding has no one-click fix.
 - Copied titles and credits replace the markers of their own kind that they overlap. Copied story is only added.
