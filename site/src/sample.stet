@@ -71,6 +71,7 @@ data Cut {
   name: Text,
   backdrop: Backdrop = :lighthouse,
   lines: List<Text> = [],
+  retells: List<Int> = [],
 }
 
 fn length_of(cuts: [Cut]) -> Int { seconds(cuts.sum(cut => cut.length)) }
@@ -86,6 +87,7 @@ fn logged(cuts: [Cut]) -> List<Scene> {
       name: cut.name,
       backdrop: cut.backdrop,
       lines: cut.lines,
+      retells: cut.retells,
     })
   }
 
@@ -97,7 +99,14 @@ fn story(length: Int, backdrop: Backdrop, name: Str, lines: List<Text>) -> Cut {
 }
 
 fn recap(length: Int, backdrop: Backdrop, from: Int, line: Str) -> Cut {
-  Cut { kind: :recap, length, name: "Recap of episode {from}", backdrop, lines: [line] }
+  Cut {
+    kind: :recap,
+    length,
+    name: "Recap of episode {from}",
+    backdrop,
+    lines: [line],
+    retells: [from],
+  }
 }
 
 fn credits(length: Int) -> Cut { Cut { kind: :credits, length, name: "Credits" } }

@@ -19,3 +19,12 @@ test "the sample has the mistakes that it's meant to, and no others" {
 test "its episodes are of different lengths, so that the end to measure from matters" {
   expect season().episodes.map(episode => episode.length / 24) == [640, 610, 640, 670, 653, 750]
 }
+
+test "its recaps retell what their names say" {
+  recaps = season().episodes.map(episode => episode.scenes.filter(scene => scene.kind == :recap))
+  expect recaps.map(scenes => scenes.flat_map(scene => copy scene.retells))
+    == [[], [1], [1, 2], [1, 3], [2, 4], [1, 3, 4, 5]]
+  for scene in recaps.flat_map(scenes => copy scenes) {
+    expect scene.name == "Recap of episode {scene.retells[0]}"
+  }
+}

@@ -16,13 +16,15 @@ pub data Marker { kind: Kind, span: Span, covers: List<Int> = [] }
 pub type Backdrop = harbor | lighthouse | cottage | open_sea | storm | cave
 
 // A line of the cutting room's log, which says what's really in the picture. No viewer's player
-// sees the log. It's what the markers are checked against.
+// sees the log. It's what the markers are checked against. Only a recap uses `retells`, which has
+// episodes' numbers, and is empty if the log doesn't say.
 pub data Scene {
   kind: Kind,
   span: Span,
   name: Text,
   backdrop: Backdrop = :lighthouse,
   lines: List<Text> = [],
+  retells: List<Int> = [],
 }
 
 pub type Length = Frame where it > 0
@@ -38,7 +40,9 @@ pub type Episode {
   claim every marker in @markers {
     marker.span.end <= @length and every covered in marker.covers { 1 <= covered < @number }
   }
-  claim every scene in @scenes { scene.span.end <= @length }
+  claim every scene in @scenes {
+    scene.span.end <= @length and every retold in scene.retells { 1 <= retold < @number }
+  }
 
 pub Episode is Json
 
@@ -47,8 +51,13 @@ pub fn Marker.fits(self, number: Int, length: Int) -> Bool {
   @span.end <= length and @covers.all(covered => 1 <= covered < number)
 }
 
+// The same goes for a scene.
+pub fn Scene.fits(self, number: Int, length: Int) -> Bool {
+  @span.end <= length and @retells.all(retold => 1 <= retold < number)
+}
+
 pub fn Episode.new(number: Int, title: Str, length: Length, scenes: [Scene] = []) -> Episode {
-  Episode { number, title, length, scenes: scenes.filter(scene => scene.span.end <= length) }
+  Episode { number, title, length, scenes: scenes.filter(scene => scene.fits(number, length)) }
 }
 
 // Returns false, and changes nothing, if a marker or a scene would hang over the new end.

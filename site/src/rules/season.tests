@@ -1,4 +1,4 @@
-// A project file may be written by hand, since that's the only way to give an episode a scene log.
+// A project file may be written by hand.
 import ./checks
 import ./exports
 import ./fixes
@@ -9,14 +9,14 @@ const pattern = """
     \{"number": #, "title": "One", "length": #},
     \{"number": #, "title": "Two", "length": #,
      "scenes": [
-       \{"kind": "recap", "span": \{"start": #, "end": #}, "name": "Previously"},
+       \{"kind": "recap", "span": \{"start": #, "end": #}, "name": "Previously", "retells": [#]},
        \{"kind": "story", "span": \{"start": #, "end": #}, "name": "Dawn", "backdrop": "cave", "lines": ["Hello."]}],
      "markers": [
        \{"kind": "recap", "span": \{"start": #, "end": #}, "covers": [#]},
        \{"kind": "credits", "span": \{"start": #, "end": #}}]}]}
   """
 
-const numbers = [1, 500, 2, 1000, 0, 300, 300, 1000, 0, 200, 1, 900, 1000]
+const numbers = [1, 500, 2, 1000, 0, 300, 1, 300, 1000, 0, 200, 1, 900, 1000]
 
 fn file_with(chosen: [Int]) -> Text {
   var text = ""
@@ -30,9 +30,9 @@ fn file_with(chosen: [Int]) -> Text {
 
 // The README's rules for a file, in terms of its numbers.
 fn is_sound(chosen: [Int]) -> Bool {
-  (chosen[0], chosen[2], chosen[10]) == (1, 2, 1)
+  (chosen[0], chosen[2], chosen[6], chosen[11]) == (1, 2, 1, 1)
     and [chosen[1], chosen[3]].all(length => 1 <= length <= 24 * 60 * 60 * 24)
-    and [4, 6, 8, 11].all(at => 0 <= chosen[at] < chosen[at + 1] <= chosen[3])
+    and [4, 7, 9, 12].all(at => 0 <= chosen[at] < chosen[at + 1] <= chosen[3])
 }
 
 test "a file with one number changed opens just when it's still sound, and can then be used" {
@@ -48,4 +48,10 @@ test "a file with one number changed opens just when it's still sound, and can t
   for finding in checks.findings(episode) {
     expect fixes.applied(episode, fixes.fix_for(episode, finding) else continue) != episode
   }
+}
+
+test "a file from before scenes said what they retell still opens" {
+  older = file_with(numbers).replace(`, "retells": [1]`, "")
+  expect json.decode<Season>(file_with(numbers)).episode(2).scenes[0].retells == [1]
+  expect json.decode<Season>(older).episode(2).scenes[0].retells == []
 }
