@@ -26,7 +26,7 @@
 [data-kind="credits"] { --tone: var(--credits) }
 [data-kind="story"] { --tone: var(--story) }
 [data-severity="lost"] { --tone: var(--lost) }
-[data-severity="unmarked"] { --tone: var(--recap) }
+[data-severity="unmarked"], [data-severity="incomplete"] { --tone: var(--recap) }
 [data-severity="useless"] { --tone: var(--useless) }
 [data-severity="note"] { --tone: var(--muted-foreground) }
 

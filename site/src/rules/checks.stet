@@ -1,4 +1,4 @@
-// Looks over an episode for lost story, unmarked recaps and useless buttons.
+// Looks over an episode for lost story, unmarked and incomplete recaps, and useless buttons.
 import ./episode { Episode, Kind, Marker, Scene }
 import ./frames { Frame, Span }
 import ./skips { is_story, is_whole_run, may_skip }
@@ -17,6 +17,7 @@ const allowed_lead_in = frames.seconds(2)
 pub table Severity | label: Str {
   lost             | "Lost story"
   unmarked         | "Unmarked recap"
+  incomplete       | "Incomplete recap"
   useless          | "Useless button"
   note             | "Note"
 }
@@ -25,6 +26,7 @@ pub table Severity | label: Str {
 pub table Problem              | severity: Severity {
   lost_story(scene: Scene)     | :lost
   unmarked_recap(scene: Scene) | :unmarked
+  incomplete_recap(marker: Size, missing: List<Int>) | :incomplete
   too_short                    | :useless
   two_buttons                  | :useless
   short_of_the_end             | :useless
@@ -58,6 +60,12 @@ pub spec fn is_true_of(episode: Episode, finding: Finding) -> Bool {
       and end <= scene.span.end
       and not has_recap_marker(episode, start, end)
       and every frame in start..end { may_skip(episode, frame) }
+    :incomplete_recap(index, missing) => index < episode.markers.size
+      and episode.markers[index].span == finding.span
+      and missing.size > 0
+      and every number: Int {
+        missing.has(number) == leaves_out(episode, episode.markers[index], number)
+      }
     :too_short => is_whole_run(episode, finding.span) and end - start < shortest_useful_skip
     :two_buttons | :short_of_the_end | :lands_early(_) =>
       may_skip(episode, start - 1) and is_idle_gap(episode, finding.span)
@@ -117,6 +125,37 @@ spec fn has_every_unmarked_recap(found: [Finding], episode: Episode) -> Bool {
   }
 }
 
+// This recap marker covers some episodes, but shares a skipped frame with a logged recap that
+// retells this other one.
+pub spec fn leaves_out(episode: Episode, marker: Marker, number: Int) -> Bool {
+  marker.kind == :recap
+    and marker.covers.size > 0
+    and not marker.covers.has(number)
+    and any scene in episode.scenes {
+      scene.kind == :recap
+        and scene.retells.has(number)
+        and shares_a_skipped_frame(episode, marker.span, scene.span)
+    }
+}
+
+spec fn shares_a_skipped_frame(episode: Episode, one: Span, other: Span) -> Bool {
+  any frame in one.start..one.end {
+    other.start <= frame < other.end and may_skip(episode, frame)
+  }
+}
+
+spec fn has_every_incomplete_recap(found: [Finding], episode: Episode) -> Bool {
+  every index, marker in episode.markers {
+    every number: Int {
+      not leaves_out(episode, marker, number) or any finding in found {
+        finding.problem is :incomplete_recap(place, missing)
+          and place == index
+          and missing.has(number)
+      }
+    }
+  }
+}
+
 spec fn is_logged_as(episode: Episode, kind: Kind, frame: Int) -> Bool {
   any scene in episode.scenes {
     scene.kind == kind and scene.span.start <= frame < scene.span.end
@@ -153,11 +192,15 @@ spec fn has_every_early_landing(found: [Finding], episode: Episode) -> Bool {
 pub fn findings(episode: Episode) -> List<Finding> {
   claim has_every_loss(result, episode)
   claim has_every_unmarked_recap(result, episode)
+  claim has_every_incomplete_recap(result, episode)
   claim has_every_early_landing(result, episode)
   claim every finding in result { is_true_of(episode, finding) }
 
-  var found =
-    lost_story(episode) + unmarked_recaps(episode) + useless_buttons(episode) + notes(episode)
+  var found = lost_story(episode)
+    + unmarked_recaps(episode)
+    + incomplete_recaps(episode)
+    + useless_buttons(episode)
+    + notes(episode)
   found.sort_by(finding => (Int(finding.problem.severity), finding.span.start))
   found
 }
@@ -166,6 +209,7 @@ pub fn findings(episode: Episode) -> List<Finding> {
 pub fn problems(episode: Episode) -> List<Finding> {
   claim has_every_loss(result, episode)
   claim has_every_unmarked_recap(result, episode)
+  claim has_every_incomplete_recap(result, episode)
   claim has_every_early_landing(result, episode)
 
   findings(episode).filter(finding => finding.problem.severity != :note)
@@ -200,6 +244,21 @@ pub proof fn a_clean_episode_keeps_unseen_recaps(
       min(scene.span.end, skip.end),
       viewer,
     )
+}
+
+// Whatever its markers cover, they have then seen everything that the log says it retells.
+pub proof fn a_clean_episode_keeps_what_is_retold(
+  episode: Episode,
+  scene: Scene,
+  skip: Span,
+  viewer: Viewer,
+  has_next: Bool,
+) {
+  require problems(episode).is_empty()
+  require episode.scenes.has(scene) and scene.kind == :recap
+  require skips.skips_of(episode).has(skip) and skip.overlaps(scene.span)
+  claim offers.manner_of(episode, skip, viewer, has_next) == :button
+    or every number in scene.retells { viewer.seen.has(number) }
 }
 
 // Marked story is never skipped. This finds story that's in the log, but that nobody has marked.
@@ -285,6 +344,32 @@ fn unmarked_in(episode: Episode, scene: Scene, all_skips: [Span]) -> List<Findin
   }
 
   found
+}
+
+// A recap that covers nothing always asks, so it hides nothing from anyone.
+fn incomplete_recaps(episode: Episode) -> List<Finding> {
+  claim has_every_incomplete_recap(result, episode)
+  claim every finding in result { is_true_of(episode, finding) }
+
+  all_skips = skips.skips_of(episode)
+  var found = List<Finding>()
+  for index, marker in episode.markers {
+    if marker.kind != :recap or marker.covers.is_empty() { continue }
+    skipped = episode.scenes.filter(
+      scene => scene.kind == :recap and is_skipped_under(marker, scene, all_skips)
+    )
+    missing = episode.retold_by(skipped).filter(number => not marker.covers.has(number))
+    if not missing.is_empty() {
+      found.push(Finding { problem: :incomplete_recap(index, missing), span: marker.span })
+    }
+  }
+
+  found
+}
+
+fn is_skipped_under(marker: Marker, scene: Scene, all_skips: [Span]) -> Bool {
+  marker.span.shared_with(scene.span) is some(shared)
+    and all_skips.any(skip => skip.overlaps(shared))
 }
 
 fn useless_buttons(episode: Episode) -> List<Finding> {

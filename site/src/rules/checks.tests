@@ -2,8 +2,8 @@ import ./episode { Kind }
 import ./fixes { applied, fix_for }
 import ./helpers { Sketch, episode_with, marker, painted_runs, sketched }
 
-fn scene(kind: Kind, start: Int, end: Int) -> Scene {
-  Scene { kind, span: Span { start, end }, name: "A scene" }
+fn scene(kind: Kind, start: Int, end: Int, retells: List<Int> = []) -> Scene {
+  Scene { kind, span: Span { start, end }, name: "A scene", retells }
 }
 
 const log = [
@@ -40,6 +40,45 @@ test "a logged recap in a skip needs a recap marker on it" {
   expect findings(episode) == [finding(:unmarked_recap(scenes[1]), 300, 600)]
   expect findings(mended(episode)) == [finding(:covers_nothing(2), 300, 600)]
   expect findings(episode_with([marker(:titles, 600, 900)], scenes: scenes)) == []
+}
+
+const two_recaps = [scene(:recap, 0, 288, retells: [1]), scene(:recap, 288, 720, retells: [2])]
+
+test "a recap marker is incomplete if it skips even a frame that retells what it doesn't cover" {
+  for covers in [List.filled(1, 2), [1, 2]] {
+    expect findings(episode_with([marker(:recap, 288, 720, covers: covers)], scenes: two_recaps))
+      == []
+  }
+
+  episode = episode_with([marker(:recap, 287, 720, covers: [2])], scenes: two_recaps)
+  expect findings(episode) == [finding(:incomplete_recap(0, [1]), 287, 720)]
+  expect mended(episode).markers == [marker(:recap, 287, 720, covers: [1, 2])]
+}
+
+test "a recap marker isn't incomplete under story, or if it covers nothing" {
+  kept = [marker(:recap, 0, 720, covers: [2]), marker(:story, 0, 288)]
+  expect findings(episode_with(kept, scenes: two_recaps)) == [finding(:story_kept(0), 0, 288)]
+  expect findings(episode_with([marker(:recap, 0, 720)], scenes: two_recaps))
+    == [finding(:covers_nothing(0), 0, 720)]
+}
+
+test "an incomplete marker is one finding, whatever lies on it, and ranks after an unmarked recap" {
+  scenes = [
+    scene(:recap, 0, 300, retells: [4, 1]),
+    scene(:recap, 300, 600, retells: [1, 2]),
+    scene(:recap, 800, 900),
+  ]
+  markers = [
+    marker(:recap, 0, 600, covers: [3]),
+    marker(:recap, 0, 600, covers: [1, 2, 4]),
+    marker(:story, 200, 400),
+    marker(:titles, 800, 900),
+  ]
+  episode = episode_with(markers, number: 6, scenes: scenes)
+  incomplete = finding(:incomplete_recap(0, [1, 2, 4]), 0, 600)
+  expect problems(episode)
+    == [finding(:unmarked_recap(scenes[2]), 800, 900), incomplete, finding(:too_short, 800, 900)]
+  expect fix_for(episode, incomplete) == :replace(0, marker(:recap, 0, 600, covers: [1, 2, 3, 4]))
 }
 
 test "a skip of under five seconds is useless" {
@@ -192,6 +231,32 @@ fn useless_by_hand(episode: Episode) -> List<Finding> {
   found
 }
 
+// The README's rule for an incomplete recap, a frame at a time.
+fn incomplete_by_hand(episode: Episode) -> List<Finding> {
+  runs = painted_runs(episode)
+  var found = List<Finding>()
+  for index, recap in episode.markers {
+    if recap.kind != :recap or recap.covers.is_empty() { continue }
+    var missing = Set<Int>()
+    for frame in recap.span.start..recap.span.end {
+      if not runs.any(run => run.has(frame)) { continue }
+      for logged in episode.scenes.filter(each => each.kind == :recap and each.span.has(frame)) {
+        for number in logged.retells {
+          if not recap.covers.has(number) { missing.add(number) }
+        }
+      }
+    }
+
+    if missing.is_empty() { continue }
+    found.push(Finding {
+      problem: :incomplete_recap(index, missing.keys().sorted()),
+      span: recap.span,
+    })
+  }
+
+  found.sorted_by(each => each.span.start)
+}
+
 // Many markers would bury one another, and leave no gaps to look at.
 type Few = List<Sketch> where it.size <= 4
 
@@ -199,6 +264,8 @@ test "the checks find what a walk through the frames finds" (sketches: Few, logg
   episode = sketched(sketches, scale: 24, logged: logged)
   expect problems(episode).filter(each => each.problem.severity == :useless)
     == useless_by_hand(episode)
+  expect problems(episode).filter(each => each.problem.severity == :incomplete)
+    == incomplete_by_hand(episode)
 
   var lost = 0
   for run in painted_runs(episode) {

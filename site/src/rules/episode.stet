@@ -118,3 +118,17 @@ pub fn Episode.keep_only(edit self, is_wanted: pure fn(Marker) -> Bool) {
 pub fn Episode.scene_at(self, frame: Int) -> Scene? {
   @scenes.first_where(scene => scene.span.has(frame))
 }
+
+// The episodes before this one that any of the scenes retells, each once and in order.
+pub fn Episode.retold_by(self, scenes: [Scene]) -> List<Int> {
+  claim every number: Int {
+    result.has(number) == (1 <= number < @number and any scene in scenes { scene.retells.has(number) })
+  }
+
+  var retold = List<Int>()
+  for number in 1..@number {
+    if scenes.any(scene => scene.retells.has(number)) { retold.push(number) }
+  }
+
+  retold
+}

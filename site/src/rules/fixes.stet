@@ -13,6 +13,10 @@ pub fn fix_for(episode: Episode, finding: Finding) -> Fix? {
   match finding.problem {
     :lost_story(scene) => :add(Marker { kind: :story, span: scene.span })
     :unmarked_recap(_) => :add(Marker { kind: :recap, span: finding.span })
+    :incomplete_recap(index, missing) => {
+      marker = episode.markers[index]
+      :replace(index, Marker { ..marker, covers: (marker.covers + missing).sorted() })
+    }
     :too_short => :remove(try only_marker_in(episode, finding.span))
     :two_buttons | :short_of_the_end | :lands_early(_) => stretch_over(episode, finding.span)
     :buried(index) => :remove(index)
@@ -69,6 +73,12 @@ spec fn is_the_right_edit(before: Episode, finding: Finding, after: Episode) -> 
   after.is_same_footage(before) and match finding.problem {
     :lost_story(scene) => now == was + [Marker { kind: :story, span: scene.span }]
     :unmarked_recap(_) => now == was + [Marker { kind: :recap, span: finding.span, covers: [] }]
+    :incomplete_recap(index, _) => is_only_change(was, now, index)
+      and now[index].kind == :recap
+      and now[index].span == was[index].span
+      and every number: Int {
+        now[index].covers.has(number) == (was[index].covers.has(number) or checks.leaves_out(before, was[index], number))
+      }
     :too_short | :buried(_) => any index, gone in was {
       gone.kind != :story and gone.span == finding.span and now == was[..index] + was[index + 1..]
     }
@@ -152,7 +162,7 @@ pub proof fn a_fix_mends_its_frames(episode: Episode, finding: Finding, fix: Fix
       :lost_story(scene) => was_skipped and not scene.span.has(frame)
       :too_short => was_skipped and not finding.span.has(frame)
       :two_buttons | :short_of_the_end | :lands_early(_) => was_skipped or finding.span.has(frame)
-      :unmarked_recap(_) | :buried(_) | :covers_nothing(_) | :story_kept(_) => was_skipped
+      :unmarked_recap(_) | :incomplete_recap(_, _) | :buried(_) | :covers_nothing(_) | :story_kept(_) => was_skipped
     }
   }
 }

@@ -31,7 +31,7 @@ pub data Sketch {
 // The third episode of a season, twelve times `scale` frames long. `logged` is its scene log.
 pub fn sketched(sketches: [Sketch], scale: Int = 1, logged: [Sketch] = []) -> Episode {
   scenes = markers_of(logged, scale)
-    .map(each => Scene { kind: each.kind, span: each.span, name: "A scene" })
+    .map(each => Scene { kind: each.kind, span: each.span, name: "A scene", retells: each.covers })
   episode_with(markers_of(sketches, scale), length: 12 * scale, scenes: scenes)
 }
 

@@ -149,6 +149,10 @@ fn remarks(before: Episode, pasted: Pasted) -> List<(Severity, Text)> {
     found.push((:unmarked, "Skips an unmarked recap."))
   }
 
+  if problems.any(finding => finding.problem.severity == :incomplete) {
+    found.push((:incomplete, "Has an incomplete recap."))
+  }
+
   if useless > 0 {
     found.push((:useless, "Has {useless.with_noun("useless button", "useless buttons")}."))
   }

@@ -94,6 +94,16 @@ test "a copy that would leave a logged recap under titles says so first" {
     == "Loses 33 s of story. Skips an unmarked recap. Adds 3. Removes 1."
 }
 
+test "a row says that the recap which its episode keeps is incomplete" {
+  tab = open_tab("/")
+  tab.click("Recap 0:00–0:30")
+  tab.click("Covers episode 1")
+  open_episode(tab, 2)
+  tab.click("Copy markers…")
+  expect tab.texts(css(".outcome"))[1]
+    == "Loses 24 s of story. Has an incomplete recap. Keeps its own recap. Adds 1. Removes 1."
+}
+
 // The times are in seconds.
 fn timed(kind: Kind, start: Int, end: Int, covers: List<Int> = []) -> Marker {
   marker(kind, seconds(start), seconds(end), covers: covers)

@@ -56,6 +56,7 @@ pub view ExportDialog(on.close) {
 view Cautions() {
   live losing = numbers_with(:lost)
   live unasked = numbers_with(:unmarked)
+  live incomplete = numbers_with(:incomplete)
   live cluttered = numbers_with(:useless)
   live unchecked = document.season.episodes
     .filter(episode => not checks.are_skips_logged(episode))
@@ -67,6 +68,11 @@ view Cautions() {
   if not @unasked.is_empty() {
     <p class="alert danger">
       "Viewers may miss a recap that isn't marked as one in {reasons.episodes(@unasked)}."
+    </p>
+  }
+  if not @incomplete.is_empty() {
+    <p class="alert danger">
+      "Viewers may miss what they haven't seen, because of an incomplete recap in {reasons.episodes(@incomplete)}."
     </p>
   }
   if not @cluttered.is_empty() {

@@ -3,6 +3,7 @@ import icons { Icon }
 import ../rules/checks { Finding }
 import ../rules/episode { Episode }
 import ../rules/fixes
+import ../rules/reasons
 import ../rules/timecode
 import ../state/document
 import ../state/marking
@@ -91,6 +92,7 @@ fn explain(episode: Episode, finding: Finding) -> Text {
     :lost_story(scene) =>
       "A skip jumps over {length} of “{scene.name}”, which nobody has marked as story."
     :unmarked_recap(scene) => "A skip takes in {length} of “{scene.name}” with no recap marker, so it doesn't ask what the viewer has seen."
+    :incomplete_recap(_, missing) => "The log says that this recap also retells {reasons.episodes(missing)}, which its marker doesn't cover."
     :too_short => "This skip lasts only {length}, so its button is gone before anyone can press it."
     :two_buttons => "A gap of {length} splits one skip into two, so viewers have to press twice."
     :short_of_the_end => "This skip lands {length} before the end, with nothing left to watch."
@@ -107,6 +109,7 @@ fn remedy(finding: Finding) -> Str {
   match finding.problem {
     :lost_story(_) => "Mark the scene as story"
     :unmarked_recap(_) => "Mark it as a recap"
+    :incomplete_recap(_, _) => "Cover what the log says"
     :too_short | :buried(_) => "Remove the marker"
     :two_buttons => "Close the gap"
     :short_of_the_end => "Extend it to the end"

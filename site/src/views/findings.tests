@@ -85,6 +85,22 @@ test "a logged recap that's only marked as titles is found, and can be marked" {
   expect journey(tab)[0] == "Skip intro & recap 0:00–1:12" and standings(tab)[1] == "✓"
 }
 
+test "a recap that no longer covers all that it retells is found, warned of and mended" {
+  tab = open_tab("/")
+  tab.click("Recap 0:00–0:30")
+  tab.click("Covers episode 1")
+  expect tab.texts(css(".here b")) == ["Lost story", "Incomplete recap"]
+    and standings(tab)[2] == "2"
+  expect explanations(tab)[1]
+    == "The log says that this recap also retells episode 1, which its marker doesn't cover."
+  tab.click("Export")
+  expect tab.texts(css("dialog .alert"))[1]
+    == "Viewers may miss what they haven't seen, because of an incomplete recap in episode 3."
+  tab.click("Close")
+  tab.click("Cover what the log says")
+  expect tab.texts(css(".covers [aria-pressed=true]")) == ["1", "2"] and standings(tab)[2] == "1"
+}
+
 test "a skip that lands on the cut between two parts of a recap is useless" {
   tab = open_tab("/")
   open_episode(tab, 5)
