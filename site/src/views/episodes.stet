@@ -67,6 +67,8 @@ view Standing(episode: Episode) {
     <span class="standing count" data-severity={worst.problem.severity}>"{@problems.size}"</span>
   } else if episode.markers.is_empty() {
     <span class="standing muted">"Unmarked"</span>
+  } else if not checks.are_skips_logged(episode) {
+    <span class="standing muted">"Unchecked"</span>
   } else {
     <span class="standing clean">"✓"</span>
   }

@@ -1,5 +1,6 @@
 import test_tabs { css, open_tab }
-import ../page { standings }
+import ../page { open_season, standings }
+import ../rules/season { Season }
 
 with test_tabs
 
@@ -7,6 +8,20 @@ test "each episode has its length and its standing" {
   tab = open_tab("/")
   expect tab.texts(css(".episodes time")) == ["10:40", "10:10", "10:40", "11:10", "10:53", "12:30"]
   expect standings(tab) == ["✓", "✓", "1", "1", "Unmarked", "2"]
+}
+
+test "an episode whose skips no log reaches is unchecked, unless it has a problem" {
+  tab = open_season(Season("Show", "One", 1000))
+  expect standings(tab) == ["Unmarked"]
+  tab.click("Add titles at the playhead")
+  expect standings(tab) == ["Unchecked"]
+  tab.type("Out", "0:04")
+  tab.press("enter")
+  expect standings(tab) == ["1"]
+
+  // Story skips nothing, so there's nothing for a log to check.
+  tab.type("Kind", "Story")
+  expect standings(tab) == ["✓"]
 }
 
 test "lined up by their ends, credits of one length start together" {

@@ -61,6 +61,9 @@ view Cautions() {
   live unchecked = document.season.episodes
     .filter(episode => not checks.are_skips_logged(episode))
     .map(episode => episode.number)
+  live bare = document.season.episodes
+    .filter(episode => episode.markers.is_empty())
+    .map(episode => episode.number)
 
   if not @losing.is_empty() {
     <p class="alert danger">"Viewers will lose unmarked story in {reasons.episodes(@losing)}."</p>
@@ -79,6 +82,9 @@ view Cautions() {
     <p class="alert warning">
       "Viewers will get useless buttons in {reasons.episodes(@cluttered)}."
     </p>
+  }
+  if not @bare.is_empty() {
+    <p class="alert">"There are no markers in {reasons.episodes(@bare)}."</p>
   }
   if not @unchecked.is_empty() {
     <p class="alert">

@@ -10,6 +10,7 @@ test "the export warns of what's left to mend, until it's mended" {
   expect tab.texts(css("dialog .alert")) == [
     "Viewers will lose unmarked story in episodes 3 and 6.",
     "Viewers will get useless buttons in episodes 4 and 6.",
+    "There are no markers in episode 5.",
   ]
   tab.click("Close")
   tab.click("Mark the scene as story")
@@ -18,6 +19,12 @@ test "the export warns of what's left to mend, until it's mended" {
   open_episode(tab, 6)
   tab.click("Extend it to the end")
   tab.click("Mark the scene as story")
+  tab.click("Export")
+  expect tab.texts(css("dialog .alert"))
+    == ["There are no markers in episode 5.", "The checks found nothing wrong."]
+  tab.click("Close")
+  open_episode(tab, 5)
+  tab.click("Add story at the playhead")
   tab.click("Export")
   expect tab.texts(css("dialog .alert")) == ["The checks found nothing wrong."]
 }
