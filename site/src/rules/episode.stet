@@ -25,6 +25,8 @@ pub data Scene {
   backdrop: Backdrop = :lighthouse,
   lines: List<Text> = [],
   retells: List<Int> = [],
+  // An imported scene has none, so its backdrop isn't painted.
+  has_artwork: Bool = true,
 }
 
 pub type Length = Frame where it > 0

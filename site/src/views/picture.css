@@ -8,7 +8,7 @@
 [data-backdrop="cave"] { background: radial-gradient(circle at 50% 45%, #1a6668, #08262e 70%) }
 
 [data-shows="credits"] { background: #05060a }
-[data-shows="recap"] { filter: sepia(0.75) contrast(1.05) }
+[data-backdrop][data-shows="recap"] { filter: sepia(0.75) contrast(1.05) }
 
 text { fill: #fff; font-family: Georgia, "Liberation Serif", serif; text-anchor: middle }
 .show { fill: #fff3cf; font-size: 27px; font-style: italic }
@@ -25,3 +25,26 @@ text { fill: #fff; font-family: Georgia, "Liberation Serif", serif; text-anchor:
 .name { font-size: 10px; text-anchor: start }
 .slate { fill: #aab3c5; font: 17px ui-monospace, "Liberation Mono", monospace }
 .leader { fill: none; stroke: #2b3142 }
+
+.name-card {
+  display: grid;
+  align-content: center;
+  gap: 4px;
+  height: 100%;
+  padding: 0 24px 16px;
+  background: color-mix(in srgb, var(--tone) 18%, #05060a);
+  text-align: center;
+}
+
+.name-card small { color: var(--tone); font-size: 9px; letter-spacing: 2px; text-transform: uppercase }
+
+.name-card p {
+  display: -webkit-box;
+  margin: 0;
+  overflow: hidden;
+  color: #fff;
+  font: 16px / 1.25 Georgia, "Liberation Serif", serif;
+  overflow-wrap: anywhere;
+  -webkit-box-orient: vertical;
+  -webkit-line-clamp: 3;
+}

@@ -33,6 +33,7 @@ pub view Picture(episode: Episode, frame: Frame, speed: Int = 0, jumps: Int = 0,
 
 view Sketch(episode: Episode, frame: Frame) {
   live scene = episode.scene_at(frame)
+  live backdrop = if @scene?.has_artwork == true { @scene?.backdrop } else { none }
 
   <svg
     class="picture"
@@ -40,16 +41,30 @@ view Sketch(episode: Episode, frame: Frame) {
     preserveAspectRatio="xMidYMid slice"
     aria-hidden="true"
     data-shows={@scene?.kind}
-    data-backdrop={@scene?.backdrop}
+    data-backdrop={@backdrop}
   >
     if @scene is some(scene) {
-      <Shot scene={scene} time={F64(frame - scene.span.start) / F64(frames.per_second)}/>
+      if scene.has_artwork {
+        <Shot scene={scene} time={F64(frame - scene.span.start) / F64(frames.per_second)}/>
+      } else {
+        <NameCard scene={scene}/>
+      }
     } else if frame < episode.length {
       <circle class="leader" cx="160" cy="90" r="58"/>
       <path class="leader" d="M0 90h102M218 90h102M160 0v32M160 148v32"/>
       <text class="slate" x="160" y="96">{timecode.write(frame)}</text>
     }
   </svg>
+}
+
+// The name is in HTML, since SVG's text doesn't wrap.
+view NameCard(scene: Scene) {
+  <foreignObject width="320" height="180">
+    <div class="name-card" data-kind={scene.kind}>
+      <small>{scene.kind.label}</small>
+      <p>{scene.name}</p>
+    </div>
+  </foreignObject>
 }
 
 view Shot(scene: Scene, time: F64) {

@@ -20,6 +20,7 @@ pub view Player() {
 
 view Screen() {
   live scene = preview.episode.scene_at(preview.frame)
+  live has_artwork = preview.episode.scenes.any(scene => scene.has_artwork)
 
   <div class="screen" tabindex="-1" aria-busy={preview.is_waiting}>
     <Picture
@@ -29,7 +30,7 @@ view Screen() {
       jumps={preview.jumps}
       on.busy={preview.set_video_busy(value)}
     />
-    if preview.episode.scenes.is_empty() and videos.of(preview.episode) is none {
+    if not @has_artwork and videos.of(preview.episode) is none {
       <button class="attach small" on.click={dialogs.open(:edit_episode)}>
         <Icon name={icons.film}/>"Attach a video…"
       </button>

@@ -1,5 +1,9 @@
+import json
 import test_tabs { css, open_tab, wait }
-import ../page { offered, position }
+import ../page { offered, open_season, position }
+import ../rules/episode { Kind }
+import ../rules/frames { Span }
+import ../rules/season { Season }
 
 with test_tabs
 
@@ -49,4 +53,23 @@ test "watching the credits calls the countdown off" {
   tab.click("Watch credits")
   wait(12s)
   expect offered(tab) == ["Next episode"] and position(tab).starts_with("09:2")
+}
+
+test "a scene with no artwork shows its name and kind, and a video can still be attached" {
+  kind = Kind.all[each(0..Kind.all.size)]
+  scene = Scene { kind, span: Span { start: 0, end: 1000 }, name: "The wreck", has_artwork: false }
+  tab = open_season(Season("Show", "One", 1000, scenes: [scene]))
+  expect tab.texts(css(".screen .name-card > *")) == [kind.label, "The wreck"]
+  expect tab.count(css(".screen .picture > *")) == 1 and tab.count(css("[data-backdrop]")) == 0
+  expect tab.is_visible("Attach a video…")
+}
+
+test "a scene in an older file that names no backdrop is still painted" {
+  older = """
+    \{"show": "Mine", "episodes": [\{"number": 1, "title": "One", "length": 99,
+      "scenes": [\{"kind": "story", "span": \{"start": 0, "end": 99}, "name": "Dawn"}]}]}
+    """
+  tab = open_season(json.decode<Season>(older))
+  expect tab.attribute(css(".screen .picture"), "data-backdrop") == "lighthouse"
+  expect tab.count(css(".name-card")) == 0 and not tab.is_visible("Attach a video…")
 }
