@@ -1,6 +1,8 @@
 // Ways to build episodes, which the tests of the rules share.
+import csv
 import ./episode { Episode, Kind, Marker, Scene }
-import ./frames { Span }
+import ./frames { Span, seconds }
+import ./season { Season }
 
 pub fn marker(kind: Kind, start: Int, end: Int, covers: List<Int> = []) -> Marker {
   Marker { kind, span: Span { start, end }, covers }
@@ -63,4 +65,41 @@ pub fn painted_runs(episode: Episode) -> List<Span> {
   }
 
   runs
+}
+
+// Three episodes of 10:00 with no log, of which only the third has markers.
+pub fn three_episodes() -> Season {
+  var made = Season("Show", "One", seconds(600))
+  for title in ["Two", "Three"] { made.add_episode(title, seconds(600)) }
+  var third = copy made.episode(3)
+  expect third.add(marker(:recap, 0, seconds(30), covers: [2]))
+  expect third.add(marker(:titles, seconds(30), seconds(70)))
+  expect third.add(marker(:credits, seconds(510), seconds(600)))
+  made.put(third)
+  made
+}
+
+// A scene log for that season, whose episodes start at `ten_hours`.
+pub const cutting_room_file = """
+  episode,kind,in,out,name,retells,title
+  3,recap,10:00:00:00,10:00:12:00,The wreck,1,Ignored
+  3,recap,10:00:12:00,10:00:30:00,The letter,2,
+  3,titles,10:00:30:00,10:01:10:00,Main titles,,
+  3,story,10:01:10:00,10:08:30:00,"Ashore, at last",,
+  3,credits,10:08:30:00,10:09:10:00,Credits,,
+  3,story,10:09:10:00,10:09:34:00,The knock,,
+  3,credits,10:09:34:00,10:10:00:00,Credits,,
+  4,recap,10:00:00:00,10:00:15:00,The wreck,1,
+  4,recap,10:00:15:00,10:00:40:00,The knock,3,Low Tide
+  4,titles,10:00:40:00,10:01:20:00,Main titles,,
+  4,story,10:01:20:00,10:11:00:00,The search,,
+  4,credits,10:11:00:00,10:12:00:12,Credits,,
+  """
+
+pub const ten_hours = 864_000
+
+// The file with one value changed. Its header is row 1.
+pub fn with_value(file: Str, row: Int, column: Str, value: Str) -> Text {
+  place = csv.rows(file, ',')[0].find_where(name => name == column) else panic("no such column")
+  csv.with_changes(file, csv.Writer.for_programs(','), [:set(row, place, value)])
 }

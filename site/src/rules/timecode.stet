@@ -24,6 +24,11 @@ pub fn read(text: Str) -> Frame? {
   }
 }
 
+// Reads only hours, minutes, seconds and frames, so that "10:00:00" can't pass for ten minutes.
+pub fn read_in_full(text: Str) -> Frame? {
+  if text.split(':').list().size == 4 { read(text) } else { none }
+}
+
 fn from_parts(minutes: Int, seconds: Int, frame: Int) -> Frame? {
   if seconds >= 60 or frame >= per_second { return none }
   Frame.of((minutes * 60 + seconds) * per_second + frame)

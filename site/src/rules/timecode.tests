@@ -23,6 +23,11 @@ test "what isn't a time is refused" {
   expect read("9223372036854775807:00") is none
 }
 
+test "a full timecode needs all four parts" {
+  expect read_in_full(" 10:00:01:02 ") == 864_026 and read_in_full("0:0:0:0") == 0
+  for text in ["10:00:00", "90", "10:00:00:24", "10:00:00:"] { expect read_in_full(text) is none }
+}
+
 test "reading never panics" (text: Text) { _ = read(text) }
 
 test "clocks and lengths are rounded down to the second" {
