@@ -73,6 +73,12 @@ pub fn Episode.set_length(edit self, length: Length) -> Bool {
   true
 }
 
+pub fn Episode.set_scenes(edit self, scenes: [Scene]) {
+  require scenes.all(scene => scene.fits(@number, @length))
+
+  @scenes = scenes
+}
+
 // The two differ in nothing but their markers.
 pub spec fn Episode.is_same_footage(self, other: Episode) -> Bool {
   @number == other.number
