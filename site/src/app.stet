@@ -10,6 +10,7 @@ import ./views/episode_dialogs { AddEpisode, EditEpisode, NewSeason }
 import ./views/episodes { Episodes }
 import ./views/export_dialog { ExportDialog }
 import ./views/findings { Findings }
+import ./views/import_dialog { ImportDialog }
 import ./views/player { Player }
 import ./views/timeline { Timeline }
 import ./views/top_bar { TopBar }
@@ -42,6 +43,7 @@ view OpenDialog() {
     />
     :export_markers => <ExportDialog on.close={dialogs.close()}/>
     :new_season => <NewSeason on.close={dialogs.close()}/>
+    :import_log => <ImportDialog on.close={dialogs.close()}/>
     :add_episode => <AddEpisode on.close={dialogs.close()}/>
     :edit_episode => <EditEpisode key={preview.number} on.close={dialogs.close()}/>
     :help => <Help on.close={dialogs.close()}/>

@@ -31,8 +31,8 @@ fn start_afresh() {
   @draft = none
 }
 
-// Makes a change as one step that can be undone.
-pub fn change(make_change: fn(edit Season)) {
+// Makes a change as one step that can be undone. If it fails, nothing is saved.
+pub fn change<E>(make_change: fn(edit Season) fails E) fails E {
   @draft = none
   @store.read_again()
   var changed = copy @saved

@@ -1,11 +1,15 @@
-// Whole seasons and episodes: starting, opening and saving them.
+// Whole seasons and episodes: starting, opening, importing and saving them.
 import browser
 import json
 import widgets/dialog
 import widgets/toasts
 import ../rules/episode { Length }
 import ../rules/exports
+import ../rules/frames { Frame }
+import ../rules/importing
+import ../rules/scene_log
 import ../rules/season { Season }
+import ../rules/sheet { Sheet }
 import ../sample
 import ./document
 import ./preview
@@ -43,6 +47,21 @@ pub fn add_episode(title: Str, length: Length) {
 pub fn remove_last_episode() {
   document.change(season => season.remove_last_episode())
   preview.open(document.season.episodes.size)
+}
+
+// Returns the numbers of the file's episodes. Another tab may have saved since the dialog was
+// drawn, so the file is judged again by the latest season, and may yet be refused.
+pub fn import_log(sheet: Sheet, first_frame: Frame, marks_unmarked: Bool) -> List<Int> {
+  var numbers = List<Int>(), first_new: Int? = none
+  document.change(season => {
+    logs = scene_log.read(sheet, first_frame, season)
+    numbers = logs.map(log => log.number)
+    first_new = numbers.first_where(number => not season.has(number))
+    season = importing.imported(season, logs, marks_unmarked)
+  })
+
+  if first_new is some(number) { videos.forget_from(number) }
+  numbers
 }
 
 pub fn save_file() {

@@ -17,7 +17,5 @@ label b { min-width: 52px; color: var(--tone) }
 
 .destinations { max-height: 44vh; margin-top: 16px }
 .after { width: 200px }
-.outcome { display: flex; flex-wrap: wrap; gap: 0 5px; font-size: 12px }
-.outcome span { color: var(--tone) }
 
 @media (width < 720px) { .after { width: 110px } }

@@ -3,13 +3,13 @@ import fields
 import extra/data_table
 import widgets/dialog
 import widgets/toasts
-import ../rules/checks { Severity }
 import ../rules/copying { Anchor, Copied, Pasted }
 import ../rules/episode { Episode }
 import ../rules/reasons
 import ../rules/timecode
 import ../state/document
 import ./outline { Outline }
+import ./remarks { Remark, Remarks }
 
 data Choice { copied: Copied, is_wanted: Bool }
 
@@ -76,7 +76,7 @@ pub view CopyDialog(source: Episode, on.close) {
           "outline" => <div class="after">
             <Outline episode={copying.paste(@copies, source, target).episode} longest={@longest}/>
           </div>
-          else => <Outcome before={target} pasted={copying.paste(@copies, source, target)}/>
+          else => <Remarks remarks={remarks_on(target, copying.paste(@copies, source, target))}/>
         }
       }
     </data_table.Table>
@@ -128,35 +128,8 @@ view ChoiceRow(edit choice: Choice, length: Int) {
   </li>
 }
 
-view Outcome(before: Episode, pasted: Pasted) {
-  <span class="outcome">
-    for (severity, text) in remarks(before, pasted) key text {
-      <span data-severity={severity}>{text}</span>
-    }
-  </span>
-}
-
-fn remarks(before: Episode, pasted: Pasted) -> List<(Severity, Text)> {
-  var found = List<(Severity, Text)>()
-  lost = checks.lost_frames(pasted.episode)
-  problems = checks.problems(pasted.episode)
-  useless = problems.count(finding => finding.problem.severity == :useless)
-  if lost > 0 {
-    found.push((:lost, "Loses {timecode.duration(lost)} of story."))
-  }
-
-  if problems.any(finding => finding.problem.severity == :unmarked) {
-    found.push((:unmarked, "Skips an unmarked recap."))
-  }
-
-  if problems.any(finding => finding.problem.severity == :incomplete) {
-    found.push((:incomplete, "Has an incomplete recap."))
-  }
-
-  if useless > 0 {
-    found.push((:useless, "Has {useless.with_noun("useless button", "useless buttons")}."))
-  }
-
+fn remarks_on(before: Episode, pasted: Pasted) -> List<Remark> {
+  var found = remarks.problems_in(pasted.episode)
   if not pasted.misfits.is_empty() {
     found.push((:useless, "No room for {pasted.misfits.size.with_noun("marker", "markers")}."))
   }

@@ -26,13 +26,14 @@ text { fill: #fff; font-family: Georgia, "Liberation Serif", serif; text-anchor:
 .slate { fill: #aab3c5; font: 17px ui-monospace, "Liberation Mono", monospace }
 .leader { fill: none; stroke: #2b3142 }
 
+.picture:has(.name-card) { background: color-mix(in srgb, var(--tone) 18%, #05060a) }
+
 .name-card {
   display: grid;
   align-content: center;
   gap: 4px;
   height: 100%;
   padding: 0 24px 16px;
-  background: color-mix(in srgb, var(--tone) 18%, #05060a);
   text-align: center;
 }
 

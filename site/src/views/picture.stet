@@ -41,6 +41,7 @@ view Sketch(episode: Episode, frame: Frame) {
     preserveAspectRatio="xMidYMid slice"
     aria-hidden="true"
     data-shows={@scene?.kind}
+    data-kind={@scene?.kind}
     data-backdrop={@backdrop}
   >
     if @scene is some(scene) {
@@ -60,7 +61,7 @@ view Sketch(episode: Episode, frame: Frame) {
 // The name is in HTML, since SVG's text doesn't wrap.
 view NameCard(scene: Scene) {
   <foreignObject width="320" height="180">
-    <div class="name-card" data-kind={scene.kind}>
+    <div class="name-card">
       <small>{scene.kind.label}</small>
       <p>{scene.name}</p>
     </div>

@@ -46,6 +46,15 @@ pub view SeasonMenu() {
         class="ghost"
         on.click={
           menus.close_popover()
+          dialogs.open(:import_log)
+        }
+      >
+        <Icon name={icons.file_spreadsheet}/>"Import a scene log…"
+      </button>
+      <button
+        class="ghost"
+        on.click={
+          menus.close_popover()
           await project.switch_to(sample.season())
         }
       >

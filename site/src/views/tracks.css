@@ -24,6 +24,9 @@
 
 .clip :global(svg) { flex: 1; min-width: 0 }
 
+/* A clip has its own label, and the card's words would be too small to read. */
+.clip :global(.name-card) { display: none }
+
 .clip span {
   position: absolute;
   inset: auto 0 0;

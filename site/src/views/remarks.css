@@ -1,0 +1,2 @@
+.outcome { display: flex; flex-wrap: wrap; gap: 0 5px; font-size: 12px }
+.outcome span { color: var(--tone) }
