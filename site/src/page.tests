@@ -78,3 +78,16 @@ pub fn markers(tab: BrowserTab) -> List<Text> {
 
   names
 }
+
+pub fn choose_log(tab: BrowserTab, file: [u8]) {
+  tab.add_file("log.csv", "text/csv", file)
+  tab.type(css("dialog input[type=file]"), "log.csv")
+}
+
+// Opens the import dialog on this file, without confirming it.
+pub fn offer_log(tab: BrowserTab, file: Str, first_frame: Str? = "10:00:00:00") {
+  tab.click("Season")
+  tab.click("Import a scene log…")
+  choose_log(tab, file)
+  if first_frame is some(typed) { tab.type("First frame", typed) }
+}

@@ -52,6 +52,9 @@ pub fn remove_last_episode() {
 // Returns the numbers of the file's episodes. Another tab may have saved since the dialog was
 // drawn, so the file is judged again by the latest season, and may yet be refused.
 pub fn import_log(sheet: Sheet, first_frame: Frame, marks_unmarked: Bool) -> List<Int> {
+  // The preview may still want an episode that has gone, and would jump to a new one of that number.
+  preview.seek(preview.frame)
+
   var numbers = List<Int>(), first_new: Int? = none
   document.change(season => {
     logs = scene_log.read(sheet, first_frame, season)

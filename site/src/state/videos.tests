@@ -1,6 +1,6 @@
 import json
 import test_tabs { BrowserTab, becomes_true, css, open_tab, wait }
-import ../page { current_episode, open_episode, open_season, playhead }
+import ../page { current_episode, offer_log, open_episode, open_season, playhead }
 import ../rules/episode { Marker }
 import ../rules/helpers { episode_with, marker }
 import ../rules/season { Season }
@@ -227,4 +227,20 @@ test "a video shows for its own episode, and for no other that takes its place" 
   expect tab.count(css(".screen video")) == 1
   tab.click("Undo")
   expect tab.count(css(".screen video")) == 1
+}
+
+test "an import leaves an episode its video, and doesn't give a new one a removed episode's" {
+  set_time_limit(2m)
+  tab = open_season(Season("Show", "One", 1440))
+  tab.click("Edit the episode")
+  choose_video(tab, 60, ["Save"])
+  tab.click("Add an episode")
+  choose_video(tab, 60, ["Add"])
+  tab.click("Undo")
+  file = "episode,kind,in,out,name\n1,story,0:0:0:0,0:1:0:0,Dawn\n2,story,0:0:0:0,0:1:0:0,Dusk"
+  offer_log(tab, file, first_frame: none)
+  tab.click("Import")
+  expect current_episode(tab) == "One" and tab.count(css(".screen video")) == 1
+  open_episode(tab, 2)
+  expect current_episode(tab) == "Untitled" and tab.count(css("video")) == 0
 }

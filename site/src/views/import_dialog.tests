@@ -1,27 +1,18 @@
 import json
 import test_tabs { BrowserTab, css, role }
-import ../page { journey, markers, open_episode, open_season, standings, totals }
-import ../rules/helpers { cutting_room_file, three_episodes, with_value }
+import ../page {
+  choose_log, journey, markers, offer_log, open_episode, open_season, standings, totals,
+}
+import ../rules/helpers { cutting_room_file, marker, three_episodes, with_value }
+import ../rules/viewer { Persona }
 
 with test_tabs
 
 const mark_box = "Mark unmarked episodes from the log"
 
-fn choose_file(tab: BrowserTab, file: [u8]) {
-  tab.add_file("log.csv", "text/csv", file)
-  tab.type(css("dialog input[type=file]"), "log.csv")
-}
-
-fn offer(tab: BrowserTab, file: Str, first_frame: Str? = "10:00:00:00") {
-  tab.click("Season")
-  tab.click("Import a scene log…")
-  choose_file(tab, file)
-  if first_frame is some(typed) { tab.type("First frame", typed) }
-}
-
 fn after_importing(file: Str) -> BrowserTab {
   tab = open_season(three_episodes())
-  offer(tab, file)
+  offer_log(tab, file)
   tab.click("Import")
   tab
 }
@@ -48,7 +39,7 @@ fn cautions(tab: BrowserTab) -> List<Text> {
 test "the dialog shows what each episode would become, and one Undo takes the import back" {
   tab = open_season(three_episodes())
   expect standings(tab) == ["Unmarked", "Unmarked", "Unchecked"]
-  offer(tab, cutting_room_file)
+  offer_log(tab, cutting_room_file)
   expect tab.is_checked(mark_box)
     and cells(tab) == [
       "3. Three",
@@ -83,7 +74,7 @@ test "the dialog shows what each episode would become, and one Undo takes the im
 
 test "with the box cleared, a new episode gets its log and no markers" {
   tab = open_season(three_episodes())
-  offer(tab, cutting_room_file)
+  offer_log(tab, cutting_room_file)
   tab.click(mark_box)
   expect cells(tab).last() == "None. It has no markers."
   tab.click("Import")
@@ -92,7 +83,7 @@ test "with the box cleared, a new episode gets its log and no markers" {
 
 test "the first frame can be corrected without choosing the file again" {
   tab = open_season(three_episodes())
-  offer(tab, cutting_room_file, first_frame: none)
+  offer_log(tab, cutting_room_file, first_frame: none)
   expect tab.value("First frame") == "00:00:00:00" and tab.is_disabled("Import")
   expect bad_rows(tab) == named([2, 3, 4, 5, 6, 7, 8])
   expect complaints(tab)[6] == "Row 8: It runs 600 min past the end of episode 3."
@@ -108,16 +99,19 @@ test "the first frame can be corrected without choosing the file again" {
 
 test "a refused file changes nothing, and can be chosen again once it's mended" {
   tab = open_season(three_episodes())
-  offer(tab, with_value(with_value(cutting_room_file, 13, "in", "10:10:59:23"), 5, "retells", "1"))
+  offer_log(
+    tab,
+    with_value(with_value(cutting_room_file, 13, "in", "10:10:59:23"), 5, "retells", "1"),
+  )
   expect tab.is_disabled("Import")
     and complaints(tab) == [
       "Row 5: Only a recap can retell episodes.",
       "Row 12: It shares a frame with row 13.",
       "Row 13: It shares a frame with row 12.",
     ]
-  choose_file(tab, cutting_room_file)
+  choose_log(tab, cutting_room_file)
   expect complaints(tab) == [] and tab.is_enabled("Import")
-  choose_file(tab, [0xff, 0xfe, 0xe9])
+  choose_log(tab, [0xff, 0xfe, 0xe9])
   expect tab.is_disabled("Import") and tab.has_text(role(:alert), "couldn't be read as text")
   tab.click("Cancel")
   expect saved(tab) == three_episodes() and tab.is_disabled("Undo")
@@ -126,14 +120,14 @@ test "a refused file changes nothing, and can be chosen again once it's mended" 
 test "a second import changes nothing, and a shorter log takes the place of the first" {
   tab = after_importing("\u{feff}{cutting_room_file.replace("\n", "\r\n")}")
   once = saved(tab)
-  offer(tab, cutting_room_file)
+  offer_log(tab, cutting_room_file)
   tab.click("Import")
   expect saved(tab) == once
   tab.click("Undo")
   expect saved(tab) == three_episodes()
   tab.click("Redo")
 
-  offer(tab, "{cutting_room_file.lines()[0]}\n{cutting_room_file.lines()[4]}")
+  offer_log(tab, "{cutting_room_file.lines()[0]}\n{cutting_room_file.lines()[4]}")
   expect cells(tab) == ["3. Three", "10:00", "1", "None. Some skips are unchecked."]
   tab.click("Import")
   expect standings(tab)[2..] == ["Unchecked", "✓"] and totals(tab)[2] == "Unknown"
@@ -143,11 +137,11 @@ test "a second import changes nothing, and a shorter log takes the place of the 
 
 test "an import keeps the markers that another tab has made, whether or not this one has heard" {
   tab = open_season(three_episodes())
-  offer(tab, cutting_room_file)
+  offer_log(tab, cutting_room_file)
   var theirs = three_episodes()
   theirs.add_episode("Theirs", 20_000)
   var fourth = copy theirs.episode(4)
-  fourth.add(helpers.marker(:story, 0, 10))
+  fourth.add(marker(:story, 0, 10))
   theirs.put(fourth)
   tab.store(:local, "season", json.encode(theirs), is_heard: each(true, false))
   tab.click("Import")
@@ -158,10 +152,121 @@ test "an import keeps the markers that another tab has made, whether or not this
 
 test "a file that another tab's save has made unfit is refused after all" {
   tab = open_season(three_episodes())
-  offer(tab, cutting_room_file)
+  offer_log(tab, cutting_room_file)
   theirs = Season("Theirs", "One", 1000)
   tab.store(:local, "season", json.encode(theirs), is_heard: false)
   tab.click("Import")
   expect saved(tab) == theirs and tab.is_disabled("Import")
   expect complaints(tab)[0] == "Row 2: Episode 3 would leave episode 2 missing."
+}
+
+fn findings(tab: BrowserTab) -> List<Text> { tab.texts(css(".here b")) }
+
+fn is_incomplete(tab: BrowserTab) -> Bool { findings(tab).has("Incomplete recap") }
+
+// What the exported JSON asks a viewer to have seen, for episode 3's first skip.
+fn exported_needs(tab: BrowserTab) -> List<Int> {
+  tab.click("Export")
+  tab.click("Download")
+  tab.click("Close")
+  exported = json.parse((tab.downloads().last() else panic("nothing was downloaded")).text())
+  exported.at("episodes")
+    .item(2)
+    .at("skips")
+    .item(0)
+    .at("automatic")
+    .at("has_seen").decode<List<Int>>()
+}
+
+test "skips go by an incomplete recap's marker, until it's made to cover what the log says" {
+  warning = "Viewers may miss what they haven't seen, because of an incomplete recap in episode 3."
+  tab = after_importing(cutting_room_file)
+  expect findings(tab) == ["Lost story", "Incomplete recap"] and cautions(tab).has(warning)
+  expect tab.has_text(css(".here li:last-child"), "also retells episode 1,")
+  tab.click("Has seen episode 2")
+  tab.click("3rd+")
+  expect journey(tab)[0] == "Auto-skips recap & intro 0:00–1:10" and exported_needs(tab) == [2]
+
+  tab.click("Cover what the log says")
+  expect saved(tab).episode(3).markers[0] == marker(:recap, 0, 720, covers: [1, 2])
+  expect journey(tab)[0] == "Skip recap & intro 0:00–1:10" and exported_needs(tab) == [1, 2]
+  expect findings(tab) == ["Lost story"] and not cautions(tab).has(warning)
+}
+
+fn enter(tab: BrowserTab, field: Str, text: Str) {
+  tab.type(field, text)
+  tab.press("enter")
+}
+
+test "a recap is only incomplete while it skips a frame that retells something else" {
+  tab = after_importing(cutting_room_file)
+  tab.press_in("Recap 0:00–0:30", "enter")
+  enter(tab, "In", "0:12")
+  expect not is_incomplete(tab)
+  tab.click("Covers episode 1")
+  expect not is_incomplete(tab)
+  tab.click("Covers episode 1")
+  tab.click("In a frame earlier")
+  expect is_incomplete(tab)
+
+  enter(tab, "In", "0:00")
+  tab.click("Add story at the playhead")
+  enter(tab, "Out", "0:12")
+  expect markers(tab).last() == "Story 0:00–0:12" and not is_incomplete(tab)
+  tab.click("Delete marker")
+  expect is_incomplete(tab)
+
+  tab.press_in("Recap 0:00–0:30", "enter")
+  tab.click("Covers episode 2")
+  expect findings(tab) == ["Lost story", "Note"]
+  expect tab.has_text(css(".here li:last-child"), "doesn't say which episodes it covers")
+}
+
+test "everyone gets a button for a recap that the log says too little about" {
+  tab = after_importing(with_value(cutting_room_file, 10, "retells", ""))
+  open_episode(tab, 4)
+  for persona in Persona.all {
+    tab.click(persona.label)
+    expect journey(tab)[0] == "Skip recap & intro 0:00–1:20"
+  }
+}
+
+test "a frame that's left between two logged recaps makes one useless button" {
+  tab = open_season(three_episodes())
+  offer_log(tab, with_value(cutting_room_file, 10, "in", "10:00:15:01"))
+  expect cells(tab).last() == "Has 1 useless button."
+  tab.click("Import")
+  open_episode(tab, 4)
+  expect markers(tab)[..2] == ["Recap 0:00–0:15", "Recap 0:15–0:40"]
+  expect tab.texts(css(".explanation"))
+    == ["A gap of 1 frame splits one skip into two, so viewers have to press twice."]
+}
+
+fn open_project(tab: BrowserTab, text: Str) {
+  tab.add_file("mine.json", "application/json", text.bytes)
+  tab.click("Season")
+  tab.type(css(".commands input[type=file]"), "mine.json")
+  tab.click("Replace it")
+  open_episode(tab, 3)
+}
+
+test "what's retold outlasts a reload and a project file, and an older file still opens" {
+  tab = after_importing(cutting_room_file)
+  tab.reload()
+  expect is_incomplete(tab) and tab.count(css(".screen .name-card")) == 1
+  tab.click("Season")
+  tab.click("Save a project file")
+
+  older = """
+    \{"show": "Older", "episodes": [
+      \{"number": 1, "title": "One", "length": 720},
+      \{"number": 2, "title": "Two", "length": 720},
+      \{"number": 3, "title": "Three", "length": 720,
+       "scenes": [\{"kind": "recap", "span": \{"start": 0, "end": 720}, "name": "Recap of episode 1", "backdrop": "cave", "lines": []}],
+       "markers": [\{"kind": "recap", "span": \{"start": 0, "end": 720}, "covers": [2]}]}]}
+    """
+  open_project(tab, older)
+  expect standings(tab) == ["Unmarked", "Unmarked", "✓"]
+  open_project(tab, tab.downloads()[0].text())
+  expect is_incomplete(tab)
 }
