@@ -49,22 +49,22 @@ pub fn remove_last_episode() {
   preview.open(document.season.episodes.size)
 }
 
-// Returns the numbers of the file's episodes. Another tab may have saved since the dialog was
+// Returns how many episodes the file has. Another tab may have saved since the dialog was
 // drawn, so the file is judged again by the latest season, and may yet be refused.
-pub fn import_log(sheet: Sheet, first_frame: Frame, marks_unmarked: Bool) -> List<Int> {
+pub fn import_log(sheet: Sheet, first_frame: Frame, marks_unmarked: Bool) -> Int {
   // The preview may still want an episode that has gone, and would jump to a new one of that number.
   preview.seek(preview.frame)
 
-  var numbers = List<Int>(), first_new: Int? = none
+  var count = 0, first_new: Int? = none
   document.change(season => {
     logs = scene_log.read(sheet, first_frame, season)
-    numbers = logs.map(log => log.number)
-    first_new = numbers.first_where(number => not season.has(number))
+    count = logs.size
+    first_new = logs.first_where(log => not season.has(log.number))?.number
     season = importing.imported(season, logs, marks_unmarked)
   })
 
   if first_new is some(number) { videos.forget_from(number) }
-  numbers
+  count
 }
 
 pub fn save_file() {

@@ -25,7 +25,8 @@ header { display: flex; align-items: center; justify-content: space-between; mar
   font-size: 13px;
 }
 
-.seen { max-height: 56px; overflow-y: auto }
+/* It takes up to four rows, and as few as two in a low window, to leave room for the skips. */
+.seen { max-height: clamp(56px, 100dvh - 690px, 116px); overflow-y: auto }
 
 .autoplay {
   display: flex;

@@ -10,7 +10,6 @@ import ../rules/checks
 import ../rules/episode { Episode }
 import ../rules/frames { Frame }
 import ../rules/importing
-import ../rules/reasons
 import ../rules/scene_log
 import ../rules/season { Season }
 import ../rules/sheet { Complaint, Sheet }
@@ -57,7 +56,7 @@ pub view ImportDialog(on.close) {
 
   // If another tab's save has made the file unfit, the dialog stays open and says why.
   fn confirm() {
-    numbers = project.import_log(
+    count = project.import_log(
       @contents else return,
       @first_frame else return,
       @marks_unmarked,
@@ -65,7 +64,7 @@ pub view ImportDialog(on.close) {
       return
     }
 
-    toasts.show("Imported the scene log for {reasons.episodes(numbers)}.")
+    toasts.show("Imported the scene log for {count.with_noun("episode", "episodes")}.")
     on.close()
   }
 

@@ -54,7 +54,7 @@ test "the dialog shows what each episode would become, and one Undo takes the im
   expect saved(tab) == three_episodes()
 
   tab.click("Import")
-  expect tab.is_visible("Imported the scene log for episodes 3 and 4.")
+  expect tab.is_visible("Imported the scene log for 2 episodes.")
   expect standings(tab) == ["Unmarked", "Unmarked", "2", "✓"]
   expect tab.texts(css(".episodes b")) == ["One", "Two", "Three", "Low Tide"]
   expect markers(tab) == ["Recap 0:00–0:30", "Titles 0:30–1:10", "Credits 8:30–10:00"]
@@ -269,4 +269,53 @@ test "what's retold outlasts a reload and a project file, and an older file stil
   expect standings(tab) == ["Unmarked", "Unmarked", "✓"]
   open_project(tab, tab.downloads()[0].text())
   expect is_incomplete(tab)
+}
+
+// Each episode has 60 touching scenes of 42 seconds.
+fn long_file(episodes: Int) -> Text {
+  var file = "episode,kind,in,out,name,retells\n"
+  for number in 1..=episodes {
+    for i in 0..60 {
+      (kind, retells): (Str, Text) = match i {
+        0 if number > 1 => ("recap", "{number - 1}")
+        1 => ("titles", "")
+        59 => ("credits", "")
+        else => ("story", "")
+      }
+
+      (start, end) = (42 * i, 42 * (i + 1))
+      file.add(
+        "{number},{kind},10:{start / 60}:{start % 60}:0,10:{end / 60}:{end % 60}:0,Scene {i},{retells}\n"
+      )
+    }
+  }
+
+  file
+}
+
+// How many of the buttons are wholly inside their box, which has to be in the window.
+fn buttons_in_view(tab: BrowserTab, selector: Str) -> Int {
+  box = tab.bounding_box(css(selector))
+  expect box.x + box.width <= 1440.0 and box.y + box.height <= 900.0
+  tab.bounding_boxes(css("{selector} > button")).count(button => {
+    button.x >= box.x
+      and button.y >= box.y
+      and button.x + button.width <= box.x + box.width + 0.5
+      and button.y + button.height <= box.y + box.height + 0.5
+  })
+}
+
+test "a season of 24 episodes imports clean, and all of its numbers show at 1440 by 900" {
+  set_time_limit(2m)
+  tab = open_season(Season("Show", "One", 42 * 60 * 24))
+  tab.resize(1440, 900)
+  offer_log(tab, long_file(24))
+  tab.click("Import")
+  expect standings(tab).size == 24 and standings(tab).all(standing => standing == "✓")
+  open_episode(tab, 24)
+  before = tab.bounding_box(css(".tracks"))
+  tab.press_in("Recap 0:00–0:42", "enter")
+  expect tab.texts(css(".covers [aria-pressed=true]")) == ["23"]
+  expect buttons_in_view(tab, ".covers .chips") == 23 and buttons_in_view(tab, ".seen") == 24
+  expect tab.bounding_box(css(".tracks")) == before
 }

@@ -46,5 +46,15 @@ select { width: 92px }
 .covers .chips { flex-wrap: nowrap; overflow-x: auto; scrollbar-width: thin }
 .delete { margin-left: auto }
 
+.long-season .covers { order: 1; flex-basis: 100%; min-width: 0 }
+
+/* The room for that row is always there, so that selecting a recap doesn't move the timeline. */
+@media (width >= 1100px) {
+  .long-season { min-height: 110px }
+  .long-season .covers { display: flex; align-items: center; gap: 10px }
+}
+
+@media (width < 1100px) { .long-season .covers .chips { flex-wrap: wrap } }
+
 /* Here there isn't room for the stills, and a second row would move the timeline under the pointer. */
 @media (1100px <= width < 1240px), (720px <= width < 890px) { .still { display: none } }

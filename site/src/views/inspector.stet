@@ -4,13 +4,17 @@ import ../rules/episode { Kind, Marker }
 import ../rules/frames { Frame }
 import ../rules/timecode
 import ../rules/trimming { Edge }
+import ../state/document
 import ../state/marking
 import ../state/preview
 import ./icon_button { IconButton }
 import ./picture { Picture }
 
+// In a longer season, what a recap covers has a row to itself.
+const most_in_one_row = 12
+
 pub view Inspector() {
-  <div class="inspector" tabindex="-1">
+  <div class="inspector" class.long-season={document.season.episodes.size > most_in_one_row} tabindex="-1">
     if marking.selected is some(marker) {
       <Fields marker={marker} key="{preview.number} {marking.index else 0}"/>
     } else {
