@@ -18,4 +18,9 @@ label b { min-width: 52px; color: var(--tone) }
 .destinations { max-height: 44vh; margin-top: 16px }
 .after { width: 200px }
 
-@media (width < 720px) { .after { width: 110px } }
+@media (width < 720px) {
+  .after { width: 110px }
+
+  /* The table keeps room for all of its columns, even once its rows have become cards. */
+  .destinations :global(table) { min-width: 0 }
+}

@@ -264,3 +264,13 @@ test "a copy goes onto whatever was last saved, whether or not this tab has hear
   tab.click("Undo")
   expect saved_markers(tab, 4) == theirs
 }
+
+test "on a phone, every result fits in the dialog" {
+  tab = open_tab("/")
+  tab.resize(each(320, 390, 700), 800)
+  tab.click("Copy markers…")
+  table = tab.bounding_box(css(".destinations"))
+  sentences = tab.bounding_boxes(css(".outcome span"))
+  expect not sentences.is_empty() and not tab.overflows_horizontally(css(".destinations"))
+  expect sentences.all(box => box.x >= table.x and box.x + box.width <= table.x + table.width)
+}

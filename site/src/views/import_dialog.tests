@@ -319,3 +319,12 @@ test "a season of 24 episodes imports clean, and all of its numbers show at 1440
   expect buttons_in_view(tab, ".covers .chips") == 23 and buttons_in_view(tab, ".seen") == 24
   expect tab.bounding_box(css(".tracks")) == before
 }
+
+test "on a phone, every episode's row fits in the dialog" {
+  tab = open_season(three_episodes())
+  tab.resize(each(320, 390, 700), 800)
+  offer_log(tab, cutting_room_file)
+  expect cells(tab).size == 8
+  expect not tab.overflows_horizontally(css(".arrivals"))
+    and not tab.overflows_horizontally(css("dialog"))
+}
