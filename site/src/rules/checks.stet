@@ -61,8 +61,11 @@ pub spec fn is_true_of(episode: Episode, finding: Finding) -> Bool {
       and not has_recap_marker(episode, start, end)
       and every frame in start..end { may_skip(episode, frame) }
     :incomplete_recap(index, missing) => index < episode.markers.size
+      and episode.markers[index].kind == :recap
       and episode.markers[index].span == finding.span
+      and episode.markers[index].covers.size > 0
       and missing.size > 0
+      and (every number in missing { 1 <= number < episode.number })
       and every number: Int {
         missing.has(number) == leaves_out(episode, episode.markers[index], number)
       }
@@ -259,6 +262,26 @@ pub proof fn a_clean_episode_keeps_what_is_retold(
   require skips.skips_of(episode).has(skip) and skip.overlaps(scene.span)
   claim offers.manner_of(episode, skip, viewer, has_next) == :button
     or every number in scene.retells { viewer.seen.has(number) }
+
+  // Some recap marker that they know is on the skipped part, and it leaves nothing out.
+  spec start = max(scene.span.start, skip.start)
+  spec end = min(scene.span.end, skip.end)
+  proof a_clean_episode_keeps_unseen_recaps(episode, scene, skip, viewer, has_next)
+  prove every marker in episode.markers {
+    if marker.span.start < end and start < marker.span.end {
+      may_skip(episode, max(start, marker.span.start))
+    }
+  }
+
+  prove every marker in episode.markers {
+    if marker.span.start < end and start < marker.span.end {
+      shares_a_skipped_frame(episode, marker.span, scene.span)
+    }
+  }
+
+  prove every marker in episode.markers {
+    every number in scene.retells { not leaves_out(episode, marker, number) }
+  }
 }
 
 // Marked story is never skipped. This finds story that's in the log, but that nobody has marked.
@@ -346,7 +369,6 @@ fn unmarked_in(episode: Episode, scene: Scene, all_skips: [Span]) -> List<Findin
   found
 }
 
-// A recap that covers nothing always asks, so it hides nothing from anyone.
 fn incomplete_recaps(episode: Episode) -> List<Finding> {
   claim has_every_incomplete_recap(result, episode)
   claim every finding in result { is_true_of(episode, finding) }
@@ -354,11 +376,7 @@ fn incomplete_recaps(episode: Episode) -> List<Finding> {
   all_skips = skips.skips_of(episode)
   var found = List<Finding>()
   for index, marker in episode.markers {
-    if marker.kind != :recap or marker.covers.is_empty() { continue }
-    skipped = episode.scenes.filter(
-      scene => scene.kind == :recap and is_skipped_under(marker, scene, all_skips)
-    )
-    missing = episode.retold_by(skipped).filter(number => not marker.covers.has(number))
+    missing = missing_from(episode, marker, all_skips)
     if not missing.is_empty() {
       found.push(Finding { problem: :incomplete_recap(index, missing), span: marker.span })
     }
@@ -367,9 +385,40 @@ fn incomplete_recaps(episode: Episode) -> List<Finding> {
   found
 }
 
-fn is_skipped_under(marker: Marker, scene: Scene, all_skips: [Span]) -> Bool {
-  marker.span.shared_with(scene.span) is some(shared)
-    and all_skips.any(skip => skip.overlaps(shared))
+// A recap that covers nothing always asks, so it hides nothing from anyone.
+fn missing_from(episode: Episode, marker: Marker, all_skips: [Span]) -> List<Int> {
+  proved require all_skips == skips.skips_of(episode)
+  claim every number: Int { result.has(number) == leaves_out(episode, marker, number) }
+
+  if marker.kind != :recap or marker.covers.is_empty() { return [] }
+  skipped = episode.scenes.filter(
+    scene => scene.kind == :recap and meet_in_a_skip(episode, marker.span, scene.span, all_skips)
+  )
+  prove every scene in skipped {
+    episode.scenes.has(scene)
+      and scene.kind == :recap
+      and shares_a_skipped_frame(episode, marker.span, scene.span)
+  }
+
+  prove every scene in episode.scenes {
+    scene.kind != :recap
+      or not shares_a_skipped_frame(episode, marker.span, scene.span)
+      or skipped.has(scene)
+  }
+
+  episode.retold_by(skipped).filter(number => not marker.covers.has(number))
+}
+
+fn meet_in_a_skip(episode: Episode, one: Span, other: Span, all_skips: [Span]) -> Bool {
+  proved require all_skips == skips.skips_of(episode)
+  claim result == shares_a_skipped_frame(episode, one, other)
+
+  shared = one.shared_with(other) else return false
+  skip = all_skips.first_where(each => each.overlaps(shared)) else return false
+
+  // The later of their first frames is in both.
+  prove may_skip(episode, max(skip.start, shared.start))
+  true
 }
 
 fn useless_buttons(episode: Episode) -> List<Finding> {

@@ -130,7 +130,8 @@ pub fn Episode.scene_at(self, frame: Int) -> Scene? {
 // The episodes before this one that any of the scenes retells, each once and in order.
 pub fn Episode.retold_by(self, scenes: [Scene]) -> List<Int> {
   claim every number: Int {
-    result.has(number) == (1 <= number < @number and any scene in scenes { scene.retells.has(number) })
+    result.has(number)
+      == (1 <= number < @number and any scene in scenes { scene.retells.has(number) })
   }
 
   var retold = List<Int>()

@@ -77,7 +77,8 @@ spec fn is_the_right_edit(before: Episode, finding: Finding, after: Episode) -> 
       and now[index].kind == :recap
       and now[index].span == was[index].span
       and every number: Int {
-        now[index].covers.has(number) == (was[index].covers.has(number) or checks.leaves_out(before, was[index], number))
+        now[index].covers.has(number)
+          == (was[index].covers.has(number) or checks.leaves_out(before, was[index], number))
       }
     :too_short | :buried(_) => any index, gone in was {
       gone.kind != :story and gone.span == finding.span and now == was[..index] + was[index + 1..]
@@ -162,7 +163,11 @@ pub proof fn a_fix_mends_its_frames(episode: Episode, finding: Finding, fix: Fix
       :lost_story(scene) => was_skipped and not scene.span.has(frame)
       :too_short => was_skipped and not finding.span.has(frame)
       :two_buttons | :short_of_the_end | :lands_early(_) => was_skipped or finding.span.has(frame)
-      :unmarked_recap(_) | :incomplete_recap(_, _) | :buried(_) | :covers_nothing(_) | :story_kept(_) => was_skipped
+      :unmarked_recap(_)
+        | :incomplete_recap(_, _)
+        | :buried(_)
+        | :covers_nothing(_)
+        | :story_kept(_) => was_skipped
     }
   }
 }

@@ -116,7 +116,15 @@ fn marked_from_log(episode: Episode) -> Episode {
   claim result.is_same_footage(episode) and is_marked_from_log(result)
 
   var marked = copy episode
-  for run in runs_of(episode.scenes) {
+  runs = runs_of(episode.scenes)
+  for at, run in runs {
+    invariant marked.is_same_footage(episode) and marked.markers.size == at
+    invariant every index, marker in marked.markers {
+      marker.kind == runs[index].kind
+        and marker.span == runs[index].span
+        and covers_what_is_retold(marker, episode.scenes)
+    }
+
     marked.add(Marker { ..run, covers: covers_for(episode, run) })
   }
 

@@ -3,7 +3,14 @@ import ./document
 import ./dragging
 import ./preview
 
-pub type Name = copy_markers | export_markers | new_season | import_log | add_episode | edit_episode | help
+pub type Name =
+  | copy_markers
+  | export_markers
+  | new_season
+  | import_log
+  | add_episode
+  | edit_episode
+  | help
 
 pub var current: Name? = none
 

@@ -52,7 +52,8 @@ pub fn remove_last_episode() {
 // Returns how many episodes the file has. Another tab may have saved since the dialog was
 // drawn, so the file is judged again by the latest season, and may yet be refused.
 pub fn import_log(sheet: Sheet, first_frame: Frame, marks_unmarked: Bool) -> Int {
-  // The preview may still want an episode that has gone, and would jump to a new one of that number.
+  // The preview may still want an episode that has gone, and would jump to a new one of that
+  // number.
   preview.seek(preview.frame)
 
   var count = 0, first_new: Int? = none

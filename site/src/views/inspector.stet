@@ -14,7 +14,11 @@ import ./picture { Picture }
 const most_in_one_row = 12
 
 pub view Inspector() {
-  <div class="inspector" class.long-season={document.season.episodes.size > most_in_one_row} tabindex="-1">
+  <div
+    class="inspector"
+    class.long-season={document.season.episodes.size > most_in_one_row}
+    tabindex="-1"
+  >
     if marking.selected is some(marker) {
       <Fields marker={marker} key="{preview.number} {marking.index else 0}"/>
     } else {
