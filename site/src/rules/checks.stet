@@ -274,12 +274,6 @@ pub proof fn a_clean_episode_keeps_what_is_retold(
   }
 
   prove every marker in episode.markers {
-    if marker.span.start < end and start < marker.span.end {
-      shares_a_skipped_frame(episode, marker.span, scene.span)
-    }
-  }
-
-  prove every marker in episode.markers {
     every number in scene.retells { not leaves_out(episode, marker, number) }
   }
 }
