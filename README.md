@@ -46,6 +46,9 @@ These are proved for any markers, however they overlap and in whatever order. Th
 3. **Skippable ranges that touch or overlap make one skip,** unless story lies between them. It's the same skip from every frame in it, and its button goes to its very end, which is never inside another skip of that episode. Every frame that's marked as skippable, and not as story, is in a skip, and no other frame is (skips.stet, sitting.stet).
 4. **Copying never removes, moves or resizes a recap that an episode already has, or changes what it covers** (copying.stet).
 5. **A recap that arrives by copying covers nothing,** so it's never skipped automatically until someone says what it covers (copying.stet, with rule 2).
+6. **Importing never changes the markers of an episode that has any, or an existing episode's title or length** (importing.stet). That a refused file changes nothing is only tested.
+7. **An episode that's just been marked from its log has no lost story, and no unmarked or incomplete recap** (importing.stet).
+8. **Where the checks find no problem, a logged recap is only skipped automatically for someone who has seen everything that it retells.** That goes for any part of it, and for a countdown too (checks.stet).
 
 Those rules are about the markers as they stand. A recap that's only marked as titles is skipped as titles, and story that nobody has marked can be lost. The checks find both, where the episode has a scene log.
 
@@ -56,13 +59,14 @@ Those rules are about the markers as they stand. A recap that's only marked as t
 | The JSON (exports.stet) | Its text reads back with every episode, every marker, and each skip once and in order. No skip holds marked story, and `has_seen` has every episode that its recaps cover. A player that follows `automatic` jumps for just the viewers that the preview does. | The names of its fields, and the titles. |
 | The WebVTT (exports.stet) | A skip's ends are rounded inward, by under a millisecond. | That each skip gets a cue, and its text. The CSV is only tested too. |
 | Copying (copying.stet) | Each copy keeps its length and its distance from the chosen end. It's left out just when it doesn't fit, or is a recap that would share a frame with one of the episode's own, and the two are reported apart. Nothing else is added. A marker only goes for an overlapping copy of its own kind, and story and recaps never do. No frame of a recap comes to count as seen for someone who'd have been shown it. | That the overlapped titles and credits do go. That the dialog shows the result, and copies onto the episodes as they were last saved. |
-| The checks (checks.stet) | Every part of a logged story scene that's in a skip is listed, and every finding of lost story is such a part. So is every part of a logged recap that's in a skip with no recap marker on it. If they find no problem, a logged recap is only skipped automatically for someone who has seen what its marker covers. Every skip that lands too early in a logged recap, titles or credits is listed as useless. The log counts as complete just when it reaches every skipped frame. | The total of lost frames, and finding the other useless buttons and the notes. |
-| The fixes (fixes.stet) | A fix adds, changes or removes one marker, and alters what's skipped only in its finding's frames or lost scene, which it puts right. It keeps every story marker, and loses no more logged story. A recap that's still skipped only comes to count as seen for someone who has seen every earlier episode. More of a logged recap is only skipped if the skip has a recap marker that was already on it. | That a fix is offered at all. |
-| Edits (episode.stet, season.stet) | No marker runs past the end of its episode, or covers anything but earlier episodes. Replacing or removing a marker, or putting an episode back, leaves the others as they were. | Which marker the page asks to change. |
+| Importing (importing.stet) | Each episode that's read from the file gets just the scenes that were read for it, and the others are untouched. A new one has the title that was read, and ends at its latest out. An unmarked one is marked just when that's asked for. Then each scene is inside a marker of its kind, a marker has only frames that are logged as its kind, and a recap covers just what its scenes retell, or nothing if one doesn't say. | All of reading the file (sheet.stet, scene_log.stet), including which rows are bad. That a run of scenes becomes one marker and not several. The bad rows and the markers are compared with slow models. That the dialog shows the result, and imports into the season as it was last saved. |
+| The checks (checks.stet) | Every part of a logged story scene that's in a skip is listed, and every finding of lost story is such a part. So is every part of a logged recap that's in a skip with no recap marker on it. Every incomplete recap marker is listed, with just the episodes that it's missing, and no other marker is. If they find no problem, a logged recap is only skipped automatically for someone who has seen what its marker covers. Every skip that lands too early in a logged recap, titles or credits is listed as useless. The log counts as complete just when it reaches every skipped frame. | The total of lost frames, that an incomplete marker is listed only once, the order of the findings, and finding the other useless buttons and the notes. |
+| The fixes (fixes.stet) | A fix adds, changes or removes one marker, and alters what's skipped only in its finding's frames or lost scene, which it puts right. It keeps every story marker, and loses no more logged story. "Cover what the log says" adds just the missing episodes. A recap that's still skipped only comes to count as seen for someone who has seen every earlier episode. More of a logged recap is only skipped if the skip has a recap marker that was already on it. | That a fix is offered at all. |
+| Edits (episode.stet, season.stet) | No marker or scene runs past the end of its episode, or covers or retells anything but earlier episodes. Replacing or removing a marker, or putting an episode back, leaves the others as they were. | Which marker the page asks to change. |
 
 The task that plays the preview is proved never to press a button, seek, resume, or call the functions that choose an episode or a viewer (state/preview.stet). That rests on Stet's experimental model of a page.
 
-**Checked at run time:** a saved season or a project file is refused if a marker doesn't fit its episode, or the episodes aren't numbered in order. The `require` lines, such as that an episode exists, are guards wherever they aren't proved.
+**Checked at run time:** a saved season or a project file is refused if a marker or a scene doesn't fit its episode, or the episodes aren't numbered in order. An import checks again that the scenes which were read fit their episodes. The `require` lines, such as that an episode exists, are guards wherever they aren't proved.
 
 **Only tested:** timecodes, and all else that the page draws and does, including dragging, Undo and saving. No claim says that the page hands the rules the right viewer and episode, or draws one button for each skip. So state/preview.tests compares the list, the lane, the buttons and the seconds that are played with a slow model.
 
@@ -78,7 +82,12 @@ An attached video is tested in Chromium: paused, through a skip, into the next e
 - Since marked story can't be lost, *lost story* means story that nobody has marked. It's found by comparing the skips with the episode's scene log. The sample has one, and others are imported or come in a project file, but the page can't edit a scene. If a skip takes in frames that no log reaches, the page says that the loss is unknown, apart from any that it has found, and an episode with no problem says "Unchecked" in place of its tick. Export names those episodes, and the ones without markers.
 - A logged recap is *unmarked* if a skip takes frames from it, and no recap marker lies on any of them. So one that's only marked as titles is a finding. Its fix adds a recap that covers nothing, which always asks.
 - A recap marker is *incomplete* if it covers some episodes, but shares a skipped frame with a logged recap that retells another. Each such marker is one finding, and its fix adds just the missing episodes. So where the checks find no problem, nobody automatically skips any of a logged recap without having seen everything that it retells. Skips still go by the markers alone, and where the log doesn't say what a recap retells, the marker's list is the editor's word.
+- A season that was saved before scenes said what they retell has no incomplete recap. That includes a saved copy of the sample, until it's restored.
 - With no video, an imported scene shows its name and kind.
+- A scene log has to be UTF-8 with commas between its values. Its times, and "First frame", need all four parts and go up to 24 hours.
+- A row of the log is blank if only other columns are filled, and a cell past the header's last column counts as one of those. Blank rows under the header count in the rows' numbers, as in a spreadsheet. A header that has one of the log's columns twice is refused, and nothing after a quote that's never closed can be read.
+- A new episode's title is the first that's filled in the file's order, and not in the order that its scenes play.
+- "Has seen" shows up to four rows, and "Covers episodes" one in a wide window. That's at least 24 episodes at 1440 by 900. Past that, they scroll.
 - A button is *useless* if its skip is under five seconds, if it lands under three seconds before another skip or the end with no story between, or if it lands partway through a logged recap, titles or credits, with over two seconds still to go before any story or skip. Scenes of one kind that follow each other count as one.
 - A fix extends a skip over a logged recap only if a recap marker is on that very scene, just before the gap or just after it. Otherwise nothing says what the scene retells, so that finding has no one-click fix.
 - Copied titles and credits replace the markers of their own kind that they overlap. Copied story is only added.
