@@ -7,6 +7,13 @@ A web page for marking the recaps, titles, credits and story in a season, and fo
     stet test           # runs the tests, some of them in Chromium
     stet release        # writes the site to site/dist
 
+## Open questions
+
+The ticket for whole seconds asks for the nearest second. Beside story, a recap or another skip, that can break one of the rules below, which the ticket doesn't lift. There the rule wins, as "Whole seconds" describes.
+
+- **Should two skips that would touch in whole seconds be kept a second apart?** They are, for rule 3. So the sample's episode 4 has skips from 0 to 29 and from 30 to 72. Joining them would skip a gap that the editor may have meant, and change the label and who skips automatically.
+- **Should rounding also spare logged story that nobody has marked?** It doesn't, so up to half a second of it can go at each end of a skip, and the checks, which work in frames, don't say so. Marking it as story keeps every frame.
+
 ## Using it
 
 It opens on a made-up show that has a few mistakes in its markers. Episode 3 loses a scene that's hidden in its credits.
@@ -16,7 +23,7 @@ It opens on a made-up show that has a few mistakes in its markers. Episode 3 los
 - **Check.** The checks list lost story, unmarked and incomplete recaps, and useless buttons, and can mend most with a click.
 - **Copy.** "Copy markers…" measures each marker from the start or the end, and shows what each episode would become. An episode keeps its own recap. To give it the other one, delete its own and then copy.
 - **Import a scene log** from the menu under the show's name, to start the markers from it and have them checked against it. The file is described below.
-- **Export** JSON for a player, CSV for a spreadsheet, or one episode's skips as WebVTT.
+- **Export** JSON for a player, CSV for a spreadsheet, one episode's skips as WebVTT, or the season's skips in whole seconds for older TVs. That file is described below.
 - **Bring your own season** from the menu under the show's name. The browser keeps one season, so the page asks before it replaces any but the untouched sample. An episode can play a video from your device, which has to be chosen again after a reload.
 
 ## The scene log
@@ -36,6 +43,19 @@ It's a CSV file with a row for each scene. Its header names these columns, in an
 - Importing never changes the markers of an episode that has any, or an existing episode's title or length. One Undo takes it all back.
 - One bad row refuses the whole file, which then changes nothing. The dialog names every bad row and says why: a value that breaks the table above, a scene with no frames, one outside its episode, two that share a frame, or a number that would leave an episode missing.
 - "Mark unmarked episodes from the log" affects only the file's episodes that have no markers at all. Each run of touching scenes of one kind becomes one marker, story included. A recap marker covers everything that its scenes retell, or nothing if any of them doesn't say. Such an episode then has no lost story, and no unmarked or incomplete recap.
+
+## Whole seconds
+
+The file has `show` and `episodes`, and each episode has `number`, `title`, `seconds` and `skips`. The skips are in order, with the same fields as in the JSON. Only their `start` and `end` differ.
+
+- Lengths, starts and ends go to the nearest second, and half a second goes up. A skip that ends the episode ends at its `seconds`.
+- A start or an end goes to the next second inside its skip instead, where the nearest would:
+  - take in a frame that's marked as story (rule 1);
+  - take in a frame of a recap, for an automatic skip or a countdown whose `has_seen` doesn't vouch for that recap. That goes by its marker (rule 2) and by what the log says it retells (rule 8);
+  - make two skips touch, so that one lands inside the other (rule 3). If the later one's start was rounded down, that moves, and otherwise the earlier one's end does.
+- So every time is a whole number, less than a second from the time that it stands for. Every skip has some length, and lies within its episode's `seconds`.
+- A skip that's left with no length is left out, and that tab names each such episode once.
+- The preview and the checks work in frames. Exporting changes nothing in the season.
 
 ## The rules, and what's proved
 
@@ -79,17 +99,18 @@ An attached video is tested in Chromium: paused, through a skip, into the next e
 - With autoplay on, a recap that's been seen is skipped from the second episode in a row, and titles from the third. A skip is automatic only if all of it would be. Credits that stop before the end always ask.
 - Resuming goes back five seconds and starts a new sitting. It moves on to the next episode only from a countdown or the very end.
 - An episode counts as seen once the viewer moves on from it, even after scrubbing. Scrubbing is how an editor gets through a preview, and isn't something that the viewer did. Choosing an episode from the list starts the persona over.
-- Since marked story can't be lost, *lost story* means story that nobody has marked. It's found by comparing the skips with the episode's scene log. The sample has one, and others are imported or come in a project file, but the page can't edit a scene. If a skip takes in frames that no log reaches, the page says that the loss is unknown, apart from any that it has found, and an episode with no problem says "Unchecked" in place of its tick. Export names those episodes, and the ones without markers.
+- Since marked story can't be lost, *lost story* means story that nobody has marked. It's found by comparing the skips with the episode's scene log. The sample has one, and others are imported or come in a project file, but the page can't edit a scene. If a skip takes in frames that no log reaches, the page says that the loss is unknown, apart from any that it has found, and an episode with no problem says "Unchecked" in place of its tick. Export names those episodes, and the ones without markers. It says that the checks found nothing wrong only when it names none.
 - A logged recap is *unmarked* if a skip takes frames from it, and no recap marker lies on any of them. So one that's only marked as titles is a finding. Its fix adds a recap that covers nothing, which always asks.
 - A recap marker is *incomplete* if it covers some episodes, but shares a skipped frame with a logged recap that retells another. Each such marker is one finding, and its fix adds just the missing episodes. So where the checks find no problem, nobody automatically skips any of a logged recap without having seen everything that it retells. Skips still go by the markers alone, and where the log doesn't say what a recap retells, the marker's list is the editor's word.
 - A season that was saved before scenes said what they retell has no incomplete recap. That includes a saved copy of the sample, until it's restored.
-- With no video, an imported scene shows its name and kind.
+- With no video, an imported scene shows its name and kind. The checks and the viewer's list call a scene with a blank name "an unnamed scene".
 - A scene log has to be UTF-8 with commas between its values. Its times, and "First frame", need all four parts and go up to 24 hours.
 - A row of the log is blank if only other columns are filled, and a cell past the header's last column counts as one of those. Blank rows under the header count in the rows' numbers, as in a spreadsheet. A header that has one of the log's columns twice is refused, and nothing after a quote that's never closed can be read.
 - A new episode's title is the first that's filled in the file's order, and not in the order that its scenes play.
 - "Has seen" shows up to four rows, and "Covers episodes" one in a wide window. That's at least 24 episodes at 1440 by 900. Past that, they scroll.
 - A button is *useless* if its skip is under five seconds, if it lands under three seconds before another skip or the end with no story between, or if it lands partway through a logged recap, titles or credits, with over two seconds still to go before any story or skip. Scenes of one kind that follow each other count as one.
 - A fix extends a skip over a logged recap only if a recap marker is on that very scene, just before the gap or just after it. Otherwise nothing says what the scene retells, so that finding has no one-click fix.
+- On a phone, the copy dialog's table has no headings, so the box that ticks every episode says "All episodes".
 - Copied titles and credits replace the markers of their own kind that they overlap. Copied story is only added.
 - A copied recap is left out if it would share even one frame with a recap that the episode had before the copy, and the row says "Keeps its own recap." Each is judged by itself, where it would come to lie, and one that only touches is added. One that would hang over an end counts as having no room, even if the rest of it lies on a recap, since deleting that recap wouldn't let it in.
 - In the JSON, a skip without `automatic` is a button for everyone. One that has it and `ends_episode` is a countdown. The CSV has the markers as they were drawn, so a player should use the JSON.
