@@ -1,4 +1,4 @@
-import ./helpers { Sketch, episode_with, marker, painted_runs, sketched }
+import ./helpers { Sketch, episode_with, low_water, marker, painted_runs, sketched }
 
 fn example() -> Season {
   var season = Season("Show", "One", 1000)
@@ -26,6 +26,40 @@ test "the JSON has the markers as they were made, and the skips as they're offer
       `"skips":[{"label":"Skip recap & intro","start":1,"end":98,"ends_episode":false,`,
       `"automatic":{"has_seen":[1],"in_a_row":3}}]}]}`,
     ].join("")
+}
+
+test "times that fall between seconds stay exact in the JSON, the CSV and the WebVTT" {
+  season = low_water()
+  expect as_json(season) == json.pretty(
+    [
+      `{"show":"Low Water","frames_per_second":24,"episodes":[`,
+      `{"number":1,"title":"One","frames":14400,"markers":[`,
+      `{"kind":"titles","start":731,"end":1692},{"kind":"credits","start":12973,"end":14400}],`,
+      `"skips":[{"label":"Skip intro","start":731,"end":1692,"ends_episode":false,`,
+      `"automatic":{"has_seen":[],"in_a_row":3}},`,
+      `{"label":"Next episode","start":12973,"end":14400,"ends_episode":true,`,
+      `"automatic":{"has_seen":[],"in_a_row":1}}]},`,
+      `{"number":2,"title":"Two","frames":14418,"markers":[`,
+      `{"kind":"recap","start":0,"end":716,"covers":[1]},{"kind":"titles","start":716,"end":1565},`,
+      `{"kind":"credits","start":13212,"end":14418}],`,
+      `"skips":[{"label":"Skip recap & intro","start":0,"end":1565,"ends_episode":false,`,
+      `"automatic":{"has_seen":[1],"in_a_row":3}},`,
+      `{"label":"Next episode","start":13212,"end":14418,"ends_episode":true,`,
+      `"automatic":{"has_seen":[],"in_a_row":1}}]},`,
+      `{"number":3,"title":"Three","frames":14381,"markers":[],"skips":[]}]}`,
+    ].join("")
+  )
+  expect as_csv(season).split_text("\r\n").list() == [
+    "episode,title,kind,in,out,in_frame,out_frame,covers",
+    "1,One,titles,00:30:11,01:10:12,731,1692,",
+    "1,One,credits,09:00:13,10:00:00,12973,14400,",
+    "2,Two,recap,00:00:00,00:29:20,0,716,1",
+    "2,Two,titles,00:29:20,01:05:05,716,1565,",
+    "2,Two,credits,09:10:12,10:00:18,13212,14418,",
+    "",
+  ]
+  expect as_web_vtt(season.episode(1), true)
+    == "WEBVTT\n\n00:00:30.459 --> 00:01:10.500\nSkip intro\n\n00:09:00.542 --> 00:10:00.000\nNext episode\n"
 }
 
 type Streak = Int where 1 <= it <= 5

@@ -3,6 +3,7 @@ import csv
 import ./episode { Episode, Kind, Marker, Scene }
 import ./frames { Span, seconds }
 import ./season { Season }
+import ./timecode
 
 pub fn marker(kind: Kind, start: Int, end: Int, covers: List<Int> = []) -> Marker {
   Marker { kind, span: Span { start, end }, covers }
@@ -102,4 +103,35 @@ pub const ten_hours = 864_000
 pub fn with_value(file: Str, row: Int, column: Str, value: Str) -> Text {
   place = csv.rows(file, ',')[0].find_where(name => name == column) else panic("no such column")
   csv.with_changes(file, csv.Writer.for_programs(','), [:set(row, place, value)])
+}
+
+pub fn frame_at(time: Str) -> Int { timecode.read(time) else panic("not a timecode") }
+
+// A marker whose ends are minutes, seconds and frames.
+pub fn timed(kind: Kind, start: Str, end: Str, covers: List<Int> = []) -> Marker {
+  marker(kind, frame_at(start), frame_at(end), covers: covers)
+}
+
+// A season with no log, whose times fall between seconds. `third` has its last episode's markers.
+pub fn low_water(third: [Marker] = []) -> Season {
+  markers: List<List<Marker>> = [
+    [timed(:titles, "00:30:11", "01:10:12"), timed(:credits, "09:00:13", "10:00:00")],
+    [
+      timed(:recap, "00:00:00", "00:29:20", covers: [1]),
+      timed(:titles, "00:29:20", "01:05:05"),
+      timed(:credits, "09:10:12", "10:00:18"),
+    ],
+    third,
+  ]
+
+  var made = Season("Low Water", "One", frame_at("10:00:00"))
+  made.add_episode("Two", frame_at("10:00:18"))
+  made.add_episode("Three", frame_at("09:59:05"))
+  for index, its_markers in markers {
+    var episode = copy made.episode(index + 1)
+    for each in its_markers { expect episode.add(each) }
+    made.put(episode)
+  }
+
+  made
 }
