@@ -23,7 +23,7 @@ data EpisodeEntry is Json {
 data MarkerEntry is Json { kind: Kind, start: Int, end: Int, covers: List<Int>? }
 
 // Without `automatic`, it's a button for everyone.
-data SkipEntry is Json {
+pub data SkipEntry is Json {
   label: Text,
   start: Int,
   end: Int,
@@ -32,7 +32,7 @@ data SkipEntry is Json {
 }
 
 // The least that a viewer needs behind them before a player may jump by itself.
-data Condition is Json { has_seen: List<Int>, in_a_row: Int }
+pub data Condition is Json { has_seen: List<Int>, in_a_row: Int }
 
 // Whether a player that follows the file takes this skip without a press. The claims ask it about
 // every viewer who is watching, which means one episode in a row or more.
@@ -121,7 +121,7 @@ fn marker_entries(episode: Episode) -> List<MarkerEntry> {
   })
 }
 
-fn skip_entries(episode: Episode, has_next: Bool) -> List<SkipEntry> {
+pub fn skip_entries(episode: Episode, has_next: Bool) -> List<SkipEntry> {
   claim are_the_skips(result, episode, has_next)
   claim do_no_harm(result, episode)
 
