@@ -7,13 +7,15 @@ import widgets/tabs
 import ../rules/checks
 import ../rules/exports
 import ../rules/reasons
+import ../rules/whole_seconds
 import ../state/document
 import ../state/preview
 
-table Format | label: Str | extension: Str | purpose: Str {
-  json       | "JSON"     | "json"         | "The season's markers and ready-made skips, in frames, for a player."
-  csv        | "CSV"      | "csv"          | "A row for each of the season's markers, for a spreadsheet."
-  web_vtt    | "WebVTT"   | "vtt"          | "A cue for each skip in this episode, for a video's text track."
+table Format | label: Str      | extension: Str | purpose: Str {
+  json       | "JSON"          | "json"         | "The season's markers and ready-made skips, in frames, for a player."
+  csv        | "CSV"           | "csv"          | "A row for each of the season's markers, for a spreadsheet."
+  web_vtt    | "WebVTT"        | "vtt"          | "A cue for each skip in this episode, for a video's text track."
+  seconds    | "Whole seconds" | "json"         | "The season's skips for older TVs, rounded so that none takes in marked story."
 }
 
 pub view ExportDialog(on.close) {
@@ -23,9 +25,15 @@ pub view ExportDialog(on.close) {
     :json => exports.as_json(document.season)
     :csv => exports.as_csv(document.season)
     :web_vtt => exports.as_web_vtt(preview.episode, preview.has_next)
+    :seconds => whole_seconds.as_json(document.season)
   }
 
-  live part = if @format == :web_vtt { "episode-{preview.number}" } else { "markers" }
+  live part = match @format {
+    :json | :csv => "markers"
+    :web_vtt => "episode-{preview.number}"
+    :seconds => "seconds"
+  }
+
   live file_name = "{exports.file_stem(document.season.show)}-{@part}.{@format.extension}"
 
   <dialog.Dialog class="export-dialog" aria-label="Export markers" on.close={on.close()}>
@@ -42,6 +50,7 @@ pub view ExportDialog(on.close) {
     </tabs.Tabs>
     <tabs.Panel id="formats" class="stack">
       <p class="muted">{@format.purpose}</p>
+      if @format == :seconds { <LeftOut/> }
       <code_view.Code text={@text} title={@file_name} line_numbers={false}/>
     </tabs.Panel>
     <footer>
@@ -51,6 +60,16 @@ pub view ExportDialog(on.close) {
       </button>
     </footer>
   </dialog.Dialog>
+}
+
+view LeftOut() {
+  live numbers = whole_seconds.with_skips_left_out(document.season)
+
+  if not @numbers.is_empty() {
+    <p class="alert warning">
+      "Skips that are too short for whole seconds are left out of {reasons.episodes(@numbers)}."
+    </p>
+  }
 }
 
 view Cautions() {

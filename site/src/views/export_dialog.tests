@@ -1,5 +1,7 @@
-import test_tabs { css, open_tab }
+import json
+import test_tabs { BrowserTab, css, open_tab, role }
 import ../page { open_episode, open_season }
+import ../rules/helpers { low_water, timed }
 import ../rules/season { Season }
 
 with test_tabs
@@ -67,4 +69,94 @@ test "the export doesn't give the all-clear to skips that it couldn't check" {
   expect tab.texts(css("dialog .alert")) == [
     "Some skips in episode 1 have no scene log, so only story that you've marked is safe there.",
   ]
+}
+
+fn shown(tab: BrowserTab) -> Text { tab.texts(css("dialog pre"))[0] }
+
+fn panel_alerts(tab: BrowserTab) -> List<Text> { tab.texts(css("[role=tabpanel] .alert")) }
+
+// Downloads the open tab's file, and reads the starts and ends of one episode's skips from it.
+fn downloaded_skips(tab: BrowserTab, number: Int) -> List<(Int, Int)> {
+  tab.click("Download")
+  file = tab.downloads().last() else panic("nothing was downloaded")
+  document = json.parse(file.text())
+  document.at("episodes")
+    .item(number - 1)
+    .at("skips")
+    .items()
+    .map(skip => (skip.at("start").int(), skip.at("end").int()))
+}
+
+test "the file in whole seconds is what its tab shows, and exporting it changes nothing" {
+  tab = open_season(low_water())
+  before = tab.stored(:local, "season")
+  tab.click("Export")
+  expect tab.texts(role(:tab)) == ["JSON", "CSV", "WebVTT", "Whole seconds"]
+  tab.click("Whole seconds")
+  expect downloaded_skips(tab, 1) == [(30, 71), (541, 600)] and panel_alerts(tab) == []
+  file = tab.downloads()[0]
+  expect file.name == "low-water-seconds.json" and file.text() == whole_seconds.as_json(low_water())
+  expect shown(tab).words().list() == file.text().words().list()
+
+  tab.click("JSON")
+  expect downloaded_skips(tab, 1)[0] == (731, 1692)
+  expect tab.downloads()[1].text() == exports.as_json(low_water())
+  tab.click("Close")
+  expect tab.is_disabled("Undo") and tab.stored(:local, "season") == before
+  open_episode(tab, 1)
+  tab.press_in("Titles 0:30–1:10", "enter")
+  expect (tab.value("In"), tab.value("Out")) == ("00:30:11", "01:10:12")
+}
+
+test "only the tab for whole seconds says that short skips are left out, until none is" {
+  tab = open_season(low_water(third: [
+    timed(:titles, "02:00:02", "02:00:10"), timed(:titles, "04:00:13", "04:01:11"),
+  ]))
+  tab.click("Export")
+  expect downloaded_skips(tab, 3) == [(2882, 2890), (5773, 5795)] and panel_alerts(tab) == []
+  tab.click("Whole seconds")
+  expect downloaded_skips(tab, 3) == []
+  expect panel_alerts(tab)
+    == ["Skips that are too short for whole seconds are left out of episode 3."]
+  tab.click("Close")
+
+  open_episode(tab, 3)
+  tab.press_in("Titles 2:00–2:00", "enter")
+  tab.type("Out", "02:00:12")
+  tab.press("enter")
+  tab.press_in("Titles 4:00–4:01", "enter")
+  tab.press("delete")
+  tab.click("Export")
+  tab.click("Whole seconds")
+  expect downloaded_skips(tab, 3) == [(120, 121)] and panel_alerts(tab) == []
+}
+
+test "the sample in whole seconds has the same warnings as in frames" {
+  tab = open_tab("/")
+  tab.click("Export")
+  warnings = tab.texts(css("dialog .alert"))
+  tab.click("Whole seconds")
+  expect tab.texts(css("dialog .alert")) == warnings
+    and warnings[0] == "Viewers will lose unmarked story in episodes 3 and 6."
+  expect downloaded_skips(tab, 1) == [(65, 107), (580, 640)]
+  expect downloaded_skips(tab, 4) == [(0, 29), (30, 72), (590, 625), (645, 670)]
+  file = tab.downloads()[0]
+  expect file.name == "the-lamplighter-seconds.json"
+  expect json.parse(file.text()).at("episodes").item(0).at("seconds").int() == 640
+}
+
+test "on a phone, all four tabs can be read and chosen" {
+  tab = open_tab("/")
+  tab.resize(each(320, 390), 844)
+  tab.click("Export")
+  row = tab.bounding_box(css("[role=tablist]"))
+  expect not tab.overflows_horizontally(css("[role=tablist]"))
+    and not tab.overflows_horizontally(css("dialog"))
+  for format in Format.all {
+    box = tab.bounding_box(format.label)
+    expect box.x >= row.x and box.x + box.width <= row.x + row.width
+    expect not tab.overflows_horizontally(format.label)
+    tab.click(format.label)
+    expect tab.texts(css("[role=tab][aria-selected=true]")) == [format.label]
+  }
 }
