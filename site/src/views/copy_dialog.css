@@ -17,6 +17,14 @@ label b { min-width: 52px; color: var(--tone) }
 
 .destinations { max-height: 44vh; margin-top: 16px }
 .after { width: 200px }
+.all { display: none }
+
+/* Here the rows are cards, and the table's header is only a bare box, so one with words replaces it. */
+@media (width <= 48rem) {
+  .all { display: flex; gap: 12px; margin-top: 16px; padding-block: 8px }
+  .destinations { margin-top: 0 }
+  .destinations :global(thead) { display: none }
+}
 
 @media (width < 720px) {
   .after { width: 110px }

@@ -68,6 +68,7 @@ pub view CopyDialog(source: Episode, on.close) {
         <ChoiceRow choice={edit @choices[i]} length={source.length}/>
       }
     </ul>
+    <label class="all"><data_table.PageCheckbox table={@table}/>"All episodes"</label>
     <data_table.Table table={@table} label="Episodes to copy to" class="destinations">
       view cell(row, field) {
         target = document.season.episodes.get(row.number - 1) else return

@@ -274,3 +274,19 @@ test "on a phone, every result fits in the dialog" {
   expect not sentences.is_empty() and not tab.overflows_horizontally(css(".destinations"))
   expect sentences.all(box => box.x >= table.x and box.x + box.width <= table.x + table.width)
 }
+
+test "on a phone, the box that ticks every episode says so" {
+  tab = open_tab("/")
+  tab.resize(each(390, 768), 844)
+  tab.click("Copy markers…")
+  expect tab.is_visible("All episodes") and not tab.is_visible(css("dialog thead input"))
+  (words, box) = (tab.bounding_box(css(".all")), tab.bounding_box(css(".all input")))
+  expect words.overlaps(box) and words.height < box.height * 3.0
+  tab.click(css(".all input"))
+  expect tab.is_visible("Copy to 5 episodes")
+  tab.click(css(".all"))
+  expect tab.is_visible("Copy to 0 episodes")
+
+  tab.resize(769, 844)
+  expect tab.is_visible(css("dialog thead input")) and not tab.is_visible("All episodes")
+}
