@@ -109,7 +109,8 @@ view Cautions() {
     <p class="alert">
       "Some skips in {reasons.episodes(@unchecked)} have no scene log, so only story that you've marked is safe there."
     </p>
-  } else if document.season.episodes.all(episode => checks.problems(episode).is_empty()) {
+  } else if @bare.is_empty()
+      and document.season.episodes.all(episode => checks.problems(episode).is_empty()) {
     <p class="alert success">"The checks found nothing wrong."</p>
   }
 }

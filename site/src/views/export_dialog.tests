@@ -22,8 +22,7 @@ test "the export warns of what's left to mend, until it's mended" {
   tab.click("Extend it to the end")
   tab.click("Mark the scene as story")
   tab.click("Export")
-  expect tab.texts(css("dialog .alert"))
-    == ["There are no markers in episode 5.", "The checks found nothing wrong."]
+  expect tab.texts(css("dialog .alert")) == ["There are no markers in episode 5."]
   tab.click("Close")
   open_episode(tab, 5)
   tab.click("Add story at the playhead")
