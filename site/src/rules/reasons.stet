@@ -1,5 +1,6 @@
 // Says in words what a skip does for a viewer, and why.
-import ./episode { Episode }
+import unicode
+import ./episode { Episode, Scene }
 import ./offers { Offer }
 import ./sitting
 import ./timecode
@@ -36,6 +37,11 @@ fn why_it_asks(episode: Episode, offer: Offer, viewer: Viewer) -> Text {
   }
 
   "it takes {needed} in a row to auto-skip"
+}
+
+// What a sentence calls a logged scene.
+pub fn scene_name(scene: Scene) -> Text {
+  if unicode.trim(scene.name).is_empty() { "an unnamed scene" } else { "“{scene.name}”" }
 }
 
 // As in "episode 2" or "episodes 1, 2 and 4".

@@ -90,8 +90,8 @@ fn explain(episode: Episode, finding: Finding) -> Text {
   length = timecode.duration(finding.span.length())
   match finding.problem {
     :lost_story(scene) =>
-      "A skip jumps over {length} of “{scene.name}”, which nobody has marked as story."
-    :unmarked_recap(scene) => "A skip takes in {length} of “{scene.name}” with no recap marker, so it doesn't ask what the viewer has seen."
+      "A skip jumps over {length} of {reasons.scene_name(scene)}, which nobody has marked as story."
+    :unmarked_recap(scene) => "A skip takes in {length} of {reasons.scene_name(scene)} with no recap marker, so it doesn't ask what the viewer has seen."
     :incomplete_recap(_, missing) => "The log says that this recap also retells {reasons.episodes(missing)}, which its marker doesn't cover."
     :too_short => "This skip lasts only {length}, so its button is gone before anyone can press it."
     :two_buttons => "A gap of {length} splits one skip into two, so viewers have to press twice."

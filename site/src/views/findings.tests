@@ -1,7 +1,11 @@
 import test_tabs { BrowserTab, css, open_tab, wait }
 import ../page {
-  current_episode, journey, markers, offered, open_episode, position, standings, totals,
+  current_episode, journey, markers, offer_log, offered, open_episode, open_season, position,
+  standings, totals,
 }
+import ../rules/episode { Scene }
+import ../rules/frames { Span, seconds }
+import ../rules/season { Season }
 
 with test_tabs
 
@@ -132,6 +136,39 @@ test "a click on a fix doesn't make another one, which a half-entered time has p
   tab.pointer_down()
   tab.pointer_up()
   expect markers(tab) == ["Recap 0:00–0:30", "Titles 0:30–1:20", "Credits 9:16–10:40"]
+}
+
+test "a logged scene with a blank name is called an unnamed scene" {
+  var season = Season("Low Water", "One", seconds(600))
+  season.add_episode("Two", seconds(600))
+  tab = open_season(season)
+  offer_log(
+    tab,
+    "episode,kind,in,out,name\n1,titles,10:00:00:00,10:00:40:00,\n1,story,10:00:40:00,10:10:00:00,",
+  )
+  tab.click("Import")
+  tab.click("Export")
+  expect tab.texts(css("dialog .alert")) == ["There are no markers in episode 2."]
+  tab.click("Close")
+
+  open_episode(tab, 1)
+  tab.press_in("Story 0:40–10:00", "enter")
+  tab.press("delete")
+  tab.press_in("Titles 0:00–0:40", "enter")
+  tab.type("Out", "00:50:00")
+  tab.press("enter")
+  expect explanations(tab)
+    == ["A skip jumps over 10 s of an unnamed scene, which nobody has marked as story."]
+  expect tab.texts(css(".journey em")) == ["Jumps over 10 s of an unnamed scene."]
+}
+
+test "so is an unmarked recap whose name, from a project file, is only spaces" {
+  recap = Scene { kind: :recap, span: Span { start: 0, end: seconds(10) }, name: " \u{a0}" }
+  tab = open_season(Season("Show", "One", seconds(10), scenes: [recap]))
+  tab.click("Add titles at the playhead")
+  expect explanations(tab) == [
+    "A skip takes in 10 s of an unnamed scene with no recap marker, so it doesn't ask what the viewer has seen.",
+  ]
 }
 
 type Interruption = key | other_tab | playing_on
