@@ -132,7 +132,9 @@ view Stop(offer: Offer) {
       <small class="muted">{reasons.why(preview.episode, offer, preview.viewer)}</small>
       for i, finding in preview.lost_story key i {
         if finding.problem is :lost_story(scene) and finding.span.overlaps(offer.span) {
-          <em>"Jumps over {timecode.duration(finding.span.length())} of {reasons.scene_name(scene)}."</em>
+          <em>
+            "Jumps over {timecode.duration(finding.span.length())} of {reasons.scene_name(scene)}."
+          </em>
         }
       }
     </button>
