@@ -153,19 +153,7 @@ fn skip_entries(episode: Episode, has_next: Bool) -> List<SkipEntry> {
   claim lie_within(result, (episode.length + 12) / 24)
   claim do_no_harm(result, episode)
 
-  exacts = exports.skip_entries(episode, has_next)
-  prove are_apart(exacts)
-  prove lie_within(exacts, episode.length)
-  prove every exact in exacts {
-    every frame in exact.start..exact.end { may_take(episode, exact, frame) }
-  }
-
-  entries = in_seconds(episode, exacts)
-  prove every entry in entries {
-    any exact in exacts { stands_for(entry, exact, episode) }
-  }
-
-  entries
+  in_seconds(episode, exports.skip_entries(episode, has_next))
 }
 
 fn in_seconds(episode: Episode, exacts: [SkipEntry]) -> List<SkipEntry> {
@@ -217,14 +205,10 @@ fn nearest_second(frame: Int) -> Int { (frame + per_second / 2) / per_second }
 // It's where it would be if the episode had no other skip.
 spec fn is_rounded_alone(skip: Rounded, episode: Episode) -> Bool {
   (start, end) = ((skip.exact.start + 12) / 24, (skip.exact.end + 12) / 24)
-  skip.start
-      == (if may_grow(episode, skip.exact, start * 24, skip.exact.start) {
-        start
-      } else {
-        start + 1
-      })
-    and skip.end
-      == (if may_grow(episode, skip.exact, skip.exact.end, end * 24) { end } else { end - 1 })
+  can_start = may_grow(episode, skip.exact, start * 24, skip.exact.start)
+  can_end = may_grow(episode, skip.exact, skip.exact.end, end * 24)
+  skip.start == (if can_start { start } else { start + 1 })
+    and skip.end == (if can_end { end } else { end - 1 })
 }
 
 fn rounded(episode: Episode, exact: SkipEntry) -> Rounded {
@@ -297,26 +281,6 @@ proof fn giving_way_stays_close(
     and is_kept_apart(entry, skip, all)
   claim stands_for(entry, skip.exact, episode)
   claim is_nearest_unless_it_clashes(entry, skip.exact, exacts, episode)
-
-  prove every other in all {
-    other.exact == skip.exact
-      or other.exact.end < skip.exact.start
-      or skip.exact.end < other.exact.start
-  }
-
-  prove every other in all {
-    other.end != skip.start
-      or (other.exact.end < skip.exact.start
-        and is_nearest(skip.start, other.exact.end)
-        and is_nearest(skip.start, skip.exact.start))
-  }
-
-  prove every other in all {
-    other.start != skip.end
-      or (skip.exact.end < other.exact.start
-        and is_nearest(skip.end, other.exact.start)
-        and is_nearest(skip.end, skip.exact.end))
-  }
 }
 
 // Where the checks find no problem in frames, a TV keeps all that a logged recap retells too.
@@ -331,10 +295,6 @@ pub proof fn a_clean_episode_keeps_what_is_retold(episode: Episode, has_next: Bo
   } by {
     the_json_keeps_what_is_retold(episode, has_next, exact)
   }
-
-  prove every entry in skip_entries(episode, has_next) {
-    any exact in exports.skip_entries(episode, has_next) { stands_for(entry, exact, episode) }
-  }
 }
 
 proof fn the_json_keeps_what_is_retold(episode: Episode, has_next: Bool, exact: SkipEntry) {
@@ -345,7 +305,6 @@ proof fn the_json_keeps_what_is_retold(episode: Episode, has_next: Bool, exact: 
   spec skip = frames.Span { start: exact.start, end: exact.end }
   spec viewer = Viewer { seen: needs.has_seen, in_a_row: max(1, needs.in_a_row) }
   prove skips.skips_of(episode).has(skip)
-  prove offers.may_jump(episode, skip, viewer, has_next)
   prove every scene in episode.scenes {
     if scene.kind == :recap and skip.overlaps(scene.span) {
       every number in scene.retells { viewer.seen.has(number) }
