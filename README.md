@@ -9,7 +9,7 @@ A web page for marking the recaps, titles, credits and story in a season, and fo
 
 ## Open questions
 
-The ticket for whole seconds asks for the nearest second. Beside story, a recap or another skip, that can break one of the rules below, which the ticket doesn't lift. There the rule wins, as "Whole seconds" describes.
+Whole seconds are meant to be the nearest. Beside story, a recap or another skip, that can break one of the rules below. There the rule wins, as "Whole seconds" describes.
 
 - **Should two skips that would touch in whole seconds be kept a second apart?** They are, for rule 3. So the sample's episode 4 has skips from 0 to 29 and from 30 to 72. Joining them would skip a gap that the editor may have meant, and change the label and who skips automatically.
 - **Should rounding also spare logged story that nobody has marked?** It doesn't, so up to half a second of it can go at each end of a skip, and the checks, which work in frames, don't say so. Marking it as story keeps every frame.
@@ -70,13 +70,14 @@ These are proved for any markers, however they overlap and in whatever order. Th
 7. **An episode that's just been marked from its log has no lost story, and no unmarked or incomplete recap** (importing.stet).
 8. **Where the checks find no problem, a logged recap is only skipped automatically for someone who has seen everything that it retells.** That goes for any part of it, and for a countdown too (checks.stet).
 
-Those rules are about the markers as they stand. A recap that's only marked as titles is skipped as titles, and story that nobody has marked can be lost. The checks find both, where the episode has a scene log.
+Those rules are about the markers as they stand. A recap that's only marked as titles is skipped as titles, and story that nobody has marked can be lost. The checks find both, where the episode has a scene log. In whole seconds, rules 1, 2 and 8 hold as they are, and no skip lands inside another. The rest of rule 3 holds only to within the rounding.
 
 | About | What else is proved | Where the proof stops, and tests take over |
 |-|-|-|
 | Offers (offers.stet) | The offers for the viewer's list and lane are the episode's skips, each once and in order. A skip is automatic, or counts down, exactly when the decisions below say so. The offer for the screen agrees, unless its countdown was called off. | The wording of labels and reasons, apart from which button says "Next episode". |
 | Playing (sitting.stet) | It moves forward, and at any speed never runs past the start of a skip. It takes every automatic skip, and otherwise jumps only from a countdown or the very end. Resuming moves on just from those two, and otherwise never goes forward. | How long the countdown lasts, and how far resuming goes back. |
 | The JSON (exports.stet) | Its text reads back with every episode, every marker, and each skip once and in order. No skip holds marked story, and `has_seen` has every episode that its recaps cover. A player that follows `automatic` jumps for just the viewers that the preview does. | The names of its fields, and the titles. |
+| Whole seconds (whole_seconds.stet) | Its text reads back with the show and every episode, whose `seconds` is the nearest. Each skip is one of the JSON's, with the same other fields and each end under a second from where it was. That's the nearest second, unless it would take in story or a recap as described above, or is another skip's nearest too. The skips are in order, never touch, have some length and lie within `seconds`, where one that ends the episode ends. None holds marked story, and `has_seen` has every episode that its recaps cover. Where the checks find no problem, it has all that its logged recaps retell too. No skip of two seconds or more is left out. | Which shorter skips are left out, and which of two skips gives way, which are compared with a slow model. The line that names the episodes, and the names of the fields. That exporting changes nothing, and that the other three formats have the same text as before. |
 | The WebVTT (exports.stet) | A skip's ends are rounded inward, by under a millisecond. | That each skip gets a cue, and its text. The CSV is only tested too. |
 | Copying (copying.stet) | Each copy keeps its length and its distance from the chosen end. It's left out just when it doesn't fit, or is a recap that would share a frame with one of the episode's own, and the two are reported apart. Nothing else is added. A marker only goes for an overlapping copy of its own kind, and story and recaps never do. No frame of a recap comes to count as seen for someone who'd have been shown it. | That the overlapped titles and credits do go. That the dialog shows the result, and copies onto the episodes as they were last saved. |
 | Importing (importing.stet) | Each episode that's read from the file gets just the scenes that were read for it, and the others are untouched. A new one has the title that was read, and ends at its latest out. An unmarked one is marked just when that's asked for. Then each scene is inside a marker of its kind, a marker has only frames that are logged as its kind, and a recap covers just what its scenes retell, or nothing if one doesn't say. | All of reading the file (sheet.stet, scene_log.stet), including which rows are bad. That a run of scenes becomes one marker and not several. The bad rows and the markers are compared with slow models. That the dialog shows the result, and imports into the season as it was last saved. |
@@ -95,7 +96,7 @@ An attached video is tested in Chromium: paused, through a skip, into the next e
 ## Decisions and limits
 
 - Every episode has 24 frames to a second, even if its video has another rate. A timecode is minutes, seconds and frames. Out is the first frame after a marker.
-- Unmarked frames are never skipped. So "Next episode" is only offered by a skip that reaches the very end, and it counts down for eight seconds.
+- Unmarked frames are never skipped, apart from up to half a second at each end of a skip in whole seconds. So "Next episode" is only offered by a skip that reaches the very end, and it counts down for eight seconds.
 - With autoplay on, a recap that's been seen is skipped from the second episode in a row, and titles from the third. A skip is automatic only if all of it would be. Credits that stop before the end always ask.
 - Resuming goes back five seconds and starts a new sitting. It moves on to the next episode only from a countdown or the very end.
 - An episode counts as seen once the viewer moves on from it, even after scrubbing. Scrubbing is how an editor gets through a preview, and isn't something that the viewer did. Choosing an episode from the list starts the persona over.
