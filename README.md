@@ -62,34 +62,91 @@ The file has `show` and `episodes`, and each episode has `number`, `title`, `sec
 These are proved for any markers, however they overlap and in whatever order. The claims are in site/src/rules.
 
 1. **No skip jumps over a frame that's marked as story.** That covers a button, an automatic skip, the countdown to the next episode, and resuming (skips.stet, sitting.stet).
-2. **A recap is skipped automatically only for a viewer who has seen every episode that it covers.** That holds when it touches the titles or lies in the credits too. A recap that names no episodes is never skipped automatically (offers.stet, sitting.stet). Each persona starts with just the episodes that they should have seen. Playing, pressing and resuming add the episode that the viewer moves on from, and no other (viewer.stet, sitting.stet).
-3. **Skippable ranges that touch or overlap make one skip,** unless story lies between them. It's the same skip from every frame in it, and its button goes to its very end, which is never inside another skip of that episode. Every frame that's marked as skippable, and not as story, is in a skip, and no other frame is (skips.stet, sitting.stet).
+2. **A recap is skipped automatically only for a viewer who has seen every episode that it covers.** That holds when it touches the titles or lies in the credits too. A recap that names no episodes is never skipped automatically (offers.stet, sitting.stet).
+3. **Skippable ranges that touch or overlap make one skip,** unless story lies between them. From any frame in it, its button goes to its very end, which is never inside another skip of that episode. A frame is in a skip just when it's marked as skippable, and not as story (skips.stet, sitting.stet).
 4. **Copying never removes, moves or resizes a recap that an episode already has, or changes what it covers** (copying.stet).
 5. **A recap that arrives by copying covers nothing,** so it's never skipped automatically until someone says what it covers (copying.stet, with rule 2).
-6. **Importing never changes the markers of an episode that has any, or an existing episode's title or length** (importing.stet). That a refused file changes nothing is only tested.
+6. **Importing never changes the markers of an episode that has any, or an existing episode's title or length** (importing.stet).
 7. **An episode that's just been marked from its log has no lost story, and no unmarked or incomplete recap** (importing.stet).
-8. **Where the checks find no problem, a logged recap is only skipped automatically for someone who has seen everything that it retells.** That goes for any part of it, and for a countdown too (checks.stet).
+8. **Where the checks find no problem, a logged recap is only skipped automatically for someone who has seen every episode that the log says it retells.** That goes for any part of it, and for a countdown too (checks.stet).
 
-Those rules are about the markers as they stand. A recap that's only marked as titles is skipped as titles, and story that nobody has marked can be lost. The checks find both, where the episode has a scene log. In whole seconds, rules 1, 2 and 8 hold as they are, and no skip lands inside another. The rest of rule 3 holds only to within the rounding.
+The rules have these limits:
 
-| About | What else is proved | Where the proof stops, and tests take over |
-|-|-|-|
-| Offers (offers.stet) | The offers for the viewer's list and lane are the episode's skips, each once and in order. A skip is automatic, or counts down, exactly when the decisions below say so. The offer for the screen agrees, unless its countdown was called off. | The wording of labels and reasons, apart from which button says "Next episode". |
-| Playing (sitting.stet) | It moves forward, and at any speed never runs past the start of a skip. It takes every automatic skip, and otherwise jumps only from a countdown or the very end. Resuming moves on just from those two, and otherwise never goes forward. | How long the countdown lasts, and how far resuming goes back. |
-| The JSON (exports.stet) | Its text reads back with every episode, every marker, and each skip once and in order. No skip holds marked story, and `has_seen` has every episode that its recaps cover. A player that follows `automatic` jumps for just the viewers that the preview does. | The names of its fields, and the titles. |
-| Whole seconds (whole_seconds.stet) | Its text reads back with the show and every episode, whose `seconds` is the nearest. Each skip is one of the JSON's, with the same other fields and each end under a second from where it was. That's the nearest second, unless it would take in story or a recap as described above, or is another skip's nearest too. The skips are in order, never touch, have some length and lie within `seconds`, where one that ends the episode ends. None holds marked story, and `has_seen` has every episode that its recaps cover. Where the checks find no problem, it has all that its logged recaps retell too. No skip of two seconds or more is left out. | Which shorter skips are left out, and which of two skips gives way, which are compared with a slow model. The line that names the episodes, and the names of the fields. That exporting changes nothing, and that the other three formats have the same text as before. |
-| The WebVTT (exports.stet) | A skip's ends are rounded inward, by under a millisecond. | That each skip gets a cue, and its text. The CSV is only tested too. |
-| Copying (copying.stet) | Each copy keeps its length and its distance from the chosen end. It's left out just when it doesn't fit, or is a recap that would share a frame with one of the episode's own, and the two are reported apart. Nothing else is added. A marker only goes for an overlapping copy of its own kind, and story and recaps never do. No frame of a recap comes to count as seen for someone who'd have been shown it. | That the overlapped titles and credits do go. That the dialog shows the result, and copies onto the episodes as they were last saved. |
-| Importing (importing.stet) | Each episode that's read from the file gets just the scenes that were read for it, and the others are untouched. A new one has the title that was read, and ends at its latest out. An unmarked one is marked just when that's asked for. Then each scene is inside a marker of its kind, a marker has only frames that are logged as its kind, and a recap covers just what its scenes retell, or nothing if one doesn't say. | All of reading the file (sheet.stet, scene_log.stet), including which rows are bad. That a run of scenes becomes one marker and not several. The bad rows and the markers are compared with slow models. That the dialog shows the result, and imports into the season as it was last saved. |
-| The checks (checks.stet) | Every part of a logged story scene that's in a skip is listed, and every finding of lost story is such a part. So is every part of a logged recap that's in a skip with no recap marker on it. Every incomplete recap marker is listed, with just the episodes that it's missing, and no other marker is. If they find no problem, a logged recap is only skipped automatically for someone who has seen what its marker covers. Every skip that lands too early in a logged recap, titles or credits is listed as useless. The log counts as complete just when it reaches every skipped frame. | The total of lost frames, that an incomplete marker is listed only once, the order of the findings, and finding the other useless buttons and the notes. |
-| The fixes (fixes.stet) | A fix adds, changes or removes one marker, and alters what's skipped only in its finding's frames or lost scene, which it puts right. It keeps every story marker, and loses no more logged story. "Cover what the log says" adds just the missing episodes. A recap that's still skipped only comes to count as seen for someone who has seen every earlier episode. More of a logged recap is only skipped if the skip has a recap marker that was already on it. | That a fix is offered at all. |
-| Edits (episode.stet, season.stet) | No marker or scene runs past the end of its episode, or covers or retells anything but earlier episodes. Replacing or removing a marker, or putting an episode back, leaves the others as they were. | Which marker the page asks to change. |
+- **They go by the markers and the log, and not by the picture.** Story that nobody has marked can be lost, and a recap that's only marked as titles is skipped as titles. The checks find both, but only in frames that a scene log reaches. Where the log doesn't say what a recap retells, nothing checks what its marker covers.
+- **"Seen" doesn't mean watched in full.** An episode counts once the viewer moves on from it.
+- **In whole seconds,** rules 1, 2 and 8 hold for every skip, and no skip lands inside another. The rest of rule 3 holds only to within the rounding. So a skip can take up to half a second of unmarked story at each end, which the checks don't report. An episode's `seconds` can also be up to 11 frames short, even if those are marked as story.
 
-The task that plays the preview is proved never to press a button, seek, resume, or call the functions that choose an episode or a viewer (state/preview.stet). That rests on Stet's experimental model of a page.
+### What else is proved, and where tests take over
+
+**What a viewer is offered** (offers.stet, viewer.stet, sitting.stet)
+
+- The viewer's list and lane get each of the episode's skips once, in order. The screen gets the same offer, unless its countdown was called off.
+- A skip is automatic just when the decisions below say so. One that reaches the end counts down just when autoplay is on, there's a next episode, and the viewer has seen what its recaps cover.
+- Each persona starts with just the episodes that they should have seen. Playing, pressing and resuming add only the episode that they move on from.
+- *Only tested:* the words of labels and reasons, apart from which button says "Next episode".
+
+**Playing** (sitting.stet, state/preview.stet)
+
+- The preview moves forward, and at any speed never runs past the start of a skip.
+- It takes every automatic skip. Its only other jump is to the next episode, from a countdown or the very end. Resuming goes forward only from those two places.
+- Left to play, it never presses a button, seeks, resumes, or chooses an episode or a viewer. That proof rests on Stet's experimental model of a page.
+- *Only tested:* how long the countdown lasts, and how far resuming goes back.
+
+**The JSON and the WebVTT** (exports.stet)
+
+- The JSON reads back with every episode and marker, and with each skip once and in order.
+- None of its skips holds marked story, and a skip's `has_seen` has every episode that its recaps cover. A player that follows `automatic` jumps for the same viewers as the preview.
+- For the WebVTT, a skip's ends are rounded inward, by under a millisecond.
+- *Only tested:* the JSON's titles and the names of its fields, the rest of the WebVTT, and all of the CSV.
+
+**Whole seconds** (whole_seconds.stet)
+
+- The file reads back with the show and every episode, whose length is at the nearest second.
+- Each skip is one of the JSON's, with only its start and end changed, each by under a second. No skip of two seconds or more is left out.
+- A start or an end is at the nearest second, unless that would take in story or a recap as described above, or is another skip's nearest too. That other skip may be one that's left out.
+- The skips are in order, never touch, have some length and lie within `seconds`. One that ends the episode ends there.
+- *Only tested:* which shorter skips are left out, which of two skips gives way, the line that names the episodes, and the names of the fields. So is that exporting changes nothing, and that the other three formats have the same text as before.
+
+**Copying** (copying.stet)
+
+- Each copy keeps its length and its distance from the chosen end, and nothing but the copies is added.
+- A copy is left out just when it doesn't fit, or is a recap that would share a frame with one of the episode's own. The result says which.
+- A marker is only removed for a copy of its own kind that overlaps it, and story and recaps never are.
+- Copying never makes a frame of a recap count as seen for someone who'd have been shown it.
+- *Only tested:* that overlapped titles and credits are removed, that the dialog shows the result, and that it copies onto the episodes as they were last saved.
+
+**Importing** (importing.stet)
+
+- Each episode in the file gets just the scenes that were read for it, and the other episodes are untouched. A new one has the title that was read, and ends at its latest out.
+- An unmarked episode is marked just when that's asked for. Its markers then have just the frames that are logged as their kind. A recap covers just what its scenes retell, or nothing if one doesn't say.
+- *Only tested:* all of reading the file (sheet.stet, scene_log.stet), including which rows are bad, and that a refused file changes nothing. So is that a run of scenes becomes one marker, that the dialog shows the result, and that it imports into the season as it was last saved.
+
+**The checks** (checks.stet)
+
+- They list all logged story that's in a skip, and every unmarked or incomplete recap, as the decisions below define those. Each of these findings is true, and an incomplete recap's names just the missing episodes.
+- If they find no problem, a logged recap is only skipped automatically for someone who has seen what its marker covers.
+- They list every skip that lands too early in a logged recap, titles or credits.
+- An episode counts as checked just when its log reaches every skipped frame.
+- *Only tested:* the total of lost story, the order of the findings, that an incomplete recap is listed only once, and finding the other useless buttons and the notes.
+
+**The fixes** (fixes.stet)
+
+- A fix adds, changes or removes one marker. It changes what's skipped only in its finding's frames or lost scene, and puts those right.
+- It keeps every story marker, and loses no more logged story.
+- "Cover what the log says" adds just the missing episodes.
+- If a fix makes a skipped recap count as seen for more viewers, those have seen every earlier episode.
+- A fix only skips more of a logged recap if that skip has a recap marker which was already on the recap.
+- *Only tested:* that a fix is offered at all.
+
+**Edits** (episode.stet, season.stet)
+
+- No marker or scene runs past the end of its episode, or covers or retells anything but earlier episodes.
+- Changing or removing one marker, or changing one episode, leaves the others as they were.
+- *Only tested:* that the page asks to change the right marker.
 
 **Checked at run time:** a saved season or a project file is refused if a marker or a scene doesn't fit its episode, or the episodes aren't numbered in order. An import checks again that the scenes which were read fit their episodes. The `require` lines, such as that an episode exists, are guards wherever they aren't proved.
 
-**Only tested:** timecodes, and all else that the page draws and does, including dragging, Undo and saving. No claim says that the page hands the rules the right viewer and episode, or draws one button for each skip. So state/preview.tests compares the list, the lane, the buttons and the seconds that are played with a slow model.
+**Also only tested:** timecodes, and all else that the page draws and does, including dragging, Undo and saving. No claim says that the page hands the rules the right viewer and episode, or draws one button for each skip. So state/preview.tests compares the list, the lane, the buttons and the seconds that are played with a slow model.
 
 An attached video is tested in Chromium: paused, through a skip, into the next episode, at speed, while it's slow to load or seek, and in a hidden tab. Those tests play a silent WAV file and read back the position that the `<video>` reports, so they don't see its picture.
 
