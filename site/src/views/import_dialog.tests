@@ -3,6 +3,7 @@ import test_tabs { BrowserTab, css, role }
 import ../page {
   choose_log, journey, markers, offer_log, open_episode, open_season, standings, totals,
 }
+import ../rules/frames { seconds }
 import ../rules/helpers { cutting_room_file, marker, three_episodes, with_value }
 import ../rules/viewer { Persona }
 
@@ -327,4 +328,50 @@ test "on a phone, every episode's row fits in the dialog" {
   expect cells(tab).size == 8
   expect not tab.overflows_horizontally(css(".arrivals"))
     and not tab.overflows_horizontally(css("dialog"))
+}
+
+const cold_open = "2,story,00:00:00:00,00:00:30:00,Cold open"
+const main_titles = "2,titles,00:00:30:00,00:01:10:00,Main titles"
+const third_episode = "3,story,00:00:00:00,00:45:00:00,The search"
+
+fn offer_rows(tab: BrowserTab, rows: [Str]) {
+  offer_log(tab, "episode,kind,in,out,name\n{rows.join("\n")}", first_frame: none)
+}
+
+test "a new episode's log that stops at its titles or a recap is refused, for that row alone" {
+  season = Season("Show", "One", seconds(45 * 60))
+  tab = open_season(season)
+  last = main_titles.replace("titles,", "{each("titles", "recap")},")
+  for (rows, row) in [([cold_open, last[..]], 3), ([last[..], cold_open], 2)] {
+    offer_rows(tab, rows + [third_episode])
+    for _ in 0..2 {
+      expect tab.is_disabled("Import")
+        and complaints(tab) == [
+          "Row {row}: It's the last scene of a new episode, which can't end on a recap or titles. Log episode 2 to its end, or first add it with its length.",
+        ]
+      tab.click(mark_box)
+    }
+
+    tab.click("Cancel")
+  }
+
+  expect saved(tab) == season and tab.is_disabled("Undo")
+}
+
+test "that log imports once it goes on to the end, or once its episode has been added" {
+  tab = open_season(Season("Show", "One", seconds(45 * 60)))
+  var rows: List<Str> = [cold_open, main_titles, third_episode]
+  if each(true, false) {
+    rows.push("2,story,00:01:10:00,00:45:00:00,The rest")
+  } else {
+    tab.click("Add an episode")
+    tab.type("Length", "45:00")
+    tab.click("Add")
+  }
+
+  offer_rows(tab, rows)
+  tab.click("Import")
+  open_episode(tab, 2)
+  expect saved(tab).episodes.map(episode => Int(episode.length)) == [64_800, 64_800, 64_800]
+  expect journey(tab) == ["Skip intro 0:30–1:10"]
 }
