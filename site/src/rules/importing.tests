@@ -66,7 +66,7 @@ test "one frame between two scenes makes two markers" {
 
 type Retold = Int where 0 <= it <= 3
 
-// One second of a new fourth episode. It's in no scene if it has no kind, and 0 retells nothing.
+// One second of a fourth episode. It's in no scene if it has no kind, and 0 retells nothing.
 data Second { kind: Kind?, retold: Retold }
 
 // The ticket's rule for marking, which looks for where each run starts and then walks to its end.
@@ -95,8 +95,14 @@ test "the markers are those that a walk along the log gives, and lose nothing" (
     file.add("4,{kind.name},10:0:{at}:0,10:0:{at + 1}:0,Scene,{retells}\n")
   }
 
-  if line.all(second => second.kind is none) { return }
-  episode = with_file(three_episodes(), file).episode(4)
+  last = line.filter_map(second => second.kind).last() else return
+  var season = three_episodes()
+  if last is :recap | :titles {
+    expect with_file(season, file) fails scene_log.Refusal { .. }
+    season.add_episode("Four", seconds(60))
+  }
+
+  episode = with_file(season, file).episode(4)
   expect episode.markers == markers_by_hand(line)
   expect checks.problems(episode).all(finding => finding.problem.severity == :useless)
 }

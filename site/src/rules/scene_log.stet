@@ -16,8 +16,20 @@ pub data Refusal { complaints: List<Complaint> }
 // one mistake doesn't bring another to light. The times are as the file has them.
 data Entry { row: Row, number: Int?, kind: Kind?, start: Frame?, end: Frame?, retells: List<Int>? }
 
+// Every recap and all titles have more of the episode after them.
+spec fn goes_past_its_opening(scenes: [Scene]) -> Bool {
+  every scene in scenes {
+    scene.kind is :story | :credits or any later in scenes { later.span.end > scene.span.end }
+  }
+}
+
 // The logs are in the order of their episodes, and their scenes in the order that they play.
 pub fn read(sheet: Sheet, first_frame: Frame, season: Season) -> List<Log> {
+  // A new episode ends where its log does, and a skip that reaches the end leaves the episode.
+  claim if succeeds {
+    every log in result { season.has(log.number) or goes_past_its_opening(log.scenes) }
+  }
+
   entries = sheet.rows.map(entry_from)
   var by_episode = Map<Int, List<Entry>>()
   for entry in entries {

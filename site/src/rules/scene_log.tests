@@ -134,6 +134,12 @@ fn is_bad(drafts: [Draft], index: Size) -> Bool {
     if not drafts.any(other => 3 + other.after_third == earlier) { return true }
   }
 
+  // A new episode's last scene is only known once all of its scenes have frames.
+  own = drafts.filter(other => other.after_third == draft.after_third)
+  if number > 3 and draft.kind is some(:recap | :titles) and own.all(other => other.minutes > 0) {
+    if own.map(other => other.start + other.minutes).max() == end { return true }
+  }
+
   for minute in draft.start..end {
     there = drafts.count(other => {
       other.after_third == draft.after_third and other.start <= minute < other.start + other.minutes
