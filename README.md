@@ -40,8 +40,9 @@ It's a CSV file with a row for each scene. Its header names these columns, in an
 | title (optional) | A new episode takes its first filled one, or else "Untitled". |
 
 - Rows may come in any order and leave gaps. Each episode in the file gets its scenes in place of its log. Numbers that follow on from the last episode add episodes, each lasting until its latest out.
+- A new episode's last scene to play can't be a recap or titles. Log that episode to its end, or first add it with its length. A log can't say that it's unfinished, so one that stops after story or credits is taken as complete. An existing episode's log may stop anywhere.
 - Importing never changes the markers of an episode that has any, or an existing episode's title or length. One Undo takes it all back.
-- One bad row refuses the whole file, which then changes nothing. The dialog names every bad row and says why: a value that breaks the table above, a scene with no frames, one outside its episode, two that share a frame, or a number that would leave an episode missing.
+- One bad row refuses the whole file, which then changes nothing. The dialog names every bad row and says why: a value that breaks the table above, a scene with no frames, one outside its episode, two that share a frame, a number that would leave an episode missing, or a recap or titles that a new episode would end on. That last is only named once all of the episode's rows have usable times.
 - "Mark unmarked episodes from the log" affects only the file's episodes that have no markers at all. Each run of touching scenes of one kind becomes one marker, story included. A recap marker covers everything that its scenes retell, or nothing if any of them doesn't say. Such an episode then has no lost story, and no unmarked or incomplete recap.
 
 ## Whole seconds
@@ -115,11 +116,12 @@ The rules have these limits:
 - Copying never makes a frame of a recap count as seen for someone who'd have been shown it.
 - *Only tested:* that overlapped titles and credits are removed, that the dialog shows the result, and that it copies onto the episodes as they were last saved.
 
-**Importing** (importing.stet)
+**Importing** (importing.stet, scene_log.stet)
 
+- In a file that's accepted, no new episode's log ends on a recap or titles.
 - Each episode in the file gets just the scenes that were read for it, and the other episodes are untouched. A new one has the title that was read, and ends at its latest out.
 - An unmarked episode is marked just when that's asked for. Its markers then have just the frames that are logged as their kind. A recap covers just what its scenes retell, or nothing if one doesn't say.
-- *Only tested:* all of reading the file (sheet.stet, scene_log.stet), including which rows are bad, and that a refused file changes nothing. So is that a run of scenes becomes one marker, that the dialog shows the result, and that it imports into the season as it was last saved.
+- *Only tested:* the rest of reading the file (sheet.stet, scene_log.stet), including which rows are bad, that a good file is accepted, and that a refused one changes nothing. So is that a run of scenes becomes one marker, that the dialog shows the result, and that it imports into the season as it was last saved.
 
 **The checks** (checks.stet)
 

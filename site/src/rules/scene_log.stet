@@ -41,18 +41,17 @@ pub fn read(sheet: Sheet, first_frame: Frame, season: Season) -> List<Log> {
 
   var complaints = copy sheet.complaints
   for entry in entries {
-    var reasons = value_faults(entry) + time_faults(entry, first_frame, season)
-    if entry.number is some(number) {
-      if number > first_missing {
-        reasons.push("Episode {number} would leave episode {first_missing} missing.")
-      }
+    for reason in value_faults(entry) + time_faults(entry, first_frame, season) {
+      complaints.push(Complaint { row: entry.row.number, reason })
+    }
+  }
 
-      if by_episode[number].first_where(other => entry.shares_a_frame_with(other)) is some(other) {
-        reasons.push("It shares a frame with row {other.row.number}.")
-      }
+  for number, own in by_episode {
+    invariant not complaints.is_empty() or every done, theirs in by_episode {
+      _rest.has(done) or season.has(done) or not has_early_ending(theirs)
     }
 
-    for reason in reasons { complaints.push(Complaint { row: entry.row.number, reason }) }
+    complaints.append(episode_faults(number, own, not season.has(number), first_missing))
   }
 
   if not complaints.is_empty() {
@@ -155,7 +154,50 @@ fn Entry.shares_a_frame_with(self, other: Entry) -> Bool {
     and mine.overlaps(theirs)
 }
 
+// A log can't say that it's unfinished, but no episode ends on a recap or titles. While one of its
+// rows has no times, there's no telling which scene is last.
+fn Entry.ends_too_early(self, entries: [Entry]) -> Bool {
+  @kind is some(:recap | :titles)
+    and @times() is some(mine)
+    and entries.all(other => other.times() is some(theirs) and theirs.end <= mine.end)
+}
+
+spec fn has_early_ending(entries: [Entry]) -> Bool {
+  any entry in entries { entry.ends_too_early(entries) }
+}
+
+// What's wrong with an episode's rows when they're taken together.
+fn episode_faults(
+  number: Int,
+  entries: [Entry],
+  is_new: Bool,
+  first_missing: Int,
+) -> List<Complaint> {
+  claim if is_new and has_early_ending(entries) { not result.is_empty() }
+
+  var faults = List<Complaint>()
+  for entry in entries {
+    row = entry.row.number
+    if number > first_missing {
+      reason = "Episode {number} would leave episode {first_missing} missing."
+      faults.push(Complaint { row, reason })
+    } else if is_new and entry.ends_too_early(entries) {
+      reason = "It's the last scene of a new episode, which can't end on a recap or titles. Log episode {number} to its end, or first add it with its length."
+      faults.push(Complaint { row, reason })
+    }
+
+    if entries.first_where(other => entry.shares_a_frame_with(other)) is some(other) {
+      faults.push(Complaint { row, reason: "It shares a frame with row {other.row.number}." })
+    }
+  }
+
+  faults
+}
+
 fn log_from(number: Int, entries: [Entry], first_frame: Frame) -> Log {
+  claim result.number == number
+  claim has_early_ending(entries) or goes_past_its_opening(result.scenes)
+
   scenes = entries.map(entry => entry.scene(first_frame) else panic("its row would be refused"))
   Log {
     number,
