@@ -112,6 +112,18 @@ pub fn timed(kind: Kind, start: Str, end: Str, covers: List<Int> = []) -> Marker
   marker(kind, frame_at(start), frame_at(end), covers: covers)
 }
 
+// A scene whose ends are minutes, seconds and frames.
+pub fn logged(kind: Kind, start: Str, end: Str) -> Scene {
+  Scene { kind, span: timed(kind, start, end).span, name: "A scene" }
+}
+
+// A season whose only episode is 10:00 long.
+pub fn one_episode(markers: [Marker], scenes: [Scene] = []) -> Season {
+  var made = Season("Show", "Test", seconds(600))
+  made.put(episode_with(markers, number: 1, length: seconds(600), scenes: scenes))
+  made
+}
+
 // A season with no log, whose times fall between seconds. `third` has its last episode's markers.
 pub fn low_water(third: [Marker] = []) -> Season {
   markers: List<List<Marker>> = [

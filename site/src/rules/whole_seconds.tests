@@ -1,7 +1,7 @@
 import ./checks
 import ./episode { Kind, Marker, Scene }
 import ./exports { Condition }
-import ./helpers { episode_with, frame_at, low_water, marker, timed }
+import ./helpers { episode_with, frame_at, logged, low_water, marker, one_episode, timed }
 
 // The starts and ends of the skips in an episode that has another after it.
 fn times(markers: [Marker], length: Str = "10:00:00", scenes: [Scene] = []) -> List<(Int, Int)> {
@@ -69,6 +69,29 @@ test "a time goes inward where the nearest second would take in story, and only 
     titles,
     timed(:story, "01:11:00", "05:00:00"),
   ]) == [(30, 71)]
+}
+
+test "story that's only logged is spared too, and the other formats don't go by the log" {
+  markers = [timed(:titles, "00:30:11", "01:10:12"), timed(:credits, "09:00:05", "10:00:00")]
+  log = [
+    logged(:story, "00:00:00", "00:30:11"),
+    logged(:titles, "00:30:11", "01:10:12"),
+    logged(:story, "01:10:12", "09:00:05"),
+    logged(:credits, "09:00:05", "10:00:00"),
+  ]
+  (with_log, without) = (one_episode(markers, scenes: log), one_episode(markers))
+  expect [with_log, one_episode(markers, scenes: log[1..]), without].map(
+    season => read_back(season)[0].skips.map(entry => (entry.start, entry.end))
+  ) == [[(31, 70), (541, 600)], [(30, 70), (541, 600)], [(30, 71), (540, 600)]]
+  expect exports.as_json(with_log) == exports.as_json(without)
+  expect exports.as_csv(with_log) == exports.as_csv(without)
+  expect exports.as_web_vtt(with_log.episode(1), false)
+    == exports.as_web_vtt(without.episode(1), false)
+}
+
+test "logged story that the markers already lose stays in the skip, and no more of it goes" {
+  story = logged(:story, "00:00:00", "10:00:00")
+  expect times([timed(:titles, "00:30:11", "01:10:12")], scenes: [story]) == [(31, 70)]
 }
 
 test "one frame of story in the credits is kept, wherever it falls in its second" {
@@ -168,12 +191,12 @@ fn walked(episode: Episode, automatic: Condition?, edge: Int, step: Int) -> Int 
 
 test "the skips agree with a slow model" (
   strokes: List<Stroke>,
-  logged: List<Stroke>,
+  log: List<Stroke>,
   extra: Extent,
   has_next: Bool,
 ) {
   length = 143 + extra
-  scenes = drawn(logged, length)
+  scenes = drawn(log, length)
     .map(each => Scene { kind: each.kind, span: each.span, name: "", retells: each.covers })
   episode = episode_with(drawn(strokes, length), length: length, scenes: scenes)
 

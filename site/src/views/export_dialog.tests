@@ -1,7 +1,7 @@
 import json
 import test_tabs { BrowserTab, css, open_tab, role }
 import ../page { open_episode, open_season }
-import ../rules/helpers { low_water, timed }
+import ../rules/helpers { logged, low_water, one_episode, timed }
 import ../rules/season { Season }
 
 with test_tabs
@@ -130,6 +130,20 @@ test "only the tab for whole seconds says that short skips are left out, until n
   expect downloaded_skips(tab, 3) == [(120, 121)] and panel_alerts(tab) == []
 }
 
+test "a skip that logged story leaves no whole second for is left out, and the tab says so" {
+  log = [
+    logged(:story, "00:00:00", "02:00:05"),
+    logged(:titles, "02:00:05", "02:01:20"),
+    logged(:story, "02:01:20", "10:00:00"),
+  ]
+  tab = open_season(one_episode([timed(:titles, "02:00:05", "02:01:20")], scenes: log))
+  tab.click("Export")
+  tab.click("Whole seconds")
+  expect downloaded_skips(tab, 1) == []
+  expect panel_alerts(tab)
+    == ["Skips that are too short for whole seconds are left out of episode 1."]
+}
+
 test "the sample in whole seconds has the same warnings as in frames" {
   tab = open_tab("/")
   tab.click("Export")
@@ -139,6 +153,8 @@ test "the sample in whole seconds has the same warnings as in frames" {
     and warnings[0] == "Viewers will lose unmarked story in episodes 3 and 6."
   expect downloaded_skips(tab, 1) == [(65, 107), (580, 640)]
   expect downloaded_skips(tab, 4) == [(0, 29), (30, 72), (590, 625), (645, 670)]
+  expect [2, 3, 5, 6].map(number => downloaded_skips(tab, number))
+    == [[(0, 72), (550, 610)], [(0, 72), (556, 640)], [], [(0, 48), (89, 140), (690, 748)]]
   file = tab.downloads()[0]
   expect file.name == "the-lamplighter-seconds.json"
   expect json.parse(file.text()).at("episodes").item(0).at("seconds").int() == 640
