@@ -42,7 +42,9 @@ spec fn log_allows(episode: Episode, skip: SkipEntry, frame: Int) -> Bool {
 
 spec fn may_grow(episode: Episode, skip: SkipEntry, from: Int, to: Int) -> Bool {
   every frame in from..to {
-    may_take(episode, skip, frame) and log_allows(episode, skip, frame)
+    may_take(episode, skip, frame)
+      and log_allows(episode, skip, frame)
+      and not checks.is_logged_story(episode, frame)
   }
 }
 
@@ -104,6 +106,16 @@ spec fn do_no_harm(entries: [SkipEntry], episode: Episode) -> Bool {
   }
 }
 
+// Any logged story that a TV jumps over is in a skip in frames too, where the checks report it.
+spec fn lose_no_more_story(entries: [SkipEntry], all: [SkipEntry], episode: Episode) -> Bool {
+  every entry in entries {
+    every frame in entry.start * 24..entry.end * 24 {
+      not checks.is_logged_story(episode, frame)
+        or any exact in all { exact.start <= frame < exact.end }
+    }
+  }
+}
+
 pub fn as_json(season: Season) -> Text {
   claim json.try_decode<SeasonFile>(result) == season_file(season)
 
@@ -114,17 +126,15 @@ fn season_file(season: Season) -> SeasonFile {
   claim result.show == season.show and result.episodes.size == season.episodes.size
   claim every index, entry in result.episodes {
     episode = season.episodes[index]
+    exacts = exports.skip_entries(episode, index + 1 < season.episodes.size)
     entry.number == index + 1
       and entry.title == episode.title
       and is_nearest(entry.seconds, episode.length)
-      and are_the_skips(
-        entry.skips,
-        exports.skip_entries(episode, index + 1 < season.episodes.size),
-        episode,
-      )
+      and are_the_skips(entry.skips, exacts, episode)
       and are_apart(entry.skips)
       and lie_within(entry.skips, entry.seconds)
       and do_no_harm(entry.skips, episode)
+      and lose_no_more_story(entry.skips, exacts, episode)
   }
 
   episodes = season.episodes.map(episode => EpisodeEntry {
@@ -152,6 +162,7 @@ fn skip_entries(episode: Episode, has_next: Bool) -> List<SkipEntry> {
   claim are_apart(result)
   claim lie_within(result, (episode.length + 12) / 24)
   claim do_no_harm(result, episode)
+  claim lose_no_more_story(result, exports.skip_entries(episode, has_next), episode)
 
   in_seconds(episode, exports.skip_entries(episode, has_next))
 }

@@ -168,9 +168,10 @@ fn can_miss(episode: Episode, automatic: Condition?, frame: Int) -> Bool {
     }
   }
 
-  for scene in episode.scenes.filter(scene => scene.kind == :recap and scene.span.has(frame)) {
-    if automatic is some(needs) and scene.retells.any(n => not needs.has_seen.has(n)) {
-      return false
+  for scene in episode.scenes.filter(scene => scene.span.has(frame)) {
+    if scene.kind == :story { return false }
+    if scene.kind == :recap and automatic is some(needs) {
+      if scene.retells.any(n => not needs.has_seen.has(n)) { return false }
     }
   }
 
