@@ -7,13 +7,6 @@ A web page for marking the recaps, titles, credits and story in a season, and fo
     stet test           # runs the tests, some of them in Chromium
     stet release        # writes the site to site/dist
 
-## Open questions
-
-Whole seconds are meant to be the nearest. Beside story, a recap or another skip, that can break one of the rules below. There the rule wins, as "Whole seconds" describes.
-
-- **Should two skips that would touch in whole seconds be kept a second apart?** They are, for rule 3. So the sample's episode 4 has skips from 0 to 29 and from 30 to 72. Joining them would skip a gap that the editor may have meant, and change the label and who skips automatically.
-- **Should rounding also spare logged story that nobody has marked?** It doesn't, so up to half a second of it can go at each end of a skip, and the checks, which work in frames, don't say so. Marking it as story keeps every frame.
-
 ## Using it
 
 It opens on a made-up show that has a few mistakes in its markers. Episode 3 loses a scene that's hidden in its credits.
@@ -51,9 +44,9 @@ The file has `show` and `episodes`, and each episode has `number`, `title`, `sec
 
 - Lengths, starts and ends go to the nearest second, and half a second goes up. A skip that ends the episode ends at its `seconds`.
 - A start or an end goes to the next second inside its skip instead, where the nearest would:
-  - take in a frame that's marked as story (rule 1);
+  - take in a frame that's marked as story (rule 1), or logged as story. Logged story that the markers already lose stays in the skip, and the checks report it;
   - take in a frame of a recap, for an automatic skip or a countdown whose `has_seen` doesn't vouch for that recap. That goes by its marker (rule 2) and by what the log says it retells (rule 8);
-  - make two skips touch, so that one lands inside the other (rule 3). If the later one's start was rounded down, that moves, and otherwise the earlier one's end does.
+  - make two skips touch, so that one lands inside the other (rule 3). If the later one's start was rounded down, that moves, and otherwise the earlier one's end does. So the sample's episode 4 has skips from 0 to 29 and from 30 to 72.
 - So every time is a whole number, less than a second from the time that it stands for. Every skip has some length, and lies within its episode's `seconds`.
 - A skip that's left with no length is left out, and that tab names each such episode once.
 - The preview and the checks work in frames. Exporting changes nothing in the season.
@@ -75,7 +68,7 @@ The rules have these limits:
 
 - **They go by the markers and the log, and not by the picture.** Story that nobody has marked can be lost, and a recap that's only marked as titles is skipped as titles. The checks find both, but only in frames that a scene log reaches. Where the log doesn't say what a recap retells, nothing checks what its marker covers.
 - **"Seen" doesn't mean watched in full.** An episode counts once the viewer moves on from it.
-- **In whole seconds,** rules 1, 2 and 8 hold for every skip, and no skip lands inside another. The rest of rule 3 holds only to within the rounding. So a skip can take up to half a second of unmarked story at each end, which the checks don't report. An episode's `seconds` can also be up to 11 frames short, even if those are marked as story.
+- **In whole seconds,** rules 1, 2 and 8 hold for every skip, and no skip lands inside another. The rest of rule 3 holds only to within the rounding. Rounding adds no frame of marked or logged story to a skip, but it can add up to half a second of any other frames at each end. An episode's `seconds` can also be up to 11 frames short, even if those are marked as story.
 
 ### What else is proved, and where tests take over
 
@@ -104,6 +97,7 @@ The rules have these limits:
 
 - The file reads back with the show and every episode, whose length is at the nearest second.
 - Each skip is one of the JSON's, with only its start and end changed, each by under a second. No skip of two seconds or more is left out.
+- No skip has a frame of marked story, or a frame of logged story that the JSON's skips don't have.
 - A start or an end is at the nearest second, unless that would take in story or a recap as described above, or is another skip's nearest too. That other skip may be one that's left out.
 - The skips are in order, never touch, have some length and lie within `seconds`. One that ends the episode ends there.
 - *Only tested:* which shorter skips are left out, which of two skips gives way, the line that names the episodes, and the names of the fields. So is that exporting changes nothing, and that the other three formats have the same text as before.

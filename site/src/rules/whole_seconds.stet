@@ -240,6 +240,9 @@ fn must_spare(episode: Episode, skip: SkipEntry, from: Int, to: Int) -> Bool {
   extra = frames.span(from, to) else return false
   markers = offers.markers_in(episode, extra)
   if markers.any(marker => marker.kind == :story) { return true }
+  if episode.scenes.any(scene => scene.kind == :story and scene.span.overlaps(extra)) {
+    return true
+  }
 
   needs = skip.automatic else return false
   viewer = Viewer { seen: copy needs.has_seen }

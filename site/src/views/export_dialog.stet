@@ -15,7 +15,7 @@ table Format | label: Str      | extension: Str | purpose: Str {
   json       | "JSON"          | "json"         | "The season's markers and ready-made skips, in frames, for a player."
   csv        | "CSV"           | "csv"          | "A row for each of the season's markers, for a spreadsheet."
   web_vtt    | "WebVTT"        | "vtt"          | "A cue for each skip in this episode, for a video's text track."
-  seconds    | "Whole seconds" | "json"         | "The season's skips for older TVs, rounded so that none takes in marked story."
+  seconds    | "Whole seconds" | "json"         | "The season's skips for older TVs, rounded so that none takes in more marked or logged story."
 }
 
 pub view ExportDialog(on.close) {
