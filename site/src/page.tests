@@ -12,6 +12,10 @@ pub fn open_season(season: Season) -> BrowserTab {
   tab
 }
 
+pub fn saved(tab: BrowserTab) -> Season {
+  json.decode<Season>(tab.stored(:local, "season") else panic("nothing is saved"))
+}
+
 pub fn position(tab: BrowserTab) -> Text { tab.texts(css(".position b"))[0] }
 
 // The same, as a number of frames.

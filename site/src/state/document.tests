@@ -1,5 +1,7 @@
-import test_tabs { BrowserTab, css, open_blank_tab, open_tab, role }
-import ../page { current_episode, markers, open_episode }
+import json
+import test_tabs { BrowserTab, css, open_blank_tab, open_tab, role, wait }
+import ../page { current_episode, markers, open_episode, open_season, saved }
+import ../rules/helpers { logged, one_episode, timed }
 
 with test_tabs
 
@@ -35,6 +37,61 @@ test "editing goes on when the browser can't save, and the page says so" {
   tab.click("Add story at the playhead")
   tab.click("Add credits at the playhead")
   expect tab.has_text(role(:alert), "couldn't save") and markers(tab).size == 5
+}
+
+fn only_titles() -> Season { one_episode([timed(:titles, "00:30:00", "01:10:00")]) }
+
+fn fail_to_add_credits() -> BrowserTab {
+  tab = open_season(only_titles())
+  tab.set_storage_full(true)
+  tab.click("Add credits at the playhead")
+  expect tab.is_visible("This browser couldn't save your changes.")
+  tab
+}
+
+test "a tab that couldn't save doesn't bring back what another has deleted since" {
+  tab = fail_to_add_credits()
+  tab.set_storage_full(false)
+  other = open_tab("/")
+  other.press_in("Titles 0:30–1:10", "enter")
+  other.click("Delete marker")
+
+  // It's in the background, so its words have to wait for someone to come back.
+  wait(10m)
+  tab.click("Add story at the playhead")
+  expect markers(tab) == ["Story 0:00–0:10"] and markers(other) == markers(tab)
+  expect tab.has_text(css(".toast"), "the changes that this tab couldn't save were dropped")
+  expect not tab.is_visible("This browser couldn't save your changes.")
+  for each in [tab, other] {
+    each.reload()
+    expect markers(each) == ["Story 0:00–0:10"]
+  }
+}
+
+test "a tab that's alone saves what it couldn't, once there's room" {
+  tab = fail_to_add_credits()
+
+  // Clearing the site's data is one way to make room.
+  if each(false, true) { tab.store(:local, "season", none) }
+  tab.set_storage_full(false)
+  tab.click("Add story at the playhead")
+  expect tab.count(css(".toast, .alert")) == 0
+  tab.reload()
+  expect markers(tab) == ["Titles 0:30–1:10", "Credits 0:00–0:10", "Story 0:00–0:10"]
+}
+
+test "a new marker keeps the story or the log that another tab has saved, unheard" {
+  titles = timed(:titles, "00:30:00", "01:10:00")
+  theirs = [
+    one_episode([titles, timed(:story, "09:20:00", "09:40:00")]),
+    one_episode([titles], scenes: [logged(:story, "01:10:00", "10:00:00")]),
+  ][each(0, 1)]
+  tab = open_season(only_titles())
+  tab.store(:local, "season", json.encode(theirs), is_heard: false)
+  tab.click("Add credits at the playhead")
+  (was, now) = (theirs.episode(1), copy saved(tab).episode(1))
+  expect now.markers == was.markers + [timed(:credits, "00:00:00", "00:10:00")]
+  expect now.scenes == was.scenes and tab.count(css(".toast")) == 0
 }
 
 test "a damaged save gives the sample, and the page says so" {

@@ -1,7 +1,7 @@
 import json
 import test_tabs { BrowserTab, css, role }
 import ../page {
-  choose_log, journey, markers, offer_log, open_episode, open_season, standings, totals,
+  choose_log, journey, markers, offer_log, open_episode, open_season, saved, standings, totals,
 }
 import ../rules/frames { seconds }
 import ../rules/helpers { cutting_room_file, marker, three_episodes, with_value }
@@ -25,10 +25,6 @@ fn complaints(tab: BrowserTab) -> List<Text> { tab.texts(css(".complaints li")) 
 fn bad_rows(tab: BrowserTab) -> List<Text> { tab.texts(css(".complaints b")) }
 
 fn named(rows: [Int]) -> List<Text> { rows.map(row => "Row {row}:") }
-
-fn saved(tab: BrowserTab) -> Season {
-  json.decode<Season>(tab.stored(:local, "season") else panic("nothing is saved"))
-}
 
 fn cautions(tab: BrowserTab) -> List<Text> {
   tab.click("Export")
