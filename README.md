@@ -51,6 +51,13 @@ The file has `show` and `episodes`, and each episode has `number`, `title`, `sec
 - A skip that's left with no length is left out, and that tab names each such episode once.
 - The preview and the checks work in frames. Exporting changes nothing in the season.
 
+## Several tabs
+
+- A change is made to the season as it was last saved, even by a tab that hasn't yet heard of that save. No edit silently undoes what another tab has saved.
+- Where two tabs' work can't both be kept, the saved work wins, and the other tab says that its own was dropped. That stays on the screen until it's dismissed. It happens when both change one marker, title, length or log, when the episode or the season has gone, or when a fix's finding is no longer true. It goes for a dialog or a drag that was begun before the other tab saved, too.
+- A tab keeps the changes that it couldn't save, and saves them with its next change that fits. If another tab saves first, they're all dropped, and it says so.
+- A browser has no lock on its storage, so of two saves within a few milliseconds, one can still be lost.
+
 ## The rules, and what's proved
 
 These are proved for any markers, however they overlap and in whatever order. The claims are in site/src/rules.
@@ -140,7 +147,12 @@ The rules have these limits:
 - Changing or removing one marker, or changing one episode, leaves the others as they were.
 - *Only tested:* that the page asks to change the right marker.
 
-**Checked at run time:** a saved season or a project file is refused if a marker or a scene doesn't fit its episode, or the episodes aren't numbered in order. An import checks again that the scenes which were read fit their episodes. The `require` lines, such as that an episode exists, are guards wherever they aren't proved.
+**Two tabs** (merging.stet)
+
+- When an edit to an episode is put together with another tab's, the result has both tabs' changes to its title, length, log and markers, and no others.
+- *Only tested:* which edits are dropped, that the page says so, and all that follows a failed save. state/two_tabs.tests tries each kind of edit against each kind of change in another tab.
+
+**Checked at run time:** every change is checked for undoing another tab's work that this one hadn't shown. A saved season or a project file is refused if a marker or a scene doesn't fit its episode, or the episodes aren't numbered in order. An import checks again that the scenes which were read fit their episodes. The `require` lines, such as that an episode exists, are guards wherever they aren't proved.
 
 **Also only tested:** timecodes, and all else that the page draws and does, including dragging, Undo and saving. No claim says that the page hands the rules the right viewer and episode, or draws one button for each skip. So state/preview.tests compares the list, the lane, the buttons and the seconds that are played with a slow model.
 

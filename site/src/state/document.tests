@@ -115,7 +115,7 @@ test "renaming an episode keeps the length that another tab has given it meanwhi
   expect current_episode(other) == "The Bell" and other.texts(css(".episodes time"))[2] == "12:00"
 }
 
-test "two tabs that edit one episode at once each change just the fields that they typed in" {
+test "two tabs that edit one episode at once each change just their own field, and the first save wins" {
   edits = [
     ("Episode title", "Bell"), ("Length", "12:00"), ("Episode title", "Chapel"),
     ("Length", "13:00"),
@@ -129,9 +129,10 @@ test "two tabs that edit one episode at once each change just the fields that th
   fill_in(other, first.0, first.1)
   other.click("Add story at the playhead")
   fill_in(tab, second.0, second.1)
-  for (field, text) in [first, second] { expected[field] = text }
+  for (field, text) in [second, first] { expected[field] = text }
 
   expect [current_episode(tab), tab.texts(css(".episodes time"))[2]]
     == expected.values().map(text => "{text}")
   expect markers(tab).size == 4
+  expect tab.count(css(".toast"), showing: "dropped") == if first.0 == second.0 { 1 } else { 0 }
 }

@@ -1,4 +1,5 @@
 // The marker that's selected, and the edits to the episode that's showing.
+import ../rules/checks { Finding }
 import ../rules/episode { Kind, Marker }
 import ../rules/fixes
 import ../rules/frames { Frame }
@@ -72,10 +73,16 @@ pub fn delete() {
   document.put(episode)
 }
 
-// The marker that the fix made or changed is selected, ready to be adjusted.
-pub fn mend(fix: fixes.Fix) {
-  document.put(fixes.applied(preview.episode, fix))
-  if fix is :add(marker) | :replace(_, marker) { select(marker) }
+// A fix is only safe where its finding is true, which another tab may have changed. The marker that
+// it made or changed is selected, ready to be adjusted.
+pub fn mend(finding: Finding) {
+  var fix: fixes.Fix? = none
+  document.change_episode(preview.number, episode => {
+    if checks.findings(episode).has(finding) { fix = fixes.fix_for(episode, finding) }
+    fixes.applied(episode, try fix)
+  })
+
+  if fix is some(:add(marker) | :replace(_, marker)) { select(marker) }
 }
 
 // Goes to what was changed, so that an Undo is never out of sight.

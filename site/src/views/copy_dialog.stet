@@ -45,15 +45,16 @@ pub view CopyDialog(source: Episode, on.close) {
   fn copy_markers() {
     numbers = @targets.map(target => target.number)
     var results = List<Pasted>()
-    document.change(season => {
+    is_made = document.change(season => {
       for number in numbers {
-        if not season.has(number) { continue }
+        if not season.has(number) { fail document.Clash {} }
         pasted = copying.paste(@copies, source, season.episode(number))
         season.put(pasted.episode)
         results.push(pasted)
       }
     })
 
+    if not is_made { return }
     toasts.show(report(results))
     on.close()
   }

@@ -69,9 +69,9 @@ view Row(episode: Episode, finding: Finding) {
     </p>
     if @is_here {
       <p class="explanation">{explain(episode, finding)}</p>
-      if fixes.fix_for(episode, finding) is some(fix) {
+      if fixes.fix_for(episode, finding) is not none {
         // The second half of a double click would land on the next finding's button.
-        <button class="small mend" on.click={if event.click_count < 2 { marking.mend(fix) }}>
+        <button class="small mend" on.click={if event.click_count < 2 { marking.mend(finding) }}>
           {remedy(finding)}
         </button>
       }

@@ -56,7 +56,7 @@ pub view ImportDialog(on.close) {
 
   // If another tab's save has made the file unfit, the dialog stays open and says why.
   fn confirm() {
-    count = project.import_log(
+    imported = project.import_log(
       @contents else return,
       @first_frame else return,
       @marks_unmarked,
@@ -64,6 +64,7 @@ pub view ImportDialog(on.close) {
       return
     }
 
+    count = imported else return
     toasts.show("Imported the scene log for {count.with_noun("episode", "episodes")}.")
     on.close()
   }
