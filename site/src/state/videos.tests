@@ -1,6 +1,6 @@
 import json
 import test_tabs { BrowserTab, becomes_true, css, open_tab, wait }
-import ../page { current_episode, offer_log, open_episode, open_season, playhead }
+import ../page { current_episode, markers, offer_log, open_episode, open_season, playhead }
 import ../rules/episode { Marker }
 import ../rules/helpers { episode_with, marker }
 import ../rules/season { Season }
@@ -153,6 +153,70 @@ test "the preview waits out every delay of a video's, and goes on if the video b
   (begins, ends) =
     [("loadstart", "loadeddata"), ("loadstart", "error"), ("seeking", "error")][each(0..3)]
   check_waits_between(begins, ends)
+}
+
+const waiting = "Waiting for the video…"
+const unreadable = "This video can't be read, and has to be chosen again."
+
+test "a frame that doesn't come takes the old picture away, and the screen says why" {
+  set_time_limit(2m)
+  tab = watch_with([])
+  tab.fire_event(css(".screen video"), "seeking")
+  wait(1s)
+  expect tab.is_visible(css(".screen video")) and not tab.is_visible(waiting)
+  wait(1s)
+  expect not tab.is_visible(css(".screen video")) and tab.is_visible(waiting)
+  tab.fire_event(css(".screen video"), "seeked")
+  expect tab.is_visible(css(".screen video")) and not tab.is_visible(waiting)
+}
+
+test "once the browser gives up on a file, the page works without it until it's chosen again" {
+  set_time_limit(2m)
+  tab = watch_with([marker(:titles, 0, 240)])
+  tab.click("Skip intro")
+  wait_for_video(tab)
+  tab.fire_event(css(".screen video"), "seeking")
+  wait(30s)
+  tab.fire_event(css(".screen video"), "error")
+  expect tab.is_visible(unreadable) and not tab.is_visible(waiting) and tab.count(css("video")) == 0
+  expect tab.texts(css(".screen .slate")) == ["00:10:00"]
+  tab.click("Add story at the playhead")
+  expect markers(tab) == ["Titles 0:00–0:10", "Story 0:10–0:20"]
+
+  open_episode(tab, 2)
+  expect tab.count(css(".screen video")) == 1 and not tab.is_visible(unreadable)
+  open_episode(tab, 1)
+  tab.click("Skip intro")
+  tab.click("Attach a video…")
+  choose_video(tab, 60, ["Save"])
+  wait_for_video(tab)
+  expect tab.is_visible(css(".screen video")) and video(tab, "frame") == 240
+  expect not tab.is_visible(unreadable) and not tab.is_visible(waiting)
+}
+
+// A real video, with a picture every five seconds. `writeVideo` in slow/chromium.mjs made it.
+const minute: [u8] = embed "minute.webm"
+
+fn watch_file(season: Season, contents: [u8]) -> BrowserTab {
+  tab = open_season(season)
+  tab.add_file("minute.webm", "video/webm", contents)
+  tab.click("Edit the episode")
+  tab.type(css(".chooser input[type=file]"), "minute.webm")
+  expect becomes_true(20s, () => tab.is_visible("Using “minute.webm”."))
+  tab.click("Save")
+  tab
+}
+
+test "a file that's cut to its first half can't be read, and the whole file can" {
+  set_time_limit(2m)
+  is_cut = each(true, false)
+  var season = Season("Show", "One", 1440)
+  season.put(episode_with([marker(:titles, 0, 1400)], number: 1, length: 1440))
+  tab = watch_file(season, if is_cut { minute[..minute.size / 2] } else { minute })
+  tab.click("Skip intro")
+  wait_for_video(tab)
+  expect becomes_true(20s, () => tab.is_visible(unreadable)) == is_cut
+  expect tab.is_visible(css(".screen video")) == not is_cut
 }
 
 test "once a video has broken, the preview doesn't wait for anything that it starts" {
