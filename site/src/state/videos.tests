@@ -194,6 +194,27 @@ test "once the browser gives up on a file, the page works without it until it's 
   expect not tab.is_visible(unreadable) and not tab.is_visible(waiting)
 }
 
+test "wherever a video shows, no wait leaves its picture for over two seconds" {
+  set_time_limit(2m)
+  place =
+    css(each(".screen video", ".edge-field:nth-child(2) video", ".filmstrip video:first-child"))
+  tab = watch_with([marker(:titles, 0, 240)])
+  tab.press_in("Titles 0:00–0:10", "enter")
+  for (begins, ends) in [("seeking", "seeked"), ("loadstart", "loadeddata"), ("seeking", "error")] {
+    // Asking again and again, as a held key does, mustn't put it off.
+    expect becomes_true(20s, () => tab.is_visible(place))
+    for _ in 0..8 {
+      tab.fire_event(place, begins)
+      wait(250ms)
+    }
+
+    expect not tab.is_visible(place)
+    tab.fire_event(place, ends)
+  }
+
+  expect tab.is_visible(unreadable) and tab.count(css("video")) == 0
+}
+
 // A real video, with a picture every five seconds. `writeVideo` in slow/chromium.mjs made it.
 const minute: [u8] = embed "minute.webm"
 
