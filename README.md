@@ -7,6 +7,8 @@ A web page for marking the recaps, titles, credits and story in a season, and fo
     stet test           # runs the tests, some of them in Chromium
     stet release        # writes the site to site/dist
 
+To try real videos too, which takes a few minutes, run `stet build && slow/videos.mjs site/tmp/site`.
+
 ## Using it
 
 It opens on a made-up show that has a few mistakes in its markers. Episode 3 loses a scene that's hidden in its credits.
@@ -156,7 +158,7 @@ The rules have these limits:
 
 **Also only tested:** timecodes, and all else that the page draws and does, including dragging, Undo and saving. No claim says that the page hands the rules the right viewer and episode, or draws one button for each skip. So state/preview.tests compares the list, the lane, the buttons and the seconds that are played with a slow model.
 
-An attached video is tested in Chromium: paused, through a skip, into the next episode, at speed, while it's slow to load or seek, and in a hidden tab. Those tests play a silent WAV file and read back the position that the `<video>` reports, so they don't see its picture.
+An attached video is tested in Chromium: paused, through a skip, into the next episode, at speed, while it's slow to load or seek, and in a hidden tab. So are the screen, the stills and the filmstrip when it's late or unreadable. Most of those tests play a silent WAV file and read back what the `<video>` reports, so they don't see its picture. slow/videos.mjs does, in real time, with files that are renamed, deleted and cut short.
 
 ## Decisions and limits
 
@@ -181,6 +183,9 @@ An attached video is tested in Chromium: paused, through a skip, into the next e
 - A copied recap is left out if it would share even one frame with a recap that the episode had before the copy, and the row says "Keeps its own recap." Each is judged by itself, where it would come to lie, and one that only touches is added. One that would hang over an end counts as having no room, even if the rest of it lies on a recap, since deleting that recap wouldn't let it in.
 - In the JSON, a skip without `automatic` is a button for everyone. One that has it and `ends_episode` is a countdown. The CSV has the markers as they were drawn, so a player should use the JSON.
 - An attached video is on the very frame while it's paused, and takes every jump. The preview waits while it loads or seeks. While it plays, it's put back once it has strayed by 0.4 seconds, times the speed, so a video that can't keep up at speed can leave that much unshown. It stops when the preview does, as in a hidden tab.
+- A video that's waiting or unreadable never leaves another time's picture showing for over two seconds. When a frame hasn't come in a second and a half, the old picture is hidden, on the screen, in a still or in the filmstrip. The screen then says that it's waiting for the video.
+- Once the browser gives up on a file, which takes Chromium about 30 seconds after a rename, the screen says that it can't be read and has to be chosen again. Until it is, the episode works as if it had no video.
+- A file that's cut short is treated the same way, as soon as the screen, a still or the filmstrip goes past the cut, which is usually at once. The page can't tell a file that has lost under ten seconds from one whose sound outlasts its pictures, so there it may show a picture from up to ten seconds earlier. A whole file whose sound goes on for longer than that looks cut short at its end.
 - A video belongs to an episode's show, number, title and length, and follows an edit that's made in the same tab. Two episodes that are alike in all four aren't told apart after an Undo or another tab's change.
 - The season is kept in the browser's own storage. A browser that's killed can lose its last minute of saves, so a project file is the way to keep a season safe.
 - Only the last episode can be removed, so that the numbers in recaps keep their meaning.

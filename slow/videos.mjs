@@ -23,7 +23,7 @@ const look = () =>
     const [minutes, seconds, frames] = document.querySelector(".position b").textContent.split(":").map(Number);
     const video = document.querySelector(".screen video");
     let picture = null;
-    if (video?.checkVisibility({ visibilityProperty: true })) {
+    if (video?.checkVisibility({ visibilityProperty: true, opacityProperty: true })) {
       const pen = new OffscreenCanvas(640, 360).getContext("2d");
       pen.drawImage(video, 0, 0);
       picture = 0;
@@ -121,7 +121,7 @@ const checks = {
       for (const start = Date.now(); Date.now() - start < 5000; ) {
         document.querySelector("[aria-label='Back one frame']").click();
         await new Promise((done) => setTimeout(done, 4));
-        const isShowing = video.checkVisibility({ visibilityProperty: true });
+        const isShowing = video.checkVisibility({ visibilityProperty: true, opacityProperty: true });
         if (!isShowing || /video/.test(document.querySelector(".screen").innerText)) count++;
       }
 

@@ -9,7 +9,8 @@ import ./document
 // match.
 data Label { show: Text, number: Int, title: Text, length: Length }
 
-var attached = Map<Label, File>()
+// The file is none once it has turned out that it can't be read.
+var attached = Map<Label, File?>()
 
 fn label_of(episode: Episode) -> Label {
   Label {
@@ -20,7 +21,15 @@ fn label_of(episode: Episode) -> Label {
   }
 }
 
-pub fn of(episode: Episode) -> File? { @attached.get(label_of(episode)) }
+pub fn of(episode: Episode) -> File? { try @attached.get(label_of(episode)) }
+
+pub fn is_unreadable(episode: Episode) -> Bool { @attached.get(label_of(episode)) is some(none) }
+
+pub fn give_up_on(file: File) {
+  for label in @attached.keys() {
+    if @attached[label] == file { @attached[label] = none }
+  }
+}
 
 pub fn attach(episode: Episode, file: File) { @attached[label_of(episode)] = file }
 

@@ -88,6 +88,7 @@ test "a paused video shows the very frame at the playhead" {
   set_time_limit(2m)
   tab = watch_with([marker(:titles, 0, 241)])
   tab.click("Skip intro")
+  wait_for_video(tab)
   expect (video(tab, "frame"), video(tab, "speed")) == (241, 0)
   tab.click("Back one frame")
   expect video(tab, "frame") == 240
@@ -107,6 +108,7 @@ test "a video keeps in step through a skip, and the next episode's takes over" {
   wait(2s)
   expect becomes_true(5s, () => is_in_step(tab, speed: 4))
   tab.click("Pause")
+  wait_for_video(tab)
   expect (video(tab, "frame"), video(tab, "speed")) == (playhead(tab), 0)
 }
 
@@ -158,16 +160,21 @@ test "the preview waits out every delay of a video's, and goes on if the video b
 const waiting = "Waiting for the video…"
 const unreadable = "This video can't be read, and has to be chosen again."
 
+// A video that's hidden is only see-through, which a tab can't tell. slow/videos.mjs looks at that.
+fn has_picture(tab: BrowserTab, place: Str = ".screen video") -> Bool {
+  tab.count(css("{place}:not(.late)")) == 1
+}
+
 test "a frame that doesn't come takes the old picture away, and the screen says why" {
   set_time_limit(2m)
   tab = watch_with([])
   tab.fire_event(css(".screen video"), "seeking")
   wait(1s)
-  expect tab.is_visible(css(".screen video")) and not tab.is_visible(waiting)
+  expect has_picture(tab) and not tab.is_visible(waiting)
   wait(1s)
-  expect not tab.is_visible(css(".screen video")) and tab.is_visible(waiting)
+  expect not has_picture(tab) and tab.is_visible(waiting)
   tab.fire_event(css(".screen video"), "seeked")
-  expect tab.is_visible(css(".screen video")) and not tab.is_visible(waiting)
+  expect has_picture(tab) and not tab.is_visible(waiting)
 }
 
 test "once the browser gives up on a file, the page works without it until it's chosen again" {
@@ -190,26 +197,29 @@ test "once the browser gives up on a file, the page works without it until it's 
   tab.click("Attach a video…")
   choose_video(tab, 60, ["Save"])
   wait_for_video(tab)
-  expect tab.is_visible(css(".screen video")) and video(tab, "frame") == 240
+  expect has_picture(tab) and video(tab, "frame") == 240
   expect not tab.is_visible(unreadable) and not tab.is_visible(waiting)
 }
 
 test "wherever a video shows, no wait leaves its picture for over two seconds" {
   set_time_limit(2m)
-  place =
-    css(each(".screen video", ".edge-field:nth-child(2) video", ".filmstrip video:first-child"))
+  place = each(".screen video", ".edge-field:nth-child(2) video", ".filmstrip video:first-child")
   tab = watch_with([marker(:titles, 0, 240)])
   tab.press_in("Titles 0:00–0:10", "enter")
+
+  // By then, a video that's still loading has been hidden, and so is waited for below.
+  wait(2s)
   for (begins, ends) in [("seeking", "seeked"), ("loadstart", "loadeddata"), ("seeking", "error")] {
+    expect becomes_true(20s, () => has_picture(tab, place: place))
+
     // Asking again and again, as a held key does, mustn't put it off.
-    expect becomes_true(20s, () => tab.is_visible(place))
     for _ in 0..8 {
-      tab.fire_event(place, begins)
+      tab.fire_event(css(place), begins)
       wait(250ms)
     }
 
-    expect not tab.is_visible(place)
-    tab.fire_event(place, ends)
+    expect not has_picture(tab, place: place)
+    tab.fire_event(css(place), ends)
   }
 
   expect tab.is_visible(unreadable) and tab.count(css("video")) == 0
@@ -237,15 +247,15 @@ test "a file that's cut to its first half can't be read, and the whole file can"
   tab.click("Skip intro")
   wait_for_video(tab)
   expect becomes_true(20s, () => tab.is_visible(unreadable)) == is_cut
-  expect tab.is_visible(css(".screen video")) == not is_cut
+  expect has_picture(tab) == not is_cut
 }
 
-test "once a video has broken, the preview doesn't wait for anything that it starts" {
+test "once a video has broken, the preview doesn't wait for it" {
   set_time_limit(2m)
   tab = watch_with([])
-  tab.fire_event(css(".screen video"), "error")
   tab.fire_event(css(".screen video"), "seeking")
-  expect tab.attribute(css(".screen"), "aria-busy") != "true"
+  tab.fire_event(css(".screen video"), "error")
+  expect tab.attribute(css(".screen"), "aria-busy") != "true" and tab.count(css("video")) == 0
   tab.click("Play")
   expect becomes_true(10s, () => playhead(tab) > 0)
 }

@@ -15,17 +15,19 @@ const crew = [
   ("Music", "The Skerry Quartet"), ("Edited by", "June Takahashi"),
 ]
 
-// Only a video needs `speed` and `jumps`, which say how the frames are going by, and `on.busy`.
-pub view Picture(episode: Episode, frame: Frame, speed: Int = 0, jumps: Int = 0, on.busy: Bool) {
+// Only a video needs what comes after `frame`, which is passed on to its Reel.
+pub view Picture(
+  episode: Episode,
+  frame: Frame,
+  speed: Int = 0,
+  jumps: Int = 0,
+  while_late: view(),
+  on.busy: Bool,
+) {
   if videos.of(episode) is some(file) {
-    <Reel
-      file={file}
-      frame={frame}
-      speed={speed}
-      jumps={jumps}
-      on.busy={on.busy(value)}
-      key={file}
-    />
+    <Reel file={file} frame={frame} speed={speed} jumps={jumps} on.busy={on.busy(value)} key={file}>
+      view while_late() { while_late() }
+    </Reel>
   } else {
     <Sketch episode={episode} frame={frame}/>
   }

@@ -76,8 +76,19 @@
 }
 
 .attach { position: absolute; top: 5%; right: 3.5% }
-.notice { position: absolute; top: 5%; left: 3.5% }
+.notice { position: absolute; top: 5%; left: 3.5%; display: grid; justify-items: start; gap: 4px }
 .notice p { animation: arrive 0.25s }
+
+/* It leaves room for the button that attaches a video. */
+.notice .unreadable { max-width: calc(93cqw - 150px); color: var(--lost) }
+
+.waiting {
+  position: absolute;
+  inset: 0;
+  display: grid;
+  place-content: center;
+  font-size: max(13px, 2.9cqw);
+}
 
 .end-card {
   position: absolute;

@@ -21,6 +21,7 @@ pub view Player() {
 view Screen() {
   live scene = preview.episode.scene_at(preview.frame)
   live has_artwork = preview.episode.scenes.any(scene => scene.has_artwork)
+  live is_unreadable = videos.is_unreadable(preview.episode)
 
   <div class="screen" tabindex="-1" aria-busy={preview.is_waiting}>
     <Picture
@@ -29,8 +30,12 @@ view Screen() {
       speed={if preview.is_playing { preview.speed } else { 0 }}
       jumps={preview.jumps}
       on.busy={preview.set_video_busy(value)}
-    />
-    if not @has_artwork and videos.of(preview.episode) is none {
+    >
+      view while_late() {
+        <p class="waiting" role="status">"Waiting for the video…"</p>
+      }
+    </Picture>
+    if @is_unreadable or (not @has_artwork and videos.of(preview.episode) is none) {
       <button class="attach small" on.click={dialogs.open(:edit_episode)}>
         <Icon name={icons.film}/>"Attach a video…"
       </button>
@@ -43,6 +48,9 @@ view Screen() {
     }
     if preview.has_ended { <EndCard/> }
     <div class="notice" role="status">
+      if @is_unreadable {
+        <p class="unreadable">"This video can't be read, and has to be chosen again."</p>
+      }
       if preview.notice is some(text) { <p>{text}</p> }
     </div>
     if preview.offer is some(offer) { <OfferButtons offer={offer}/> }

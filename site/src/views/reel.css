@@ -7,3 +7,5 @@ video {
   background: #05060a;
   object-fit: var(--video-fit, cover);
 }
+
+.late { opacity: 0 }
