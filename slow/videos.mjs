@@ -131,6 +131,37 @@ const checks = {
     assert.equal(faults, 0);
     await within(1, "the last step's frame shows", isRight);
   },
+
+  async "a video is about as quick with any log"() {
+    const file = join(folder, "long.webm");
+    await writeVideo(tab, file, 2700);
+
+    // Every video has its frame.
+    const settle = async () => {
+      await within(30, "the frame shows", isRight);
+      const isBusy = () => [...document.querySelectorAll("video")].some((each) => each.seeking || each.readyState < 2);
+      while (await tab.run(isBusy)) await sleep(20);
+    };
+
+    for (const count of [3, 400, 800]) {
+      const length = 64800 / count;
+      const scene = (i) => ({ kind: "story", span: { start: i * length, end: (i + 1) * length }, name: `Scene ${i}` });
+      await open(2700, Array.from({ length: count }, (_, i) => scene(i)));
+      await choose(file);
+      const start = Date.now();
+      await tab.click("Save");
+      await settle();
+      const shown = Date.now();
+      for (const label of ["Zoom in", "Whole", "Forward one frame"]) {
+        await tab.click(label);
+        await settle();
+      }
+
+      const [showing, moving] = [shown - start, Date.now() - shown];
+      console.log(`${count} scenes: ${showing} ms to show, and ${moving} ms to zoom and step`);
+      assert(showing < 3000 && moving < 2000);
+    }
+  },
 };
 
 try {

@@ -1,7 +1,7 @@
 import json
 import test_tabs { BrowserTab, becomes_true, css, open_tab, wait }
 import ../page { current_episode, markers, offer_log, open_episode, open_season, playhead }
-import ../rules/episode { Marker }
+import ../rules/episode { Marker, Scene }
 import ../rules/helpers { episode_with, marker }
 import ../rules/season { Season }
 
@@ -248,6 +248,27 @@ test "a file that's cut to its first half can't be read, and the whole file can"
   wait_for_video(tab)
   expect becomes_true(20s, () => tab.is_visible(unreadable)) == is_cut
   expect has_picture(tab) == not is_cut
+}
+
+// A minute whose log has a scene of each of these lengths, named by its place.
+fn logged_minute(lengths: [Int]) -> Season {
+  var scenes = List<Scene>(), start = 0
+  for i, length in lengths {
+    span = marker(:story, start, start + length).span
+    scenes.push(Scene { kind: :story, span, name: "Scene {i}", has_artwork: false })
+    start += length
+  }
+
+  Season("Show", "One", 1440, scenes: scenes)
+}
+
+test "a long log's filmstrip has a few videos, and names its scenes once they're wide enough" {
+  set_time_limit(2m)
+  tab = watch_file(logged_minute(List.filled(120, 12)), minute)
+  expect tab.count(css(".filmstrip video")) == 11
+  for _ in 0..3 { tab.click("Zoom in") }
+  expect tab.count(css(".filmstrip video")) == 11
+  expect tab.texts(css(".clip > span"))[..3] == ["Scene 0", "Scene 1", "Scene 2"]
 }
 
 test "once a video has broken, the preview doesn't wait for it" {
