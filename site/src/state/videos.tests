@@ -250,25 +250,39 @@ test "a file that's cut to its first half can't be read, and the whole file can"
   expect has_picture(tab) == not is_cut
 }
 
-// A minute whose log has a scene of each of these lengths, named by its place.
-fn logged_minute(lengths: [Int]) -> Season {
-  var scenes = List<Scene>(), start = 0
-  for i, length in lengths {
-    span = marker(:story, start, start + length).span
-    scenes.push(Scene { kind: :story, span, name: "Scene {i}", has_artwork: false })
-    start += length
-  }
+// A minute whose log has `count` scenes of `length` frames, which start `spacing` frames apart.
+fn logged_minute(count: Size, length: Int, spacing: Int) -> Season {
+  scenes = List.filled_by(count, i => Scene {
+    kind: :story,
+    span: marker(:story, i * spacing, i * spacing + length).span,
+    name: "Scene {i}",
+    has_artwork: false,
+  })
 
   Season("Show", "One", 1440, scenes: scenes)
 }
 
 test "a long log's filmstrip has a few videos, and names its scenes once they're wide enough" {
   set_time_limit(2m)
-  tab = watch_file(logged_minute(List.filled(120, 12)), minute)
+  tab = watch_file(logged_minute(120, 12, 12), minute)
   expect tab.count(css(".filmstrip video")) == 11
   for _ in 0..3 { tab.click("Zoom in") }
   expect tab.count(css(".filmstrip video")) == 11
   expect tab.texts(css(".clip > span"))[..3] == ["Scene 0", "Scene 1", "Scene 2"]
+}
+
+test "whatever the log and the zoom, the page shows footage and opens the video only a few times" {
+  set_time_limit(2m)
+
+  // Few, many, far apart, and all on top of each other, as a project file may have them.
+  (count, length, spacing) =
+    [(3, 480, 480), (15, 96, 96), (16, 90, 90), (72, 20, 20), (40, 1, 36), (5, 1440, 0)][each(0..6)]
+  tab = watch_file(logged_minute(count, length, spacing), minute)
+  tab.click("Add story at the playhead")
+  for _ in 0..5 {
+    expect tab.count(css(".filmstrip video")) >= 1 and tab.count(css("video")) <= 18
+    tab.click("Zoom in")
+  }
 }
 
 test "once a video has broken, the preview doesn't wait for it" {
