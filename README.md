@@ -158,7 +158,7 @@ The rules have these limits:
 
 **Also only tested:** timecodes, and all else that the page draws and does, including dragging, Undo and saving. No claim says that the page hands the rules the right viewer and episode, or draws one button for each skip. So state/preview.tests compares the list, the lane, the buttons and the seconds that are played with a slow model.
 
-An attached video is tested in Chromium: paused, through a skip, into the next episode, at speed, while it's slow to load or seek, and in a hidden tab. So are the screen, the stills and the filmstrip when it's late or unreadable. Most of those tests play a silent WAV file and read back what the `<video>` reports, so they don't see its picture. slow/videos.mjs does, in real time, with files that are renamed, deleted and cut short.
+An attached video is tested in Chromium: paused, through a skip, into the next episode, at speed, while it's slow to load or seek, and in a hidden tab. So are the screen, the stills and the filmstrip when it's late or unreadable. Most of those tests play a silent WAV file and read back what the `<video>` reports, so they don't see its picture. slow/videos.mjs does, in real time, with files that are renamed, deleted and cut short, and it times a 45-minute video with logs of up to 800 scenes.
 
 ## Decisions and limits
 
@@ -186,6 +186,7 @@ An attached video is tested in Chromium: paused, through a skip, into the next e
 - A video that's waiting or unreadable never leaves another time's picture showing for over two seconds. When a frame hasn't come in a second and a half, the old picture is hidden, on the screen, in a still or in the filmstrip. The screen then says that it's waiting for the video.
 - Once the browser gives up on a file, which takes Chromium about 30 seconds after a rename, the screen says that it can't be read and has to be chosen again. Until it is, the episode works as if it had no video.
 - A file that's cut short is treated the same way, as soon as the screen, a still or the filmstrip goes past the cut, which is usually at once. The page can't tell a file that has lost under ten seconds from one whose sound outlasts its pictures, so there it may show a picture from up to ten seconds earlier. A whole file whose sound goes on for longer than that looks cut short at its end.
+- With a video, the filmstrip has at most 15 pictures. Where a picture for each scene in view would come to more, it has 11 evenly spaced ones, and draws the scenes over them once they're a hundredth of its width.
 - A video belongs to an episode's show, number, title and length, and follows an edit that's made in the same tab. Two episodes that are alike in all four aren't told apart after an Undo or another tab's change.
 - The season is kept in the browser's own storage. A browser that's killed can lose its last minute of saves, so a project file is the way to keep a season safe.
 - Only the last episode can be removed, so that the numbers in recaps keep their meaning.

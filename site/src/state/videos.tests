@@ -266,7 +266,7 @@ test "a long log's filmstrip has a few videos, and names its scenes once they're
   set_time_limit(2m)
   tab = watch_file(logged_minute(120, 12, 12), minute)
   expect tab.count(css(".filmstrip video")) == 11
-  for _ in 0..3 { tab.click("Zoom in") }
+  for _ in 0..2 { tab.click("Zoom in") }
   expect tab.count(css(".filmstrip video")) == 11
   expect tab.texts(css(".clip > span"))[..3] == ["Scene 0", "Scene 1", "Scene 2"]
 }

@@ -13,6 +13,12 @@ import ./zoom
 // About this many pictures fit across the filmstrip.
 const pictures_across = 11
 
+// Each picture from a video opens the file for itself, which is slow.
+const most_videos = 15
+
+// Any more scenes across would be too narrow to name, and their edges would hide the footage.
+const most_names = 100
+
 // A box over as much of a span as is on the screen.
 pub view Stretch(span: Span, children: view(), ...div) {
   if span.shared_with(zoom.visible) is some(shown) {
@@ -36,30 +42,39 @@ pub view Ruler() {
   </div>
 }
 
+fn pictures_in(shown: Span) -> Int {
+  max(1, shown.length() * pictures_across / zoom.visible.length())
+}
+
 pub view Filmstrip() {
+  live scenes = preview.episode.scenes
+  live has_video = videos.of(preview.episode) is not none
+  live wanted = @scenes.filter_map(scene => scene.span.shared_with(zoom.visible)).sum(shown => pictures_in(shown))
+
+  // The pictures are then evenly spaced, and the scenes are only named.
+  live is_even = @has_video and (@scenes.is_empty() or @wanted > most_videos)
+
   <div class="filmstrip">
-    if not preview.episode.scenes.is_empty() {
-      for i, scene in preview.episode.scenes key i {
-        if scene.span.shared_with(zoom.visible) is some(shown) {
-          <Clip name={scene.name} shown={shown}/>
-        }
-      }
-    } else if videos.of(preview.episode) is not none {
-      <Clip name="" shown={zoom.visible}/>
-    } else {
+    if @is_even {
+      <Clip name="" shown={zoom.visible} count={pictures_across}/>
+    } else if @scenes.is_empty() {
       <p class="muted">"This episode has no video and no scene log."</p>
+    }
+    for i, scene in @scenes key i {
+      shown = scene.span.shared_with(zoom.visible) else continue
+      if not @is_even or shown.length() * most_names >= zoom.visible.length() {
+        <Clip name={scene.name} shown={shown} count={if @is_even { 0 } else { pictures_in(shown) }}/>
+      }
     }
   </div>
 }
 
-view Clip(name: Str, shown: Span) {
-  live count = max(1, shown.length() * pictures_across / zoom.visible.length())
-
+view Clip(name: Str, shown: Span, count: Int) {
   <Stretch span={shown} class="clip" title={name}>
-    for i in 0..@count {
+    for i in 0..count {
       <Picture
         episode={preview.episode}
-        frame={shown.start + shown.length() * (2 * i + 1) / (2 * @count)}
+        frame={shown.start + shown.length() * (2 * i + 1) / (2 * count)}
       />
     }
     if not name.is_empty() { <span>{name}</span> }
