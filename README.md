@@ -151,7 +151,7 @@ The rules have these limits:
 
 **Two tabs** (merging.stet)
 
-- When an edit to an episode is put together with another tab's, the result has both tabs' changes to its title, length, log and markers, and no others.
+- When an edit to an episode is put together with another tab's, the result has both tabs' changes to its title, length, log and markers, and no others. That it has the other tab's is checked on every call, and an edit that fails the check is dropped.
 - *Only tested:* which edits are dropped, that the page says so, and all that follows a failed save. state/two_tabs.tests tries each kind of edit against each kind of change in another tab.
 
 **Checked at run time:** every change is checked for undoing another tab's work that this one hadn't shown. A saved season or a project file is refused if a marker or a scene doesn't fit its episode, or the episodes aren't numbered in order. An import checks again that the scenes which were read fit their episodes. The `require` lines, such as that an episode exists, are guards wherever they aren't proved.

@@ -176,7 +176,11 @@ fn episode_faults(
   claim if is_new and has_early_ending(entries) { not result.is_empty() }
 
   var faults = List<Complaint>()
-  for entry in entries {
+  for at, entry in entries {
+    invariant not is_new
+      or not faults.is_empty()
+      or every done in entries[..at] { not done.ends_too_early(entries) }
+
     row = entry.row.number
     if number > first_missing {
       reason = "Episode {number} would leave episode {first_missing} missing."

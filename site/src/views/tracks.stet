@@ -49,7 +49,9 @@ fn pictures_in(shown: Span) -> Int {
 pub view Filmstrip() {
   live scenes = preview.episode.scenes
   live has_video = videos.of(preview.episode) is not none
-  live wanted = @scenes.filter_map(scene => scene.span.shared_with(zoom.visible)).sum(shown => pictures_in(shown))
+  live wanted = @scenes
+    .filter_map(scene => scene.span.shared_with(zoom.visible))
+    .sum(shown => pictures_in(shown))
 
   // The pictures are then evenly spaced, and the scenes are only named.
   live is_even = @has_video and (@scenes.is_empty() or @wanted > most_videos)
@@ -63,7 +65,11 @@ pub view Filmstrip() {
     for i, scene in @scenes key i {
       shown = scene.span.shared_with(zoom.visible) else continue
       if not @is_even or shown.length() * most_names >= zoom.visible.length() {
-        <Clip name={scene.name} shown={shown} count={if @is_even { 0 } else { pictures_in(shown) }}/>
+        <Clip
+          name={scene.name}
+          shown={shown}
+          count={if @is_even { 0 } else { pictures_in(shown) }}
+        />
       }
     }
   </div>
