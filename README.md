@@ -191,6 +191,19 @@ An attached video is tested in Chromium: paused, through a skip, into the next e
 - The season is kept in the browser's own storage. A browser that's killed can lose its last minute of saves, so a project file is the way to keep a season safe.
 - Only the last episode can be removed, so that the numbers in recaps keep their meaning.
 
+## Known faults
+
+- With 23.976 fps footage, the exported times drift from the log's frames.
+- Choosing a video fills in Length, which can turn "Next episode" into "Skip credits".
+- With no log, copied credits can swallow the gap between two of an episode's own.
+- A lone `"` as the name in two rows of a log joins the rows between.
+- Adding a third episode in another tab can move this tab to it, and drop what's being typed.
+- On a phone, a long show's name pushes Export off the screen.
+- While the Kind list has the focus, Left and C change the marker's kind.
+- Undo after replacing a season doesn't bring back its videos.
+- A saved season that can't be read gives way to the sample at the first edit.
+- File names drop letters outside ASCII.
+
 ## The code
 
 site/src/rules has plain functions and their claims, site/src/state has the vars, and site/src/views has what's drawn. Each file's tests and styles are beside it.
