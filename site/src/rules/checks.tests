@@ -1,10 +1,6 @@
 import ./episode { Kind }
 import ./fixes { applied, fix_for }
-import ./helpers { Sketch, episode_with, marker, painted_runs, sketched }
-
-fn scene(kind: Kind, start: Int, end: Int, retells: List<Int> = []) -> Scene {
-  Scene { kind, span: Span { start, end }, name: "A scene", retells }
-}
+import ./helpers { Sketch, episode_with, marker, painted_runs, scene, sketched }
 
 const log = [
   scene(:titles, 0, 300), scene(:story, 300, 700), scene(:credits, 700, 850),

@@ -1,4 +1,4 @@
-import ./helpers { episode_with, marker }
+import ./helpers { Plan, episode_with, marker, season_of }
 import ./season { Season }
 
 test "a marker has to end within the episode" {
@@ -18,8 +18,7 @@ test "a recap can only cover earlier episodes" {
 }
 
 test "a saved season reads back, unless it has been made to break the rules" {
-  var season = Season("Show", "Pilot", 1000)
-  season.put(episode_with([marker(:credits, 900, 999)], number: 1))
+  season = season_of([Plan { length: 1000, markers: [marker(:credits, 900, 999)] }])
   text = json.encode(season)
   expect json.try_decode<Season>(text) == season
   expect json.try_decode<Season>(text.replace("999", "1001")) is none

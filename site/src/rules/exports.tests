@@ -1,16 +1,11 @@
-import ./helpers { Sketch, episode_with, low_water, marker, painted_runs, sketched }
+import ./helpers { Plan, Sketch, low_water, marker, painted_runs, season_of, sketched }
 
 fn example() -> Season {
-  var season = Season("Show", "One", 1000)
-  season.add_episode("Two", 1000)
-  season.put(episode_with([marker(:credits, 900, 1000)], number: 1))
-  season.put(
-    episode_with(
-      [marker(:titles, 50, 101), marker(:recap, 1, 50, covers: [1]), marker(:story, 98, 200)],
-      number: 2,
-    )
-  )
-  season
+  second = [marker(:titles, 50, 101), marker(:recap, 1, 50, covers: [1]), marker(:story, 98, 200)]
+  season_of([
+    Plan { title: "Test", length: 1000, markers: [marker(:credits, 900, 1000)] },
+    Plan { title: "Test", length: 1000, markers: second },
+  ])
 }
 
 test "the JSON has the markers as they were made, and the skips as they're offered" {

@@ -1,4 +1,4 @@
-// Ways to build episodes, which the tests of the rules share.
+// Ways to build markers, scenes, episodes and seasons, which all of the tests share.
 import csv
 import ./episode { Episode, Kind, Marker, Scene }
 import ./frames { Span, seconds }
@@ -7,6 +7,22 @@ import ./timecode
 
 pub fn marker(kind: Kind, start: Int, end: Int, covers: List<Int> = []) -> Marker {
   Marker { kind, span: Span { start, end }, covers }
+}
+
+pub fn scene(kind: Kind, start: Int, end: Int, retells: List<Int> = []) -> Scene {
+  Scene { kind, span: Span { start, end }, name: "A scene", retells }
+}
+
+pub fn frame_at(time: Str) -> Int { timecode.read(time) else panic("not a timecode") }
+
+// A marker whose ends are minutes, seconds and, if they're given, frames.
+pub fn timed(kind: Kind, start: Str, end: Str, covers: List<Int> = []) -> Marker {
+  marker(kind, frame_at(start), frame_at(end), covers: covers)
+}
+
+// The same for a scene.
+pub fn logged(kind: Kind, start: Str, end: Str, retells: List<Int> = []) -> Scene {
+  scene(kind, frame_at(start), frame_at(end), retells: retells)
 }
 
 pub fn episode_with(
@@ -18,6 +34,32 @@ pub fn episode_with(
   var episode = Episode(number, "Test", length, scenes: scenes)
   for each in markers { expect episode.add(each) }
   episode
+}
+
+// An episode for `season_of`. Unless it has a title, it's called "One", "Two" and so on.
+pub data Plan {
+  title: Text? = none,
+  length: Int = seconds(600),
+  markers: List<Marker> = [],
+  scenes: List<Scene> = [],
+}
+
+pub fn season_of(plans: [Plan], show: Str = "Show") -> Season {
+  var season = Season(show, "", 1)
+  for index, plan in plans {
+    var episode =
+      episode_with(plan.markers, number: index + 1, length: plan.length, scenes: plan.scenes)
+    episode.title = plan.title else ["One", "Two", "Three", "Four", "Five", "Six"][index]
+    if index > 0 { season.add_episode("", 1) }
+    season.put(episode)
+  }
+
+  season
+}
+
+// A season whose only episode is 10:00 long.
+pub fn one_episode(markers: [Marker], scenes: [Scene] = []) -> Season {
+  season_of([Plan { markers, scenes }])
 }
 
 // Few positions, so that generated markers often touch, overlap and reach the ends.
@@ -34,7 +76,7 @@ pub data Sketch {
 // The third episode of a season, twelve times `scale` frames long. `logged` is its scene log.
 pub fn sketched(sketches: [Sketch], scale: Int = 1, logged: [Sketch] = []) -> Episode {
   scenes = markers_of(logged, scale)
-    .map(each => Scene { kind: each.kind, span: each.span, name: "A scene", retells: each.covers })
+    .map(each => scene(each.kind, each.span.start, each.span.end, retells: each.covers))
   episode_with(markers_of(sketches, scale), length: 12 * scale, scenes: scenes)
 }
 
@@ -70,14 +112,12 @@ pub fn painted_runs(episode: Episode) -> List<Span> {
 
 // Three episodes of 10:00 with no log, of which only the third has markers.
 pub fn three_episodes() -> Season {
-  var made = Season("Show", "One", seconds(600))
-  for title in ["Two", "Three"] { made.add_episode(title, seconds(600)) }
-  var third = copy made.episode(3)
-  expect third.add(marker(:recap, 0, seconds(30), covers: [2]))
-  expect third.add(marker(:titles, seconds(30), seconds(70)))
-  expect third.add(marker(:credits, seconds(510), seconds(600)))
-  made.put(third)
-  made
+  markers: List<Marker> = [
+    timed(:recap, "0:00", "0:30", covers: [2]),
+    timed(:titles, "0:30", "1:10"),
+    timed(:credits, "8:30", "10:00"),
+  ]
+  season_of([Plan {}, Plan {}, Plan { markers }])
 }
 
 // A scene log for that season, whose episodes start at `ten_hours`.
@@ -105,45 +145,18 @@ pub fn with_value(file: Str, row: Int, column: Str, value: Str) -> Text {
   csv.with_changes(file, csv.Writer.for_programs(','), [:set(row, place, value)])
 }
 
-pub fn frame_at(time: Str) -> Int { timecode.read(time) else panic("not a timecode") }
-
-// A marker whose ends are minutes, seconds and frames.
-pub fn timed(kind: Kind, start: Str, end: Str, covers: List<Int> = []) -> Marker {
-  marker(kind, frame_at(start), frame_at(end), covers: covers)
-}
-
-// A scene whose ends are minutes, seconds and frames.
-pub fn logged(kind: Kind, start: Str, end: Str) -> Scene {
-  Scene { kind, span: timed(kind, start, end).span, name: "A scene" }
-}
-
-// A season whose only episode is 10:00 long.
-pub fn one_episode(markers: [Marker], scenes: [Scene] = []) -> Season {
-  var made = Season("Show", "Test", seconds(600))
-  made.put(episode_with(markers, number: 1, length: seconds(600), scenes: scenes))
-  made
-}
-
 // A season with no log, whose times fall between seconds. `third` has its last episode's markers.
 pub fn low_water(third: [Marker] = []) -> Season {
-  markers: List<List<Marker>> = [
-    [timed(:titles, "00:30:11", "01:10:12"), timed(:credits, "09:00:13", "10:00:00")],
-    [
-      timed(:recap, "00:00:00", "00:29:20", covers: [1]),
-      timed(:titles, "00:29:20", "01:05:05"),
-      timed(:credits, "09:10:12", "10:00:18"),
-    ],
-    third,
+  first = [timed(:titles, "00:30:11", "01:10:12"), timed(:credits, "09:00:13", "10:00:00")]
+  second = [
+    timed(:recap, "00:00:00", "00:29:20", covers: [1]),
+    timed(:titles, "00:29:20", "01:05:05"),
+    timed(:credits, "09:10:12", "10:00:18"),
   ]
-
-  var made = Season("Low Water", "One", frame_at("10:00:00"))
-  made.add_episode("Two", frame_at("10:00:18"))
-  made.add_episode("Three", frame_at("09:59:05"))
-  for index, its_markers in markers {
-    var episode = copy made.episode(index + 1)
-    for each in its_markers { expect episode.add(each) }
-    made.put(episode)
-  }
-
-  made
+  plans = [
+    Plan { markers: first },
+    Plan { markers: second, length: frame_at("10:00:18") },
+    Plan { markers: third, length: frame_at("09:59:05") },
+  ]
+  season_of(plans, show: "Low Water")
 }

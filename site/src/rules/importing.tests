@@ -69,7 +69,7 @@ type Retold = Int where 0 <= it <= 3
 // One second of a fourth episode. It's in no scene if it has no kind, and 0 retells nothing.
 data Second { kind: Kind?, retold: Retold }
 
-// The ticket's rule for marking, which looks for where each run starts and then walks to its end.
+// The README's rule for marking, which looks for where each run starts and then walks to its end.
 fn markers_by_hand(line: [Second]) -> List<Marker> {
   var markers = List<Marker>()
   for start, second in line {

@@ -123,7 +123,7 @@ type Drafts = List<Draft> where 1 <= it.size <= 6
 
 fn time_at(minute: Int) -> Text { "{(599 + minute) / 60}:{(599 + minute) % 60}:0:0" }
 
-// The ticket's reasons for a bad row, with the frames that two share tried a minute at a time.
+// The README's reasons for a bad row, with the frames that two share tried a minute at a time.
 fn is_bad(drafts: [Draft], index: Size) -> Bool {
   draft = drafts[index]
   (number, end) = (3 + draft.after_third, draft.start + draft.minutes)

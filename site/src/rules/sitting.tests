@@ -1,17 +1,13 @@
 import ./episode { Marker }
-import ./helpers { Sketch, episode_with, marker, sketched }
+import ./helpers { Plan, Sketch, marker, season_of, sketched }
 
 const binger = Viewer { seen: [1, 2], in_a_row: 3 }
 
-// Four episodes, of which this is the third.
-fn season_around(episode: Episode) -> Season {
-  var season = Season("Show", "One", 1000)
-  for title in ["Two", "Three", "Four"] { season.add_episode(title, 1000) }
-  season.put(episode)
-  season
+// Four episodes, of which the third has these markers.
+fn season_with(markers: [Marker], length: Int = 2000) -> Season {
+  other = Plan { length: 1000 }
+  season_of([other, other, Plan { markers, length }, other])
 }
-
-fn season_with(markers: [Marker]) -> Season { season_around(episode_with(markers, length: 2000)) }
 
 fn at(frame: Frame, viewer: Viewer = binger) -> Sitting {
   Sitting { number: 3, viewer, frame, since: frame }
@@ -91,7 +87,7 @@ test "whatever a viewer does, they're shown every frame of story" (
   viewer_seen: Bool,
 ) {
   episode = sketched(sketches, scale: 50)
-  season = season_around(episode)
+  season = season_with(episode.markers, length: episode.length)
   var sitting = at(0, viewer: if viewer_seen { binger } else { Viewer {} })
   var shown = List.filled(episode.length, false)
   for deed in deeds + List.filled(60, Deed.wait(255)) {

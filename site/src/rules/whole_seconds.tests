@@ -121,14 +121,7 @@ test "an automatic skip doesn't take in a marked recap that its viewer may not h
 
 test "nor a logged recap, which the checks have no reason to report in frames" {
   titles = timed(:titles, "00:30:11", "01:10:00")
-  scenes = [
-    Scene {
-      kind: :recap,
-      span: timed(:recap, "00:00:00", "00:30:11").span,
-      name: "",
-      retells: [1],
-    },
-  ]
+  scenes = [logged(:recap, "00:00:00", "00:30:11", retells: [1])]
   expect checks.problems(episode_with([titles], length: 14_400, scenes: scenes)).is_empty()
   expect times([titles], scenes: scenes) == [(31, 70)]
 }

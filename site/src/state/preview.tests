@@ -4,8 +4,7 @@ import test_tabs { BrowserTab, css, wait }
 import ../page { current_episode, journey, offered, open_episode, open_season, playhead }
 import ../rules/episode { Episode, Marker }
 import ../rules/frames { Span }
-import ../rules/helpers { episode_with, marker, painted_runs }
-import ../rules/season { Season }
+import ../rules/helpers { Plan, episode_with, marker, painted_runs, season_of }
 
 with test_tabs
 
@@ -22,11 +21,10 @@ data Visit {
 fn Visit.episode(self) -> Episode { episode_with(@markers, length: 288) }
 
 fn Visit.start(self) -> BrowserTab {
-  var season = Season("Show", "One", 1000)
-  for title in ["Two", "Three"] { season.add_episode(title, 1000) }
-  if @has_next { season.add_episode("Four", 1000) }
-  season.put(@episode())
-  tab = open_season(season)
+  other = Plan { length: 1000 }
+  var plans: List<Plan> = [other, other, Plan { title: "Test", markers: @markers, length: 288 }]
+  if @has_next { plans.push(other) }
+  tab = open_season(season_of(plans))
   tab.set_frame_rate(4)
   open_episode(tab, 1)
   open_episode(tab, 3)

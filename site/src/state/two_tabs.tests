@@ -3,22 +3,17 @@ import json
 import test_tabs { BrowserTab, css }
 import ../page { offer_log, open_episode, open_season, point_at_time, saved }
 import ../rules/frames { seconds }
-import ../rules/helpers { logged, timed }
+import ../rules/helpers { Plan, logged, season_of, timed }
 import ../rules/season { Season }
 
 with test_tabs
 
 // Both tabs work on episode 2, whose credits stop a second short of the end.
 fn at_first() -> Season {
-  var season = Season("Show", "One", seconds(600))
-  season.add_episode("Two", seconds(600))
-  var first = copy season.episode(1), second = copy season.episode(2)
-  first.add(timed(:titles, "00:20:00", "01:00:00"))
-  second.add(timed(:titles, "00:30:00", "01:10:00"))
-  second.add(timed(:credits, "09:00:00", "09:59:00"))
-  season.put(first)
-  season.put(second)
-  season
+  season_of([
+    Plan { markers: [timed(:titles, "0:20", "1:00")] },
+    Plan { markers: [timed(:titles, "0:30", "1:10"), timed(:credits, "9:00", "9:59")] },
+  ])
 }
 
 type Theirs =

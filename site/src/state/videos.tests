@@ -2,7 +2,7 @@ import json
 import test_tabs { BrowserTab, becomes_true, css, open_tab, wait }
 import ../page { current_episode, markers, offer_log, open_episode, open_season, playhead }
 import ../rules/episode { Marker, Scene }
-import ../rules/helpers { episode_with, marker }
+import ../rules/helpers { Plan, marker, season_of }
 import ../rules/season { Season }
 
 with test_tabs
@@ -49,10 +49,7 @@ test "a file that can't be played is refused" {
 
 // Two episodes, with videos of 60 and 50 seconds. The first has these markers, and is showing.
 fn watch_with(markers: [Marker]) -> BrowserTab {
-  var season = Season("Show", "One", 1440)
-  season.add_episode("Two", 1200)
-  season.put(episode_with(markers, number: 1, length: 1440))
-  tab = open_season(season)
+  tab = open_season(season_of([Plan { length: 1440, markers }, Plan { length: 1200 }]))
   for (number, seconds) in [(2, 50), (1, 60)] {
     name = "{number}.wav"
     open_episode(tab, number)
@@ -241,8 +238,7 @@ fn watch_file(season: Season, contents: [u8]) -> BrowserTab {
 test "a file that's cut to its first half can't be read, and the whole file can" {
   set_time_limit(2m)
   is_cut = each(true, false)
-  var season = Season("Show", "One", 1440)
-  season.put(episode_with([marker(:titles, 0, 1400)], number: 1, length: 1440))
+  season = season_of([Plan { length: 1440, markers: [marker(:titles, 0, 1400)] }])
   tab = watch_file(season, if is_cut { minute[..minute.size / 2] } else { minute })
   tab.click("Skip intro")
   wait_for_video(tab)

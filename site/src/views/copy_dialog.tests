@@ -1,9 +1,8 @@
 import json
 import test_tabs { BrowserTab, css, open_tab }
-import ../page { journey, markers, open_episode, open_season, standings }
-import ../rules/episode { Kind, Marker }
-import ../rules/frames { seconds }
-import ../rules/helpers { marker }
+import ../page { journey, markers, open_episode, open_season, saved, standings }
+import ../rules/episode { Marker }
+import ../rules/helpers { Plan, frame_at, season_of, timed }
 import ../rules/season { Season }
 import ../rules/viewer { Persona }
 
@@ -104,23 +103,15 @@ test "a row says that the recap which its episode keeps is incomplete" {
     == "Loses 24 s of story. Has an incomplete recap. Keeps its own recap. Adds 1. Removes 1."
 }
 
-// The times are in seconds.
-fn timed(kind: Kind, start: Int, end: Int, covers: List<Int> = []) -> Marker {
-  marker(kind, seconds(start), seconds(end), covers: covers)
-}
-
 // Four episodes of 25:00 with no scene log, of which the second and the fourth have markers.
-fn season_with(second: [Marker], fourth: [Marker], fourth_length: Int = 1500) -> Season {
-  var made = Season("Show", "One", seconds(1500))
-  for title in ["Two", "Three"] { made.add_episode(title, seconds(1500)) }
-  made.add_episode("Four", seconds(fourth_length))
-  for (number, wanted) in [(2, second), (4, fourth)] {
-    var changed = copy made.episode(number)
-    for each in wanted { expect changed.add(each) }
-    made.put(changed)
-  }
-
-  made
+fn season_with(second: [Marker], fourth: [Marker], fourth_length: Str = "25:00") -> Season {
+  bare = Plan { length: frame_at("25:00") }
+  season_of([
+    bare,
+    Plan { ..bare, markers: second },
+    bare,
+    Plan { length: frame_at(fourth_length), markers: fourth },
+  ])
 }
 
 fn copying_from_second(season: Season) -> BrowserTab {
@@ -137,11 +128,6 @@ fn copy_to_fourth(tab: BrowserTab) {
   tab.click("Copy to 1 episode")
 }
 
-fn saved_markers(tab: BrowserTab, number: Int) -> List<Marker> {
-  text = tab.stored(:local, "season") else panic("nothing is saved")
-  json.decode<Season>(text).episode(number).markers
-}
-
 fn fourth_for(tab: BrowserTab, persona: Str) -> List<Text> {
   tab.click(persona)
   open_episode(tab, 4)
@@ -149,46 +135,49 @@ fn fourth_for(tab: BrowserTab, persona: Str) -> List<Text> {
 }
 
 test "a shorter recap doesn't cut the episode's own, and the titles are still copied" {
-  (own, titles) = (timed(:recap, 0, 50, covers: [1, 2, 3]), timed(:titles, 25, 62))
-  tab = copying_from_second(season_with([timed(:recap, 0, 20, covers: [1]), titles], [own]))
+  (own, titles) = (timed(:recap, "0:00", "0:50", covers: [1, 2, 3]), timed(:titles, "0:25", "1:02"))
+  tab = copying_from_second(
+    season_with([timed(:recap, "0:00", "0:20", covers: [1]), titles], [own])
+  )
   expect fourth_row(tab) == "Keeps its own recap. Adds 1."
   copy_to_fourth(tab)
   expect tab.is_visible("Copied to episode 4.")
   expect fourth_for(tab, "Late starter") == ["Skip recap & intro 0:00–1:02"]
   expect fourth_for(tab, "Third in a row") == ["Auto-skips recap & intro 0:00–1:02"]
-  expect saved_markers(tab, 4) == [own, titles]
+  expect saved(tab).episode(4).markers == [own, titles]
 }
 
 test "a longer recap doesn't stretch the episode's own" {
-  own = timed(:recap, 0, 20, covers: [3])
-  tab = copying_from_second(season_with([timed(:recap, 0, 50, covers: [1])], [own]))
+  own = timed(:recap, "0:00", "0:20", covers: [3])
+  tab = copying_from_second(season_with([timed(:recap, "0:00", "0:50", covers: [1])], [own]))
   expect fourth_row(tab) == "Keeps its own recap. No change."
   copy_to_fourth(tab)
   expect fourth_for(tab, "Third in a row") == ["Auto-skips recap 0:00–0:20"]
-  expect saved_markers(tab, 4) == [own]
+  expect saved(tab).episode(4).markers == [own]
 }
 
 test "a recap that only touches the episode's own is added, and everyone is asked" {
-  own = timed(:recap, 0, 20, covers: [3])
-  tab = copying_from_second(season_with([timed(:recap, 20, 40, covers: [1])], [own]))
+  own = timed(:recap, "0:00", "0:20", covers: [3])
+  tab = copying_from_second(season_with([timed(:recap, "0:20", "0:40", covers: [1])], [own]))
   expect fourth_row(tab) == "Adds 1."
   copy_to_fourth(tab)
-  expect saved_markers(tab, 4) == [own, timed(:recap, 20, 40)]
+  expect saved(tab).episode(4).markers == [own, timed(:recap, "0:20", "0:40")]
   for persona in Persona.all {
     expect fourth_for(tab, persona.label) == ["Skip recap 0:00–0:40"]
   }
 }
 
 test "a recap that shares one frame with the episode's own is left out" {
-  (own, sooner) = (timed(:recap, 0, 20, covers: [3]), marker(:recap, seconds(20) - 1, seconds(40)))
+  (own, sooner) = (timed(:recap, "0:00", "0:20", covers: [3]), timed(:recap, "0:19:23", "0:40"))
   tab = copying_from_second(season_with([sooner], [own]))
   expect fourth_row(tab) == "Keeps its own recap. No change."
   copy_to_fourth(tab)
-  expect saved_markers(tab, 4) == [own]
+  expect saved(tab).episode(4).markers == [own]
 }
 
 test "each recap is judged by itself in each episode, and one Undo puts them all back" {
-  (early, late, own) = (timed(:recap, 0, 20), timed(:recap, 120, 150), timed(:recap, 10, 16))
+  (early, late, own) =
+    (timed(:recap, "0:00", "0:20"), timed(:recap, "2:00", "2:30"), timed(:recap, "0:10", "0:16"))
   tab = copying_from_second(season_with([early, late], [own]))
   expect tab.texts(css(".outcome"))[1..] == ["Adds 2.", "Keeps its own recap. Adds 1."]
 
@@ -203,14 +192,19 @@ test "each recap is judged by itself in each episode, and one Undo puts them all
   tick(tab, "4. Four")
   tab.click("Copy to 2 episodes")
   expect tab.is_visible("Copied to episodes 3 and 4.")
-  expect saved_markers(tab, 3) == [early, late] and saved_markers(tab, 4) == [own, late]
+  expect saved(tab).episode(3).markers == [early, late]
+    and saved(tab).episode(4).markers == [own, late]
   tab.click("Undo")
-  expect saved_markers(tab, 3) == [] and saved_markers(tab, 4) == [own]
+  expect saved(tab).episode(3).markers == [] and saved(tab).episode(4).markers == [own]
 }
 
 test "a row says once that it keeps its recap, and counts only the markers that have no room" {
-  copies = [timed(:recap, 0, 20), timed(:recap, 30, 40), timed(:credits, 1440, 1500)]
-  tab = copying_from_second(season_with(copies, [timed(:recap, 0, 50)], fourth_length: 1440))
+  copies = [
+    timed(:recap, "0:00", "0:20"), timed(:recap, "0:30", "0:40"), timed(:credits, "24:00", "25:00"),
+  ]
+  tab = copying_from_second(
+    season_with(copies, [timed(:recap, "0:00", "0:50")], fourth_length: "24:00")
+  )
   tab.click("24:00 from the start")
   expect fourth_row(tab) == "No room for 1 marker. Keeps its own recap. No change."
   copy_to_fourth(tab)
@@ -218,8 +212,8 @@ test "a row says once that it keeps its recap, and counts only the markers that 
 }
 
 test "a recap is judged where it would come to lie" {
-  (copied, own) = (timed(:recap, 1440, 1470), timed(:recap, 1400, 1420))
-  tab = copying_from_second(season_with([copied], [own], fourth_length: 1440))
+  (copied, own) = (timed(:recap, "24:00", "24:30"), timed(:recap, "23:20", "23:40"))
+  tab = copying_from_second(season_with([copied], [own], fourth_length: "24:00"))
   tab.click("24:00 from the start")
   expect fourth_row(tab) == "No room for 1 marker. No change."
   tab.click("1:00 before the end")
@@ -227,25 +221,27 @@ test "a recap is judged where it would come to lie" {
 }
 
 test "titles still replace the episode's own" {
-  titles = timed(:titles, 25, 62)
-  tab = copying_from_second(season_with([titles], [timed(:titles, 30, 70)]))
+  titles = timed(:titles, "0:25", "1:02")
+  tab = copying_from_second(season_with([titles], [timed(:titles, "0:30", "1:10")]))
   expect fourth_row(tab) == "Adds 1. Removes 1."
   copy_to_fourth(tab)
-  expect saved_markers(tab, 4) == [titles]
+  expect saved(tab).episode(4).markers == [titles]
 }
 
 test "copying keeps a recap that another tab has trimmed, before this one has heard of it" {
-  (titles, trimmed) = (timed(:titles, 60, 90), timed(:recap, 0, 50, covers: [1, 2, 3]))
-  tab = copying_from_second(season_with([titles], [timed(:recap, 0, 20, covers: [3])]))
+  (titles, trimmed) =
+    (timed(:titles, "1:00", "1:30"), timed(:recap, "0:00", "0:50", covers: [1, 2, 3]))
+  tab = copying_from_second(season_with([titles], [timed(:recap, "0:00", "0:20", covers: [3])]))
   tab.store(:local, "season", json.encode(season_with([titles], [trimmed])), is_heard: false)
   copy_to_fourth(tab)
-  expect saved_markers(tab, 4) == [trimmed, titles]
+  expect saved(tab).episode(4).markers == [trimmed, titles]
 }
 
 test "a copy goes onto whatever was last saved, whether or not this tab has heard of it" {
-  (recap, titles) = (timed(:recap, 0, 20), timed(:titles, 60, 90))
-  (moved, relisted) = (timed(:recap, 20, 40, covers: [3]), timed(:recap, 0, 30, covers: [1]))
-  story = timed(:story, 70, 80)
+  (recap, titles) = (timed(:recap, "0:00", "0:20"), timed(:titles, "1:00", "1:30"))
+  (moved, relisted) =
+    (timed(:recap, "0:20", "0:40", covers: [3]), timed(:recap, "0:00", "0:30", covers: [1]))
+  story = timed(:story, "1:10", "1:20")
 
   // What another tab leaves in episode 4, and what's there after the copy.
   cases: List<(List<Marker>, List<Marker>)> = [
@@ -256,13 +252,15 @@ test "a copy goes onto whatever was last saved, whether or not this tab has hear
   ]
   (theirs, expected) = cases[each(0..4)]
 
-  tab = copying_from_second(season_with([recap, titles], [timed(:recap, 0, 30, covers: [3])]))
-  saved = json.encode(season_with([recap, titles], theirs))
-  tab.store(:local, "season", saved, is_heard: each(true, false))
+  tab = copying_from_second(
+    season_with([recap, titles], [timed(:recap, "0:00", "0:30", covers: [3])])
+  )
+  text = json.encode(season_with([recap, titles], theirs))
+  tab.store(:local, "season", text, is_heard: each(true, false))
   copy_to_fourth(tab)
-  expect saved_markers(tab, 4) == expected
+  expect saved(tab).episode(4).markers == expected
   tab.click("Undo")
-  expect saved_markers(tab, 4) == theirs
+  expect saved(tab).episode(4).markers == theirs
 }
 
 test "on a phone, every result fits in the dialog" {

@@ -5,6 +5,7 @@ import ../page {
 }
 import ../rules/episode { Scene }
 import ../rules/frames { Span, seconds }
+import ../rules/helpers { Plan, season_of }
 import ../rules/season { Season }
 
 with test_tabs
@@ -139,9 +140,7 @@ test "a click on a fix doesn't make another one, which a half-entered time has p
 }
 
 test "a logged scene with a blank name is called an unnamed scene" {
-  var season = Season("Low Water", "One", seconds(600))
-  season.add_episode("Two", seconds(600))
-  tab = open_season(season)
+  tab = open_season(season_of([Plan {}, Plan {}]))
   offer_log(
     tab,
     "episode,kind,in,out,name\n1,titles,10:00:00:00,10:00:40:00,\n1,story,10:00:40:00,10:10:00:00,",
