@@ -113,6 +113,19 @@ const checks = {
     await within(2, "it's given up on", ({ picture, words }) => picture === null && words.includes(unreadable));
   },
 
+  async "a whole video that ends before its episode does is played to the end, and kept"() {
+    await watchCopy("short.webm");
+    await tab.click("Edit the episode");
+    await tab.run(() => document.querySelector("dialog [aria-label=Length]").select());
+    await tab.send("Input.insertText", { text: "12:00" });
+    for (const label of ["Save", "16×", "Play"]) await tab.click(label);
+    await within(60, "it plays to the end", ({ playhead, words }) => playhead === 17280 && words.includes("End of the season"));
+    await sleep(2000);
+    assert(!(await look()).words.includes(unreadable));
+    await tab.click("Go to Out");
+    await within(3, "09:00:00 shows", isRight);
+  },
+
   async "steps that come faster than frames can be found show no message, and no flicker"() {
     await watchCopy("good.webm");
     const faults = await tab.run(async () => {

@@ -16,6 +16,16 @@ pub fn saved(tab: BrowserTab) -> Season {
   json.decode<Season>(tab.stored(:local, "season") else panic("nothing is saved"))
 }
 
+// Saves this season as another tab would. If it isn't heard, the page gets no event about it.
+pub fn save_elsewhere(tab: BrowserTab, season: Season, is_heard: Bool = true) {
+  tab.store(:local, "season", json.encode(season), is_heard: is_heard)
+}
+
+// Whether the page says that a change gave way to another tab's.
+pub fn says_dropped(tab: BrowserTab) -> Bool {
+  tab.count(css(".toast"), showing: "your change was dropped") > 0
+}
+
 pub fn position(tab: BrowserTab) -> Text { tab.texts(css(".position b"))[0] }
 
 // The same, as a number of frames.

@@ -1,7 +1,9 @@
 import ./checks
 import ./episode { Kind, Marker, Scene }
 import ./exports { Condition }
-import ./helpers { episode_with, frame_at, logged, low_water, marker, one_episode, timed }
+import ./helpers {
+  Plan, episode_with, frame_at, logged, low_water, marker, one_episode, season_of, timed,
+}
 
 // The starts and ends of the skips in an episode that has another after it.
 fn times(markers: [Marker], length: Str = "10:00:00", scenes: [Scene] = []) -> List<(Int, Int)> {
@@ -124,6 +126,19 @@ test "nor a logged recap, which the checks have no reason to report in frames" {
   scenes = [logged(:recap, "00:00:00", "00:30:11", retells: [1])]
   expect checks.problems(episode_with([titles], length: 14_400, scenes: scenes)).is_empty()
   expect times([titles], scenes: scenes) == [(31, 70)]
+}
+
+test "a logged recap is only spared if the log says what it retells, and the skip may not ask" {
+  cases: List<(Kind, List<Int>, Int)> = [(:titles, [1], 31), (:titles, [], 30), (:credits, [1], 30)]
+  for (kind, retells, start) in cases {
+    second = Plan {
+      markers: [timed(kind, "00:30:11", "01:10:00")],
+      scenes: [logged(:recap, "00:00:00", "00:30:11", retells: retells)],
+    }
+
+    skips = read_back(season_of([Plan {}, second]))[1].skips
+    expect skips.map(skip => (skip.start, skip.end)) == [(start, 70)]
+  }
 }
 
 test "two skips that would touch are kept a second apart" {

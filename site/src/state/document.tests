@@ -1,6 +1,8 @@
 import json
 import test_tabs { BrowserTab, css, open_blank_tab, open_tab, role, wait }
-import ../page { current_episode, markers, open_episode, open_season, saved }
+import ../page {
+  current_episode, markers, open_episode, open_season, save_elsewhere, saved, says_dropped,
+}
 import ../rules/helpers { logged, one_episode, timed }
 
 with test_tabs
@@ -92,6 +94,52 @@ test "a new marker keeps the story or the log that another tab has saved, unhear
   (was, now) = (theirs.episode(1), copy saved(tab).episode(1))
   expect now.markers == was.markers + [timed(:credits, "00:00:00", "00:10:00")]
   expect now.scenes == was.scenes and tab.count(css(".toast")) == 0
+}
+
+fn titles_and_story() -> Season {
+  one_episode([timed(:titles, "0:30", "1:10"), timed(:story, "9:20", "9:40")])
+}
+
+fn change_kind_after(theirs: Season) -> BrowserTab {
+  tab = open_season(only_titles())
+  tab.press_in("Titles 0:30–1:10", "enter")
+  save_elsewhere(tab, theirs, is_heard: false)
+  tab.type("Kind", "Credits")
+  tab
+}
+
+test "a change of kind is kept along with a marker that another tab has added, unheard" {
+  tab = change_kind_after(titles_and_story())
+  expect saved(tab) == one_episode([timed(:story, "9:20", "9:40"), timed(:credits, "0:30", "1:10")])
+  expect tab.count(css(".toast")) == 0
+}
+
+test "a change of kind is dropped if another tab has trimmed that marker, unheard" {
+  trimmed = one_episode([timed(:titles, "0:30", "1:05")])
+  tab = change_kind_after(trimmed)
+  expect saved(tab) == trimmed and says_dropped(tab)
+}
+
+test "a length that would cut off another tab's marker is refused if heard, and dropped if not" {
+  is_heard = each(false, true)
+  tab = open_season(only_titles())
+  tab.click("Edit the episode")
+  tab.type("Length", "9:00")
+  save_elsewhere(tab, titles_and_story(), is_heard: is_heard)
+  tab.click("Save")
+  expect tab.is_visible(css("dialog")) == is_heard and says_dropped(tab) == not is_heard
+  expect tab.is_visible("That length would cut off a marker or a logged scene.") == is_heard
+  expect saved(tab) == titles_and_story()
+}
+
+test "an open page gives way to the sample if the save is cleared, but not if it's damaged" {
+  is_cleared = each(false, true)
+  tab = open_season(only_titles())
+  tab.store(:local, "season", if is_cleared { none } else { some("damaged") })
+  expect tab.is_visible(if is_cleared { "The Lamplighter" } else { "Show" })
+  expect tab.count(css(".alert"), showing: "couldn't be read") == if is_cleared { 0 } else { 1 }
+  save_elsewhere(tab, titles_and_story())
+  expect markers(tab) == ["Titles 0:30–1:10", "Story 9:20–9:40"] and tab.count(css(".alert")) == 0
 }
 
 test "a damaged save gives the sample, and the page says so" {

@@ -1,8 +1,10 @@
 import json
 import test_tabs { BrowserTab, becomes_true, css, open_tab, wait }
-import ../page { current_episode, markers, offer_log, open_episode, open_season, playhead }
+import ../page {
+  current_episode, markers, offer_log, open_episode, open_season, playhead, position,
+}
 import ../rules/episode { Marker, Scene }
-import ../rules/helpers { Plan, marker, season_of }
+import ../rules/helpers { Plan, marker, one_episode, scene, season_of, timed }
 import ../rules/season { Season }
 
 with test_tabs
@@ -265,6 +267,39 @@ test "a long log's filmstrip has a few videos, and names its scenes once they're
   for _ in 0..2 { tab.click("Zoom in") }
   expect tab.count(css(".filmstrip video")) == 11
   expect tab.texts(css(".clip > span"))[..3] == ["Scene 0", "Scene 1", "Scene 2"]
+}
+
+test "the filmstrip has pictures for each scene until there would be over 15, and then 11" {
+  set_time_limit(2m)
+  (count, pictures, named) =
+    [(3, 9, 3), (15, 15, 15), (16, 11, 16), (100, 11, 100), (120, 11, 0)][each(0..5)]
+  length = 14_400 / count
+  scenes = List.filled_by(count, i => scene(:story, i * length, (i + 1) * length))
+  tab = open_season(one_episode([], scenes: scenes))
+  tab.click("Edit the episode")
+  choose_video(tab, 600, ["Save"])
+  expect (tab.count(css(".filmstrip video")), tab.count(css(".clip > span"))) == (pictures, named)
+}
+
+test "a whole video that ends before its episode does isn't taken for one that's cut short" {
+  set_time_limit(2m)
+  tab = open_season(one_episode([timed(:story, "9:00", "9:10")]))
+  tab.click("Edit the episode")
+  choose_video(tab, 600, ["Save"])
+  tab.click("Edit the episode")
+  tab.type("Length", "12:00")
+  tab.click("Save")
+  tab.press_in("Story 9:00–9:10", "enter")
+  tab.click("Go to In")
+  tab.set_frame_rate(4)
+  tab.click("16×")
+  tab.click("Play")
+  expect becomes_true(90s, () => tab.is_visible("End of the season"))
+  wait(2s)
+  expect position(tab) == "12:00:00" and not tab.is_visible(unreadable)
+  tab.click("Go to In")
+  wait_for_video(tab)
+  expect has_picture(tab) and video(tab, "frame") == 12_960 and not tab.is_visible(unreadable)
 }
 
 test "whatever the log and the zoom, the page shows footage and opens the video only a few times" {

@@ -1,7 +1,7 @@
 import json
 import test_tabs { BrowserTab, css, open_tab, role }
-import ../page { open_episode, open_season }
-import ../rules/helpers { logged, low_water, one_episode, timed }
+import ../page { open_episode, open_season, standings }
+import ../rules/helpers { Plan, logged, low_water, one_episode, season_of, timed }
 import ../rules/season { Season }
 
 with test_tabs
@@ -67,6 +67,31 @@ test "the export doesn't give the all-clear to skips that it couldn't check" {
   tab.click("Export")
   expect tab.texts(css("dialog .alert")) == [
     "Some skips in episode 1 have no scene log, so only story that you've marked is safe there.",
+  ]
+}
+
+test "the list and the export agree on every way that an episode can stand" {
+  titles = timed(:titles, "0:00", "0:40")
+  tab = open_season(season_of([
+    Plan {},
+    Plan { markers: [titles], scenes: [logged(:story, "0:00", "0:40")] },
+    Plan { markers: [titles], scenes: [logged(:recap, "0:00", "0:40")] },
+    Plan {
+      markers: [timed(:recap, "0:00", "0:40", covers: [1])],
+      scenes: [logged(:recap, "0:00", "0:40", retells: [1, 2])],
+    },
+    Plan { markers: [timed(:titles, "0:00", "0:04")] },
+    Plan { markers: [titles] },
+  ]))
+  expect standings(tab) == ["Unmarked", "1", "1", "1", "1", "Unchecked"]
+  tab.click("Export")
+  expect tab.texts(css("dialog .alert")) == [
+    "Viewers will lose unmarked story in episode 2.",
+    "Viewers may miss a recap that isn't marked as one in episode 3.",
+    "Viewers may miss what they haven't seen, because of an incomplete recap in episode 4.",
+    "Viewers will get useless buttons in episode 5.",
+    "There are no markers in episode 1.",
+    "Some skips in episodes 5 and 6 have no scene log, so only story that you've marked is safe there.",
   ]
 }
 

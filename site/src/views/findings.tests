@@ -5,7 +5,7 @@ import ../page {
 }
 import ../rules/episode { Scene }
 import ../rules/frames { Span, seconds }
-import ../rules/helpers { Plan, season_of }
+import ../rules/helpers { Plan, logged, season_of, timed }
 import ../rules/season { Season }
 
 with test_tabs
@@ -23,6 +23,31 @@ test "a hidden scene is found, shown and rescued" {
   expect offered(tab) == [] and totals(tab) == ["8:28", "2:12", "None"] and standings(tab)[2] == "✓"
   expect tab.is_visible("No story is lost, and every button earns its place.")
   expect explanations(tab) == ["Every viewer gets the 24 s of story inside the credits."]
+}
+
+test "every kind of finding is listed at once, worst first, and a note isn't counted" {
+  scenes = [
+    logged(:recap, "0:00", "0:30", retells: [1, 2]),
+    logged(:recap, "0:30", "1:00", retells: [2]),
+    logged(:story, "1:00", "9:00"),
+    logged(:credits, "9:00", "10:00"),
+  ]
+  marked = [
+    timed(:recap, "0:00", "0:30", covers: [1]),
+    timed(:titles, "0:30", "1:05"),
+    timed(:credits, "9:00", "9:59"),
+    timed(:story, "9:20", "9:40"),
+  ]
+  tab = open_season(season_of([Plan {}, Plan {}, Plan { markers: marked, scenes }]))
+  open_episode(tab, 3)
+  expect tab.texts(css(".here .heading")) == [
+    "Lost story 1:00",
+    "Unmarked recap 0:30",
+    "Incomplete recap 0:00",
+    "Useless button 9:59",
+    "Note 9:20",
+  ]
+  expect standings(tab)[2] == "4"
 }
 
 test "a problem in another episode is a click away" {
