@@ -2,6 +2,7 @@ import icons { Icon }
 import ../state/dialogs
 import ../state/document
 import ../state/marking
+import ../state/saving
 import ./icon_button { IconButton }
 import ./season_menu { SeasonMenu }
 
@@ -29,9 +30,9 @@ pub view TopBar() {
       <button class="primary" on.click={dialogs.open(:export_markers)}>"Export"</button>
     </div>
   </header>
-  if document.has_save_failed {
+  if saving.has_unsaved_changes {
     <p class="alert danger" role="alert">"This browser couldn't save your changes."</p>
-  } else if document.is_unreadable {
+  } else if saving.is_unreadable {
     <p class="alert warning" role="alert">
       "The season that was saved here couldn't be read, so this is the sample."
     </p>
