@@ -2,7 +2,7 @@
 import extra/undo
 import widgets/toasts
 import ../rules/episode { Episode }
-import ../rules/merging
+import ../rules/revision { Clash, Revision }
 import ../rules/season { Season }
 import ./saving
 
@@ -36,25 +36,18 @@ pub fn start_afresh(has_lost_changes: Bool) {
 // These stay until they're dismissed, since the tab may be in the background.
 fn warn(text: Str) { toasts.show(text, kind: :warning, duration: 0s) }
 
-pub fn say_dropped() {
+fn say_dropped() {
   warn("Another tab has saved something that clashes with it, so your change was dropped.")
 }
 
-// A change fails with this if what it was meant for is no longer there.
-pub data Clash {}
-
-// Makes a change to the season as it was last saved, as one step that can be undone. If it fails,
-// nothing is saved. If it clashes with another tab's work that this one hadn't shown, it's dropped,
-// and this says so and returns false.
-pub fn change<E>(make_change: fn(edit Season) fails Clash | E) -> ignorable Bool fails E {
+// Makes an edit to the season as it was last saved, as one step that can be undone. If it fails,
+// nothing is saved. If it clashes with another tab's work, it's dropped, and this says so and
+// returns false. rules/revision.stet has the kinds of edit, and says how to add one.
+pub fn change<E>(make_edit: fn(edit Revision) fails Clash | E) -> ignorable Bool fails E {
   @draft = none
   shown = copy @saved
   saving.catch_up()
-  var changed = copy @saved
-  {
-    make_change(edit changed)
-    if not merging.keeps_season(shown, @saved, changed) { fail Clash {} }
-  } catch Clash(_) {
+  changed = revision.revised(shown, @saved, make_edit) else {
     say_dropped()
     return false
   }
@@ -67,19 +60,8 @@ pub fn change<E>(make_change: fn(edit Season) fails Clash | E) -> ignorable Bool
   true
 }
 
-// The same for one episode. `revised` gives none if the change can no longer be made to it.
-pub fn change_episode(number: Int, revised: fn(Episode) -> Episode?) -> ignorable Bool {
-  change(season => {
-    if not season.has(number) { fail Clash {} }
-    season.put(revised(season.episode(number)) else fail Clash {})
-  })
-}
-
 // Saves an edited copy of the episode that this tab has been showing.
-pub fn put(episode: Episode) -> ignorable Bool {
-  was = copy @saved.episode(episode.number)
-  change_episode(episode.number, theirs => merging.merged(was, episode, theirs))
-}
+pub fn put(episode: Episode) { change(revision => revision.put(episode)) }
 
 pub fn try_out(episode: Episode) { @draft = episode }
 

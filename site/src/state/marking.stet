@@ -73,15 +73,11 @@ pub fn delete() {
   document.put(episode)
 }
 
-// A fix is only safe where its finding is true, which another tab may have changed. The marker that
-// it made or changed is selected, ready to be adjusted.
+// The marker that the fix made or changed is selected, ready to be adjusted.
 pub fn mend(finding: Finding) {
+  number = copy preview.number
   var fix: fixes.Fix? = none
-  document.change_episode(preview.number, episode => {
-    if checks.findings(episode).has(finding) { fix = fixes.fix_for(episode, finding) }
-    fixes.applied(episode, try fix)
-  })
-
+  document.change(revision => fix = revision.mend(number, finding))
   if fix is some(:add(marker) | :replace(_, marker)) { select(marker) }
 }
 

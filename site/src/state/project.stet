@@ -6,8 +6,8 @@ import widgets/toasts
 import ../rules/episode { Length }
 import ../rules/exports
 import ../rules/frames { Frame }
-import ../rules/importing
-import ../rules/scene_log
+import ../rules/revision { Imported }
+import ../rules/scene_log { Refusal }
 import ../rules/season { Season }
 import ../rules/sheet { Sheet }
 import ../sample
@@ -18,8 +18,8 @@ import ./videos
 // Undo doesn't outlast the page, so this asks before it replaces anyone's work. It returns false if
 // they say no, or if another tab has saved more work than they were asked about.
 pub fn switch_to(season: Season) -> ignorable Bool {
-  shown = copy document.saved
-  if shown != sample.season() {
+  asked_about = copy document.saved
+  if asked_about != sample.season() {
     is_agreed = await dialog.confirm(
       "Replace “{document.saved.show}”?",
       detail: "This browser keeps only one season, and Undo is lost when the page closes. To keep this one, save a project file first.",
@@ -29,13 +29,9 @@ pub fn switch_to(season: Season) -> ignorable Bool {
     )
 
     if not is_agreed { return false }
-    if document.saved != shown {
-      document.say_dropped()
-      return false
-    }
   }
 
-  if not document.change(current => current = season) { return false }
+  if not document.change(revision => revision.replace(asked_about, season)) { return false }
   videos.forget_from(1)
   preview.pause()
   preview.open(1)
@@ -45,42 +41,33 @@ pub fn switch_to(season: Season) -> ignorable Bool {
 
 // Returns false if the change was dropped.
 pub fn add_episode(title: Str, length: Length) -> Bool {
-  if not document.change(season => season.add_episode(title, length)) { return false }
+  if not document.change(revision => revision.add_episode(title, length)) { return false }
   videos.forget_from(document.season.episodes.size)
   preview.open(document.season.episodes.size)
   true
 }
 
-// Another tab may have removed it already, and then the one before it has to stay.
 pub fn remove_last_episode() {
-  last = document.saved.episodes.size
-  document.change(season => if season.has(last) { season.remove_last_episode() })
+  document.change(revision => revision.remove_last_episode())
   preview.open(document.season.episodes.size)
 }
 
-// Returns how many episodes the file has, or none if the change was dropped. Another tab may have
-// saved since the dialog was drawn, so the file is judged again by the latest season, and may yet
-// be refused.
+// Returns how many episodes the file has, or none if another tab's save has ruled the import out.
 pub fn import_log(sheet: Sheet, first_frame: Frame, marks_unmarked: Bool) -> Int? {
   // The preview may still want an episode that has gone, and would jump to a new one of that
   // number.
   preview.seek(preview.frame)
 
-  last_shown = document.saved.episodes.size
-  var count = 0, first_new: Int? = none
-  is_made = document.change(season => {
-    logs = scene_log.read(sheet, first_frame, season)
-    count = logs.size
-    first_new = logs.first_where(log => not season.has(log.number))?.number
-
-    // The file would bring back an episode that another tab has removed.
-    if first_new is some(number) and number <= last_shown { fail document.Clash {} }
-    season = importing.imported(season, logs, marks_unmarked)
-  })
+  var imported = Imported { count: 0, first_new: none }
+  is_made = document.change(revision => {
+    imported = revision.import_log(sheet, first_frame, marks_unmarked)
+  }) catch Refusal(_) {
+    return none
+  }
 
   if not is_made { return none }
-  if first_new is some(number) { videos.forget_from(number) }
-  count
+  if imported.first_new is some(number) { videos.forget_from(number) }
+  imported.count
 }
 
 pub fn save_file() {

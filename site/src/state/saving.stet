@@ -8,7 +8,8 @@ import ./document
 
 const key = "season"
 
-live slot = storage.slot(key, sample.season(), shows_notice: false, on.outside_change: follow_slot())
+live slot =
+  storage.slot(key, sample.season(), shows_notice: false, on.outside_change: follow_slot())
 
 // The latest season that this tab knows of, whether or not it could be saved.
 pub var season = @slot.value

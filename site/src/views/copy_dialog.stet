@@ -41,19 +41,10 @@ pub view CopyDialog(source: Episode, on.close) {
   )
   live targets = @others.filter(episode => @table.selected.has("{episode.number}"))
 
-  // Another tab may have saved since the rows were drawn, so this pastes onto the latest episodes.
   fn copy_markers() {
     numbers = @targets.map(target => target.number)
     var results = List<Pasted>()
-    is_made = document.change(season => {
-      for number in numbers {
-        if not season.has(number) { fail document.Clash {} }
-        pasted = copying.paste(@copies, source, season.episode(number))
-        season.put(pasted.episode)
-        results.push(pasted)
-      }
-    })
-
+    is_made = document.change(revision => results = revision.paste(@copies, source, numbers))
     if not is_made { return }
     toasts.show(report(results))
     on.close()

@@ -1,7 +1,6 @@
 // The dialogs that ask for an episode's title and length.
 import widgets/dialog
 import ../rules/episode { Length }
-import ../rules/merging
 import ../rules/season { Season }
 import ../rules/timecode
 import ../state/document
@@ -62,8 +61,7 @@ pub view EditEpisode(on.close) {
   var opened = preview.episode
   var is_too_short = false
 
-  // Another tab may have changed the episode since, so a field that was left alone isn't saved,
-  // and one that both tabs have changed stays as the other saved it.
+  // Another tab may have changed the episode since, so a field that was left alone isn't saved.
   fn save(details: Details) {
     var episode = copy preview.episode
     if details.title != @opened.title { episode.title = details.title }
@@ -72,12 +70,7 @@ pub view EditEpisode(on.close) {
 
     // The video is found by the title and the length, so it has to be carried over to the new ones.
     video = details.video else videos.of(preview.episode)
-    if not merging.keeps_episode(@opened, preview.episode, episode) {
-      document.say_dropped()
-    } else if document.put(episode) {
-      attach_video(video)
-    }
-
+    if document.change(revision => revision.put_from_form(@opened, episode)) { attach_video(video) }
     on.close()
   }
 

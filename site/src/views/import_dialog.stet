@@ -54,17 +54,10 @@ pub view ImportDialog(on.close) {
     (@file_name, @contents) = (Files.name(file), text.map(whole => sheet.read(whole)))
   }
 
-  // If another tab's save has made the file unfit, the dialog stays open and says why.
+  // If the import isn't made, the dialog stays open, and its rows or a warning say why.
   fn confirm() {
-    imported = project.import_log(
-      @contents else return,
-      @first_frame else return,
-      @marks_unmarked,
-    ) catch _ {
-      return
-    }
-
-    count = imported else return
+    (rows, frame) = (copy (@contents else return), copy (@first_frame else return))
+    count = project.import_log(rows, frame, @marks_unmarked) else return
     toasts.show("Imported the scene log for {count.with_noun("episode", "episodes")}.")
     on.close()
   }
