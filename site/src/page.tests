@@ -7,13 +7,15 @@ import ./rules/timecode
 // Opens the page as if this season had been saved by an earlier visit.
 pub fn open_season(season: Season) -> BrowserTab {
   tab = open_blank_tab()
-  tab.store(:local, "season", json.encode(season))
+  save_elsewhere(tab, season)
   tab.visit("/")
   tab
 }
 
+pub fn saved_text(tab: BrowserTab) -> Text? { tab.stored(:local, "season") }
+
 pub fn saved(tab: BrowserTab) -> Season {
-  json.decode<Season>(tab.stored(:local, "season") else panic("nothing is saved"))
+  json.decode<Season>(saved_text(tab) else panic("nothing is saved"))
 }
 
 // Saves this season as another tab would. If it isn't heard, the page gets no event about it.
@@ -93,6 +95,25 @@ pub fn markers(tab: BrowserTab) -> List<Text> {
   names
 }
 
+// Types in a field, and presses Enter.
+pub fn enter(tab: BrowserTab, field: Str, text: Str) {
+  tab.type(field, text)
+  tab.press("enter")
+}
+
+// Chooses from the menu under the show's name.
+pub fn choose_command(tab: BrowserTab, command: Str) {
+  tab.click("Season")
+  tab.click(command)
+}
+
+// Chooses a project file with this text. The page may then ask before it replaces the season.
+pub fn open_project(tab: BrowserTab, text: Str) {
+  tab.add_file("mine.json", "application/json", text.bytes)
+  tab.click("Season")
+  tab.type(css(".commands input[type=file]"), "mine.json")
+}
+
 pub fn choose_log(tab: BrowserTab, file: [u8]) {
   tab.add_file("log.csv", "text/csv", file)
   tab.type(css("dialog input[type=file]"), "log.csv")
@@ -100,8 +121,7 @@ pub fn choose_log(tab: BrowserTab, file: [u8]) {
 
 // Opens the import dialog on this file, without confirming it.
 pub fn offer_log(tab: BrowserTab, file: Str, first_frame: Str? = "10:00:00:00") {
-  tab.click("Season")
-  tab.click("Import a scene log…")
+  choose_command(tab, "Import a scene log…")
   choose_log(tab, file)
   if first_frame is some(typed) { tab.type("First frame", typed) }
 }

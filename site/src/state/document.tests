@@ -1,4 +1,3 @@
-import json
 import test_tabs { BrowserTab, css, open_blank_tab, open_tab, role, wait }
 import ../page {
   current_episode, markers, open_episode, open_season, save_elsewhere, saved, says_dropped,
@@ -89,7 +88,7 @@ test "a new marker keeps the story or the log that another tab has saved, unhear
     one_episode([titles], scenes: [logged(:story, "01:10:00", "10:00:00")]),
   ][each(0, 1)]
   tab = open_season(only_titles())
-  tab.store(:local, "season", json.encode(theirs), is_heard: false)
+  save_elsewhere(tab, theirs, is_heard: false)
   tab.click("Add credits at the playhead")
   (was, now) = (theirs.episode(1), copy saved(tab).episode(1))
   expect now.markers == was.markers + [timed(:credits, "00:00:00", "00:10:00")]

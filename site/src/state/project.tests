@@ -1,24 +1,16 @@
 import test_tabs { BrowserTab, css, open_tab, role }
-import ../page { current_episode, journey, markers, open_episode, position, standings, totals }
+import ../page {
+  choose_command, current_episode, journey, markers, open_episode, open_project, position,
+  saved_text, standings, totals,
+}
 
 with test_tabs
 
-const one_episode = `{"show":"Mine","episodes":[{"number":1,"title":"One","length":1440}]}`
-
-fn choose(tab: BrowserTab, command: Str) {
-  tab.click("Season")
-  tab.click(command)
-}
-
-fn open_project(tab: BrowserTab, text: Str) {
-  tab.add_file("mine.json", "application/json", text.bytes)
-  tab.click("Season")
-  tab.type(css(".commands input[type=file]"), "mine.json")
-}
+const small_project = `{"show":"Mine","episodes":[{"number":1,"title":"One","length":1440}]}`
 
 test "a new season starts bare, and Undo brings the old one back" {
   tab = open_tab("/")
-  choose(tab, "New season…")
+  choose_command(tab, "New season…")
   tab.type("Show", "Night Shift")
   tab.type("Length", "42:10")
   tab.click("Start the season")
@@ -73,8 +65,8 @@ test "an episode can be renamed, but not cut short, and only the last can be rem
 test "a project file brings back the season that was saved in it" {
   tab = open_tab("/")
   tab.click("Mark the scene as story")
-  choose(tab, "Save a project file")
-  choose(tab, "Restore the sample")
+  choose_command(tab, "Save a project file")
+  choose_command(tab, "Restore the sample")
   tab.click("Replace it")
   expect standings(tab)[2] == "1"
   open_project(tab, tab.downloads()[0].text())
@@ -100,7 +92,7 @@ test "autoplay stays off when the episode that's showing is removed" {
 test "one slip in the season's menu doesn't lose the work for good" {
   tab = open_tab("/")
   tab.click("Mark the scene as story")
-  choose(tab, "Restore the sample")
+  choose_command(tab, "Restore the sample")
   tab.reload()
   expect markers(tab).last() == "Story 9:51–10:15"
 }
@@ -119,13 +111,13 @@ fn go_through(tab: BrowserTab, upheaval: Upheaval) {
       tab.click("Remove episode")
     }
     :start_over => {
-      choose(tab, "New season…")
+      choose_command(tab, "New season…")
       tab.type("Length", "1:00")
       tab.click("Start the season")
     }
-    :restore => choose(tab, "Restore the sample")
-    :open_file => open_project(tab, one_episode)
-    :other_tab => open_project(open_tab("/"), one_episode)
+    :restore => choose_command(tab, "Restore the sample")
+    :open_file => open_project(tab, small_project)
+    :other_tab => open_project(open_tab("/"), small_project)
   }
 }
 
@@ -146,11 +138,11 @@ test "a season with work in it is only replaced after a yes" {
   is_agreed = each(false, true)
   tab = open_tab("/")
   tab.click("Mark the scene as story")
-  work = tab.stored(:local, "season")
+  work = saved_text(tab)
   go_through(tab, upheaval)
-  expect tab.stored(:local, "season") == work
+  expect saved_text(tab) == work
   tab.click(if is_agreed { "Replace it" } else { "Keep it" })
-  expect (tab.stored(:local, "season") != work) == is_agreed
+  expect (saved_text(tab) != work) == is_agreed
 
   // What was typed for a new season is still there after a no.
   expect tab.is_visible("Start the season") == (upheaval == :start_over and not is_agreed)

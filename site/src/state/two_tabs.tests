@@ -1,7 +1,9 @@
 // Tries every kind of edit in a tab that hasn't heard of every kind of change in another.
-import json
 import test_tabs { BrowserTab, css }
-import ../page { offer_log, open_episode, open_season, point_at_time, saved }
+import ../page {
+  choose_command, offer_log, open_episode, open_season, point_at_time, save_elsewhere, saved,
+  says_dropped,
+}
 import ../rules/frames { seconds }
 import ../rules/helpers { Plan, logged, season_of, timed }
 import ../rules/season { Season }
@@ -107,8 +109,7 @@ fn make(tab: BrowserTab, change: Mine, meanwhile: fn()) {
       "Remove episode"
     }
     :replace_season => {
-      tab.click("Season")
-      tab.click("Restore the sample")
+      choose_command(tab, "Restore the sample")
       "Replace it"
     }
   }
@@ -164,7 +165,7 @@ fn undone(edited: Season, now: Season) -> List<Text> {
 }
 
 fn start_over(tab: BrowserTab) {
-  tab.store(:local, "season", json.encode(at_first()))
+  save_elsewhere(tab, at_first())
   tab.reload()
   open_episode(tab, 2)
 }
@@ -181,8 +182,8 @@ test "both tabs' work is kept, or else the saved work is, and the other tab says
   for theirs in Theirs.all {
     start_over(tab)
     latest = season_after(theirs)
-    make(tab, mine, () => tab.store(:local, "season", json.encode(latest), is_heard: false))
-    says_so = tab.count(css(".toast"), showing: "your change was dropped") > 0
+    make(tab, mine, () => save_elsewhere(tab, latest, is_heard: false))
+    says_so = says_dropped(tab)
     expect (theirs, undone(latest, saved(tab)), says_so) == (theirs, [], clashes(mine, theirs))
     expect if says_so { saved(tab) == latest } else { undone(alone, saved(tab)) == [] }
   }
@@ -198,7 +199,7 @@ test "no edit undoes another tab's work by saving what this tab couldn't" {
     tab.click("Add credits at the playhead")
     tab.set_storage_full(false)
     latest = season_after(theirs)
-    make(tab, mine, () => tab.store(:local, "season", json.encode(latest), is_heard: false))
+    make(tab, mine, () => save_elsewhere(tab, latest, is_heard: false))
     expect undone(latest, saved(tab)) == []
     expect tab.count(css(".toast"), showing: "couldn't save were dropped") == 1
   }
@@ -214,7 +215,7 @@ test "Undo and Redo leave another tab's work alone, whether or not this tab coul
 
   tab.set_storage_full(false)
   latest = season_after(:delete_titles)
-  tab.store(:local, "season", json.encode(latest), is_heard: is_heard)
+  save_elsewhere(tab, latest, is_heard: is_heard)
   if not is_heard { tab.click(button) }
   expect saved(tab) == latest and tab.is_disabled(button)
 }
@@ -228,7 +229,7 @@ test "nor does an edit that was begun before this tab heard of the other's" {
   ][each(0..4)]
   tab = open_season(at_first())
   open_episode(tab, 2)
-  make(tab, mine, () => tab.store(:local, "season", json.encode(season_after(theirs))))
+  make(tab, mine, () => save_elsewhere(tab, season_after(theirs)))
   expect saved(tab) == season_after(theirs)
-  expect tab.has_text(css(".toast"), "your change was dropped")
+  expect says_dropped(tab)
 }

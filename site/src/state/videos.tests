@@ -1,7 +1,7 @@
-import json
 import test_tabs { BrowserTab, becomes_true, css, open_tab, wait }
 import ../page {
-  current_episode, markers, offer_log, open_episode, open_season, playhead, position,
+  choose_command, current_episode, markers, offer_log, open_episode, open_season, playhead,
+  position, save_elsewhere,
 }
 import ../rules/episode { Marker, Scene }
 import ../rules/helpers { Plan, marker, one_episode, scene, season_of, timed }
@@ -9,8 +9,10 @@ import ../rules/season { Season }
 
 with test_tabs
 
+data Video { name: Text, mime_type: Text, bytes: List<u8> }
+
 // A <video> plays a WAV file too, which is much easier to make. This one is silent.
-fn recording(seconds: Int) -> List<u8> {
+fn recording(seconds: Int) -> Video {
   size = u32(seconds * 8000)
   var bytes = concat(["RIFF"])
   bytes.put_le32(size + 36)
@@ -19,23 +21,40 @@ fn recording(seconds: Int) -> List<u8> {
   bytes.extend("data")
   bytes.put_le32(size)
   bytes.grow_by(size, 128)
-  bytes
+  Video { name: "{seconds}.wav", mime_type: "audio/wav", bytes }
 }
 
-fn add_with_video(contents: [u8]) -> BrowserTab {
-  tab = open_tab("/")
-  tab.add_file("cut.wav", "audio/wav", contents)
-  tab.click("Add an episode")
-  tab.type(css(".chooser input[type=file]"), "cut.wav")
-  tab
+// A real video, with a picture every five seconds. `writeVideo` in slow/chromium.mjs made it.
+const minute_bytes: [u8] = embed "minute.webm"
+
+fn real_minute() -> Video {
+  Video { name: "minute.webm", mime_type: "video/webm", bytes: minute_bytes }
 }
+
+// Chooses the file in the dialog that's open, and waits for the browser to try it.
+fn choose_video(tab: BrowserTab, file: Video, can_play: Bool = true) {
+  tab.add_file(file.name, file.mime_type, file.bytes)
+  tab.type(css(".chooser input[type=file]"), file.name)
+  answer = if can_play { "Using “{file.name}”." } else { "This browser can't play “{file.name}”." }
+  expect becomes_true(20s, () => tab.is_visible(answer))
+}
+
+// Gives the file to the episode that's showing.
+fn attach_video(tab: BrowserTab, file: Video) {
+  tab.click("Edit the episode")
+  choose_video(tab, file)
+  tab.click("Save")
+}
+
+fn has_video(tab: BrowserTab) -> Bool { tab.count(css(".screen video")) == 1 }
 
 test "a video gives its episode a length and a picture, until the page is reloaded" {
-  tab = add_with_video(recording(75))
-  expect becomes_true(20s, () => tab.is_visible("Using “cut.wav”."))
+  tab = open_tab("/")
+  tab.click("Add an episode")
+  choose_video(tab, recording(75))
   expect tab.value("Length") == "01:15:00"
   tab.click("Add")
-  expect tab.count(css(".screen video")) == 1 and not tab.is_visible("Attach a video…")
+  expect has_video(tab) and not tab.is_visible("Attach a video…")
   open_episode(tab, 1)
   expect tab.count(css("video")) == 0
   tab.reload()
@@ -44,22 +63,18 @@ test "a video gives its episode a length and a picture, until the page is reload
 }
 
 test "a file that can't be played is refused" {
-  tab = add_with_video("These are only words.".bytes)
-  expect becomes_true(20s, () => tab.is_visible("This browser can't play “cut.wav”."))
+  tab = open_tab("/")
+  tab.click("Add an episode")
+  choose_video(tab, Video { ..recording(1), bytes: "These are only words.".bytes }, can_play: false)
   expect tab.value("Length") == ""
 }
 
 // Two episodes, with videos of 60 and 50 seconds. The first has these markers, and is showing.
-fn watch_with(markers: [Marker]) -> BrowserTab {
+fn two_with_videos(markers: [Marker]) -> BrowserTab {
   tab = open_season(season_of([Plan { length: 1440, markers }, Plan { length: 1200 }]))
   for (number, seconds) in [(2, 50), (1, 60)] {
-    name = "{number}.wav"
     open_episode(tab, number)
-    tab.add_file(name, "audio/wav", recording(seconds))
-    tab.click("Edit the episode")
-    tab.type(css(".chooser input[type=file]"), name)
-    expect becomes_true(20s, () => tab.is_visible("Using “{name}”."))
-    tab.click("Save")
+    attach_video(tab, recording(seconds))
   }
 
   wait_for_video(tab)
@@ -85,7 +100,7 @@ fn is_in_step(tab: BrowserTab, speed: Int = 1) -> Bool {
 
 test "a paused video shows the very frame at the playhead" {
   set_time_limit(2m)
-  tab = watch_with([marker(:titles, 0, 241)])
+  tab = two_with_videos([marker(:titles, 0, 241)])
   tab.click("Skip intro")
   wait_for_video(tab)
   expect (video(tab, "frame"), video(tab, "speed")) == (241, 0)
@@ -95,7 +110,7 @@ test "a paused video shows the very frame at the playhead" {
 
 test "a video keeps in step through a skip, and the next episode's takes over" {
   set_time_limit(2m)
-  tab = watch_with([marker(:titles, 48, 720), marker(:credits, 1200, 1440)])
+  tab = two_with_videos([marker(:titles, 48, 720), marker(:credits, 1200, 1440)])
   tab.click("3rd+")
   tab.click("Play")
   expect becomes_true(15s, () => playhead(tab) >= 720)
@@ -113,7 +128,7 @@ test "a video keeps in step through a skip, and the next episode's takes over" {
 
 test "a playing video takes even a skip that's shorter than it may stray" {
   set_time_limit(2m)
-  tab = watch_with([marker(:titles, 0, 150)])
+  tab = two_with_videos([marker(:titles, 0, 150)])
   tab.click("16×")
   tab.set_frame_rate(1)
   tab.click("Play")
@@ -123,7 +138,7 @@ test "a playing video takes even a skip that's shorter than it may stray" {
 
 test "a playing video takes an automatic skip of a few frames" {
   set_time_limit(2m)
-  tab = watch_with([marker(:titles, 0, 4)])
+  tab = two_with_videos([marker(:titles, 0, 4)])
   tab.click("3rd+")
   tab.click("16×")
   tab.click("Play")
@@ -133,7 +148,7 @@ test "a playing video takes an automatic skip of a few frames" {
 
 // A WAV file is never slow, so this plays the part of a video that is, between two of its events.
 fn check_waits_between(begins: Str, ends: Str) {
-  tab = watch_with([marker(:titles, 0, 240)])
+  tab = two_with_videos([marker(:titles, 0, 240)])
   tab.click("Skip intro")
   wait_for_video(tab)
   tab.fire_event(css(".screen video"), begins)
@@ -166,7 +181,7 @@ fn has_picture(tab: BrowserTab, place: Str = ".screen video") -> Bool {
 
 test "a frame that doesn't come takes the old picture away, and the screen says why" {
   set_time_limit(2m)
-  tab = watch_with([])
+  tab = two_with_videos([])
   tab.fire_event(css(".screen video"), "seeking")
   wait(1s)
   expect has_picture(tab) and not tab.is_visible(waiting)
@@ -178,7 +193,7 @@ test "a frame that doesn't come takes the old picture away, and the screen says 
 
 test "once the browser gives up on a file, the page works without it until it's chosen again" {
   set_time_limit(2m)
-  tab = watch_with([marker(:titles, 0, 240)])
+  tab = two_with_videos([marker(:titles, 0, 240)])
   tab.click("Skip intro")
   wait_for_video(tab)
   tab.fire_event(css(".screen video"), "seeking")
@@ -190,11 +205,13 @@ test "once the browser gives up on a file, the page works without it until it's 
   expect markers(tab) == ["Titles 0:00–0:10", "Story 0:10–0:20"]
 
   open_episode(tab, 2)
-  expect tab.count(css(".screen video")) == 1 and not tab.is_visible(unreadable)
+  expect has_video(tab) and not tab.is_visible(unreadable)
   open_episode(tab, 1)
   tab.click("Skip intro")
   tab.click("Attach a video…")
-  choose_video(tab, 60, ["Save"])
+  choose_video(tab, recording(60))
+  tab.click("Save")
+  expect has_video(tab)
   wait_for_video(tab)
   expect has_picture(tab) and video(tab, "frame") == 240
   expect not tab.is_visible(unreadable) and not tab.is_visible(waiting)
@@ -203,7 +220,7 @@ test "once the browser gives up on a file, the page works without it until it's 
 test "wherever a video shows, no wait leaves its picture for over two seconds" {
   set_time_limit(2m)
   place = each(".screen video", ".edge-field:nth-child(2) video", ".filmstrip video:first-child")
-  tab = watch_with([marker(:titles, 0, 240)])
+  tab = two_with_videos([marker(:titles, 0, 240)])
   tab.press_in("Titles 0:00–0:10", "enter")
 
   // By then, a video that's still loading has been hidden, and so is waited for below.
@@ -224,24 +241,13 @@ test "wherever a video shows, no wait leaves its picture for over two seconds" {
   expect tab.is_visible(unreadable) and tab.count(css("video")) == 0
 }
 
-// A real video, with a picture every five seconds. `writeVideo` in slow/chromium.mjs made it.
-const minute: [u8] = embed "minute.webm"
-
-fn watch_file(season: Season, contents: [u8]) -> BrowserTab {
-  tab = open_season(season)
-  tab.add_file("minute.webm", "video/webm", contents)
-  tab.click("Edit the episode")
-  tab.type(css(".chooser input[type=file]"), "minute.webm")
-  expect becomes_true(20s, () => tab.is_visible("Using “minute.webm”."))
-  tab.click("Save")
-  tab
-}
-
 test "a file that's cut to its first half can't be read, and the whole file can" {
   set_time_limit(2m)
   is_cut = each(true, false)
-  season = season_of([Plan { length: 1440, markers: [marker(:titles, 0, 1400)] }])
-  tab = watch_file(season, if is_cut { minute[..minute.size / 2] } else { minute })
+  var file = real_minute()
+  if is_cut { file.bytes.truncate(file.bytes.size / 2) }
+  tab = open_season(season_of([Plan { length: 1440, markers: [marker(:titles, 0, 1400)] }]))
+  attach_video(tab, file)
   tab.click("Skip intro")
   wait_for_video(tab)
   expect becomes_true(20s, () => tab.is_visible(unreadable)) == is_cut
@@ -262,7 +268,8 @@ fn logged_minute(count: Size, length: Int, spacing: Int) -> Season {
 
 test "a long log's filmstrip has a few videos, and names its scenes once they're wide enough" {
   set_time_limit(2m)
-  tab = watch_file(logged_minute(120, 12, 12), minute)
+  tab = open_season(logged_minute(120, 12, 12))
+  attach_video(tab, real_minute())
   expect tab.count(css(".filmstrip video")) == 11
   for _ in 0..2 { tab.click("Zoom in") }
   expect tab.count(css(".filmstrip video")) == 11
@@ -276,16 +283,16 @@ test "the filmstrip has pictures for each scene until there would be over 15, an
   length = 14_400 / count
   scenes = List.filled_by(count, i => scene(:story, i * length, (i + 1) * length))
   tab = open_season(one_episode([], scenes: scenes))
-  tab.click("Edit the episode")
-  choose_video(tab, 600, ["Save"])
+  attach_video(tab, recording(600))
+  expect has_video(tab)
   expect (tab.count(css(".filmstrip video")), tab.count(css(".clip > span"))) == (pictures, named)
 }
 
 test "a whole video that ends before its episode does isn't taken for one that's cut short" {
   set_time_limit(2m)
   tab = open_season(one_episode([timed(:story, "9:00", "9:10")]))
-  tab.click("Edit the episode")
-  choose_video(tab, 600, ["Save"])
+  attach_video(tab, recording(600))
+  expect has_video(tab)
   tab.click("Edit the episode")
   tab.type("Length", "12:00")
   tab.click("Save")
@@ -308,7 +315,8 @@ test "whatever the log and the zoom, the page shows footage and opens the video 
   // Few, many, far apart, and all on top of each other, as a project file may have them.
   (count, length, spacing) =
     [(3, 480, 480), (15, 96, 96), (16, 90, 90), (72, 20, 20), (40, 1, 36), (5, 1440, 0)][each(0..6)]
-  tab = watch_file(logged_minute(count, length, spacing), minute)
+  tab = open_season(logged_minute(count, length, spacing))
+  attach_video(tab, real_minute())
   tab.click("Add story at the playhead")
   for _ in 0..5 {
     expect tab.count(css(".filmstrip video")) >= 1 and tab.count(css("video")) <= 18
@@ -318,7 +326,7 @@ test "whatever the log and the zoom, the page shows footage and opens the video 
 
 test "once a video has broken, the preview doesn't wait for it" {
   set_time_limit(2m)
-  tab = watch_with([])
+  tab = two_with_videos([])
   tab.fire_event(css(".screen video"), "seeking")
   tab.fire_event(css(".screen video"), "error")
   expect tab.attribute(css(".screen"), "aria-busy") != "true" and tab.count(css("video")) == 0
@@ -328,7 +336,7 @@ test "once a video has broken, the preview doesn't wait for it" {
 
 test "a video doesn't run on by itself while the tab is hidden" {
   set_time_limit(2m)
-  tab = watch_with([marker(:titles, 480, 720)])
+  tab = two_with_videos([marker(:titles, 480, 720)])
   tab.click("Play")
   expect becomes_true(10s, () => is_in_step(tab))
   tab.hide()
@@ -338,43 +346,36 @@ test "a video doesn't run on by itself while the tab is hidden" {
   expect becomes_true(10s, () => is_in_step(tab))
 }
 
-// Chooses a video of this many seconds in the dialog that's open, and presses these buttons.
-fn choose_video(tab: BrowserTab, seconds: Int, buttons: [Str]) {
-  tab.add_file("cut.wav", "audio/wav", recording(seconds))
-  tab.type(css(".chooser input[type=file]"), "cut.wav")
-  expect becomes_true(20s, () => tab.is_visible("Using “cut.wav”."))
-  for label in buttons { tab.click(label) }
-  expect tab.count(css(".screen video")) == 1
-}
-
 test "Undo doesn't leave a new season's video on the old season's episode" {
   tab = open_season(Season("Show", "One", 1440))
-  tab.click("Season")
-  tab.click("New season…")
-  choose_video(tab, 60, ["Start the season", "Replace it"])
+  choose_command(tab, "New season…")
+  choose_video(tab, recording(60))
+  tab.click("Start the season")
+  tab.click("Replace it")
+  expect has_video(tab)
   tab.click("Undo")
   expect current_episode(tab) == "One" and tab.count(css("video")) == 0
 }
 
 test "an episode keeps its video when its length is corrected" {
   tab = open_season(Season("Show", "One", 1440))
-  tab.click("Edit the episode")
-  choose_video(tab, 60, ["Save"])
+  attach_video(tab, recording(60))
+  expect has_video(tab)
   tab.click("Edit the episode")
   tab.type("Length", "00:59:23")
   tab.click("Save")
-  expect tab.count(css(".screen video")) == 1
+  expect has_video(tab)
 }
 
 test "a video shows for its own episode, and for no other that takes its place" {
   set_time_limit(2m)
   tab = open_season(Season("Show", "One", 1440))
-  tab.click("Edit the episode")
-  choose_video(tab, 60, ["Save"])
+  attach_video(tab, recording(60))
+  expect has_video(tab)
   for show in ["Other show", "Show"] {
     for title in ["Other title", "One"] {
       for length in [1441, 1440] {
-        tab.store(:local, "season", json.encode(Season(show, title, length)))
+        save_elsewhere(tab, Season(show, title, length))
         is_its_own = (show, title, length) == ("Show", "One", 1440)
         expect current_episode(tab) == title
         expect tab.count(css(".screen video")) == if is_its_own { 1 } else { 0 }
@@ -385,23 +386,25 @@ test "a video shows for its own episode, and for no other that takes its place" 
   tab.click("Edit the episode")
   tab.type("Episode title", "Renamed")
   tab.click("Save")
-  expect tab.count(css(".screen video")) == 1
+  expect has_video(tab)
   tab.click("Undo")
-  expect tab.count(css(".screen video")) == 1
+  expect has_video(tab)
 }
 
 test "an import leaves an episode its video, and doesn't give a new one a removed episode's" {
   set_time_limit(2m)
   tab = open_season(Season("Show", "One", 1440))
-  tab.click("Edit the episode")
-  choose_video(tab, 60, ["Save"])
+  attach_video(tab, recording(60))
+  expect has_video(tab)
   tab.click("Add an episode")
-  choose_video(tab, 60, ["Add"])
+  choose_video(tab, recording(60))
+  tab.click("Add")
+  expect has_video(tab)
   tab.click("Undo")
   file = "episode,kind,in,out,name\n1,story,0:0:0:0,0:1:0:0,Dawn\n2,story,0:0:0:0,0:1:0:0,Dusk"
   offer_log(tab, file, first_frame: none)
   tab.click("Import")
-  expect current_episode(tab) == "One" and tab.count(css(".screen video")) == 1
+  expect current_episode(tab) == "One" and has_video(tab)
   open_episode(tab, 2)
   expect current_episode(tab) == "Untitled" and tab.count(css("video")) == 0
 }

@@ -1,6 +1,5 @@
-import json
 import test_tabs { BrowserTab, css, open_tab }
-import ../page { journey, markers, open_episode, open_season, saved, standings }
+import ../page { journey, markers, open_episode, open_season, save_elsewhere, saved, standings }
 import ../rules/episode { Marker }
 import ../rules/helpers { Plan, frame_at, season_of, timed }
 import ../rules/season { Season }
@@ -232,7 +231,7 @@ test "copying keeps a recap that another tab has trimmed, before this one has he
   (titles, trimmed) =
     (timed(:titles, "1:00", "1:30"), timed(:recap, "0:00", "0:50", covers: [1, 2, 3]))
   tab = copying_from_second(season_with([titles], [timed(:recap, "0:00", "0:20", covers: [3])]))
-  tab.store(:local, "season", json.encode(season_with([titles], [trimmed])), is_heard: false)
+  save_elsewhere(tab, season_with([titles], [trimmed]), is_heard: false)
   copy_to_fourth(tab)
   expect saved(tab).episode(4).markers == [trimmed, titles]
 }
@@ -255,8 +254,7 @@ test "a copy goes onto whatever was last saved, whether or not this tab has hear
   tab = copying_from_second(
     season_with([recap, titles], [timed(:recap, "0:00", "0:30", covers: [3])])
   )
-  text = json.encode(season_with([recap, titles], theirs))
-  tab.store(:local, "season", text, is_heard: each(true, false))
+  save_elsewhere(tab, season_with([recap, titles], theirs), is_heard: each(true, false))
   copy_to_fourth(tab)
   expect saved(tab).episode(4).markers == expected
   tab.click("Undo")

@@ -1,5 +1,5 @@
 import test_tabs { css, open_tab }
-import ../page { open_season, standings }
+import ../page { enter, open_season, standings }
 import ../rules/season { Season }
 
 with test_tabs
@@ -15,8 +15,7 @@ test "an episode whose skips no log reaches is unchecked, unless it has a proble
   expect standings(tab) == ["Unmarked"]
   tab.click("Add titles at the playhead")
   expect standings(tab) == ["Unchecked"]
-  tab.type("Out", "0:04")
-  tab.press("enter")
+  enter(tab, "Out", "0:04")
   expect standings(tab) == ["1"]
 
   // Story skips nothing, so there's nothing for a log to check.

@@ -1,6 +1,6 @@
 import json
 import test_tabs { BrowserTab, css, open_tab, role }
-import ../page { open_episode, open_season, standings }
+import ../page { enter, open_episode, open_season, saved_text, standings }
 import ../rules/helpers { Plan, logged, low_water, one_episode, season_of, timed }
 import ../rules/season { Season }
 
@@ -113,7 +113,7 @@ fn downloaded_skips(tab: BrowserTab, number: Int) -> List<(Int, Int)> {
 
 test "the file in whole seconds is what its tab shows, and exporting it changes nothing" {
   tab = open_season(low_water())
-  before = tab.stored(:local, "season")
+  before = saved_text(tab)
   tab.click("Export")
   expect tab.texts(role(:tab)) == ["JSON", "CSV", "WebVTT", "Whole seconds"]
   tab.click("Whole seconds")
@@ -126,7 +126,7 @@ test "the file in whole seconds is what its tab shows, and exporting it changes 
   expect downloaded_skips(tab, 1)[0] == (731, 1692)
   expect tab.downloads()[1].text() == exports.as_json(low_water())
   tab.click("Close")
-  expect tab.is_disabled("Undo") and tab.stored(:local, "season") == before
+  expect tab.is_disabled("Undo") and saved_text(tab) == before
   open_episode(tab, 1)
   tab.press_in("Titles 0:30–1:10", "enter")
   expect (tab.value("In"), tab.value("Out")) == ("00:30:11", "01:10:12")
@@ -146,8 +146,7 @@ test "only the tab for whole seconds says that short skips are left out, until n
 
   open_episode(tab, 3)
   tab.press_in("Titles 2:00–2:00", "enter")
-  tab.type("Out", "02:00:12")
-  tab.press("enter")
+  enter(tab, "Out", "02:00:12")
   tab.press_in("Titles 4:00–4:01", "enter")
   tab.press("delete")
   tab.click("Export")

@@ -1,7 +1,7 @@
 import test_tabs { BrowserTab, css, open_tab, wait }
 import ../page {
-  current_episode, journey, markers, offer_log, offered, open_episode, open_season, position,
-  standings, totals,
+  current_episode, enter, journey, markers, offer_log, offered, open_episode, open_season, position,
+  saved_text, standings, totals,
 }
 import ../rules/episode { Scene }
 import ../rules/frames { Span, seconds }
@@ -147,8 +147,7 @@ test "a skip over frames that the log doesn't reach isn't said to lose nothing" 
   tab.click("Save")
   expect totals(tab)[2] == "None"
   tab.press_in("Credits 9:40–10:40", "enter")
-  tab.type("Out", "12:00")
-  tab.press("enter")
+  enter(tab, "Out", "12:00")
   expect totals(tab)[2] == "Unknown"
   expect tab.texts(css(".verdict"))
     == ["No useless buttons. Where there's no scene log, only story that you mark is safe."]
@@ -179,8 +178,7 @@ test "a logged scene with a blank name is called an unnamed scene" {
   tab.press_in("Story 0:40–10:00", "enter")
   tab.press("delete")
   tab.press_in("Titles 0:00–0:40", "enter")
-  tab.type("Out", "00:50:00")
-  tab.press("enter")
+  enter(tab, "Out", "00:50:00")
   expect explanations(tab)
     == ["A skip jumps over 10 s of an unnamed scene, which nobody has marked as story."]
   expect tab.texts(css(".journey em")) == ["Jumps over 10 s of an unnamed scene."]
@@ -215,8 +213,8 @@ test "whatever replaces a finding while its fix is held down, letting go changes
     }
   }
 
-  before = tab.stored(:local, "season")
+  before = saved_text(tab)
   expect not explanations(tab)[0].contains("Someone rings the bell")
   tab.pointer_up()
-  expect tab.stored(:local, "season") == before
+  expect saved_text(tab) == before
 }

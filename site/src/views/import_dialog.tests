@@ -1,7 +1,8 @@
 import json
 import test_tabs { BrowserTab, css, role }
 import ../page {
-  choose_log, journey, markers, offer_log, open_episode, open_season, saved, standings, totals,
+  choose_command, choose_log, enter, journey, markers, offer_log, open_episode, open_project,
+  open_season, save_elsewhere, saved, standings, totals,
 }
 import ../rules/frames { seconds }
 import ../rules/helpers { cutting_room_file, marker, three_episodes, with_value }
@@ -140,7 +141,7 @@ test "an import keeps the markers that another tab has made, whether or not this
   var fourth = copy theirs.episode(4)
   fourth.add(marker(:story, 0, 10))
   theirs.put(fourth)
-  tab.store(:local, "season", json.encode(theirs), is_heard: each(true, false))
+  save_elsewhere(tab, theirs, is_heard: each(true, false))
   tab.click("Import")
   now = saved(tab).episode(4)
   expect (now.title, Int(now.length), now.scenes.size) == ("Theirs", 20_000, 5)
@@ -151,7 +152,7 @@ test "a file that another tab's save has made unfit is refused after all" {
   tab = open_season(three_episodes())
   offer_log(tab, cutting_room_file)
   theirs = Season("Theirs", "One", 1000)
-  tab.store(:local, "season", json.encode(theirs), is_heard: false)
+  save_elsewhere(tab, theirs, is_heard: false)
   tab.click("Import")
   expect saved(tab) == theirs and tab.is_disabled("Import")
   expect complaints(tab)[0] == "Row 2: Episode 3 would leave episode 2 missing."
@@ -188,11 +189,6 @@ test "skips go by an incomplete recap's marker, until it's made to cover what th
   expect saved(tab).episode(3).markers[0] == marker(:recap, 0, 720, covers: [1, 2])
   expect journey(tab)[0] == "Skip recap & intro 0:00–1:10" and exported_needs(tab) == [1, 2]
   expect findings(tab) == ["Lost story"] and not cautions(tab).has(warning)
-}
-
-fn enter(tab: BrowserTab, field: Str, text: Str) {
-  tab.type(field, text)
-  tab.press("enter")
 }
 
 test "a recap is only incomplete while it skips a frame that retells something else" {
@@ -239,20 +235,11 @@ test "a frame that's left between two logged recaps makes one useless button" {
     == ["A gap of 1 frame splits one skip into two, so viewers have to press twice."]
 }
 
-fn open_project(tab: BrowserTab, text: Str) {
-  tab.add_file("mine.json", "application/json", text.bytes)
-  tab.click("Season")
-  tab.type(css(".commands input[type=file]"), "mine.json")
-  tab.click("Replace it")
-  open_episode(tab, 3)
-}
-
 test "what's retold outlasts a reload and a project file, and an older file still opens" {
   tab = after_importing(cutting_room_file)
   tab.reload()
   expect is_incomplete(tab) and tab.count(css(".screen .name-card")) == 1
-  tab.click("Season")
-  tab.click("Save a project file")
+  choose_command(tab, "Save a project file")
 
   older = """
     \{"show": "Older", "episodes": [
@@ -263,8 +250,11 @@ test "what's retold outlasts a reload and a project file, and an older file stil
        "markers": [\{"kind": "recap", "span": \{"start": 0, "end": 720}, "covers": [2]}]}]}
     """
   open_project(tab, older)
+  tab.click("Replace it")
   expect standings(tab) == ["Unmarked", "Unmarked", "✓"]
   open_project(tab, tab.downloads()[0].text())
+  tab.click("Replace it")
+  open_episode(tab, 3)
   expect is_incomplete(tab)
 }
 

@@ -1,12 +1,7 @@
 import test_tabs { BrowserTab, css, open_tab, role }
-import ../page { journey, markers, offered, position, totals }
+import ../page { enter, journey, markers, offered, position, totals }
 
 with test_tabs
-
-fn enter(tab: BrowserTab, field: Str, text: Str) {
-  tab.type(field, text)
-  tab.press("enter")
-}
 
 test "one frame decides whether there's one button or two" {
   tab = open_tab("/")
