@@ -9,8 +9,9 @@ import ./document
 // match.
 data Label { show: Text, number: Int, title: Text, length: Length }
 
-// The file is none once it has turned out that it can't be read.
-var attached = Map<Label, File?>()
+type Attachment = playable(File) | unreadable
+
+var attached = Map<Label, Attachment>()
 
 fn label_of(episode: Episode) -> Label {
   Label {
@@ -21,17 +22,22 @@ fn label_of(episode: Episode) -> Label {
   }
 }
 
-pub fn of(episode: Episode) -> File? { try @attached.get(label_of(episode)) }
+// The episode's video, if it has one that can be played.
+pub fn of(episode: Episode) -> File? {
+  if @attached.get(label_of(episode)) is some(:playable(file)) { file } else { none }
+}
 
-pub fn is_unreadable(episode: Episode) -> Bool { @attached.get(label_of(episode)) is some(none) }
+pub fn is_unreadable(episode: Episode) -> Bool {
+  @attached.get(label_of(episode)) is some(:unreadable)
+}
 
 pub fn give_up_on(file: File) {
   for label in @attached.keys() {
-    if @attached[label] == file { @attached[label] = none }
+    if @attached[label] == :playable(file) { @attached[label] = :unreadable }
   }
 }
 
-pub fn attach(episode: Episode, file: File) { @attached[label_of(episode)] = file }
+pub fn attach(episode: Episode, file: File) { @attached[label_of(episode)] = :playable(file) }
 
 // New episodes are taking these numbers, and may well have the same titles and lengths.
 pub fn forget_from(first: Int) { @attached.retain((label, _) => label.number < first) }

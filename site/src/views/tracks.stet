@@ -49,42 +49,59 @@ fn pictures_in(shown: Span) -> Int {
 pub view Filmstrip() {
   live scenes = preview.episode.scenes
   live has_video = videos.of(preview.episode) is not none
-  live wanted = @scenes
+  live pictures_by_scene = @scenes
     .filter_map(scene => scene.span.shared_with(zoom.visible))
     .sum(shown => pictures_in(shown))
 
-  // The pictures are then evenly spaced, and the scenes are only named.
-  live is_even = @has_video and (@scenes.is_empty() or @wanted > most_videos)
-
   <div class="filmstrip">
-    if @is_even {
-      <Clip name="" shown={zoom.visible} count={pictures_across}/>
+    if @has_video and (@scenes.is_empty() or @pictures_by_scene > most_videos) {
+      <EvenStrip/>
     } else if @scenes.is_empty() {
       <p class="muted">"This episode has no video and no scene log."</p>
-    }
-    for i, scene in @scenes key i {
-      shown = scene.span.shared_with(zoom.visible) else continue
-      if not @is_even or shown.length() * most_names >= zoom.visible.length() {
-        <Clip
-          name={scene.name}
-          shown={shown}
-          count={if @is_even { 0 } else { pictures_in(shown) }}
-        />
-      }
+    } else {
+      <SceneStrip/>
     }
   </div>
 }
 
-view Clip(name: Str, shown: Span, count: Int) {
-  <Stretch span={shown} class="clip" title={name}>
-    for i in 0..count {
-      <Picture
-        episode={preview.episode}
-        frame={shown.start + shown.length() * (2 * i + 1) / (2 * count)}
-      />
+// Each scene has pictures of its own.
+view SceneStrip() {
+  for i, scene in preview.episode.scenes key i {
+    shown = scene.span.shared_with(zoom.visible) else continue
+    <SceneBox name={scene.name} shown={shown}>
+      <Pictures shown={shown} count={pictures_in(shown)}/>
+    </SceneBox>
+  }
+}
+
+// The pictures are evenly spaced, and the scenes that are wide enough are drawn over them.
+view EvenStrip() {
+  <Stretch span={zoom.visible} class="clip">
+    <Pictures shown={zoom.visible} count={pictures_across}/>
+  </Stretch>
+  for i, scene in preview.episode.scenes key i {
+    shown = scene.span.shared_with(zoom.visible) else continue
+    if shown.length() * most_names >= zoom.visible.length() {
+      <SceneBox name={scene.name} shown={shown}></SceneBox>
     }
+  }
+}
+
+view SceneBox(name: Str, shown: Span, children: view()) {
+  <Stretch span={shown} class="clip" title={name}>
+    children()
     if not name.is_empty() { <span>{name}</span> }
   </Stretch>
+}
+
+// Each picture is from the middle of its share of the span.
+view Pictures(shown: Span, count: Int) {
+  for i in 0..count {
+    <Picture
+      episode={preview.episode}
+      frame={shown.start + shown.length() * (2 * i + 1) / (2 * count)}
+    />
+  }
 }
 
 // The line is what the viewer watches, and each arch is a jump.
