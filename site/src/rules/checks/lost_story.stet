@@ -29,24 +29,8 @@ pub fn lost_story(episode: Episode) -> List<Finding> {
   claim has_every_loss(result, episode)
   claim every finding in result { is_true_of(episode, finding) }
 
-  all_skips = skips.skips_of(episode)
-  var found = List<Finding>()
-  for scene in episode.scenes { found.append(lost_from(scene, all_skips)) }
-
-  found
-}
-
-fn lost_from(scene: Scene, all_skips: [Span]) -> List<Finding> {
-  claim every skip in all_skips { is_reported(result, scene, skip) }
-
-  var found = List<Finding>()
-  for skip in all_skips {
-    if scene.kind == :story and skip.shared_with(scene.span) is some(span) {
-      found.push(Finding { problem: :lost_story(scene), span })
-    }
-  }
-
-  found
+  skipped_parts(episode, :story)
+    .map(part => Finding { problem: :lost_story(part.scene), span: part.span })
 }
 
 // The scenes of a log that was written by hand may overlap, and their frames count only once.

@@ -45,26 +45,9 @@ fn unmarked_recaps(episode: Episode) -> List<Finding> {
   claim has_every_unmarked_recap(result, episode)
   claim every finding in result { is_true_of(episode, finding) }
 
-  all_skips = skips.skips_of(episode)
-  var found = List<Finding>()
-  for scene in episode.scenes { found.append(unmarked_in(episode, scene, all_skips)) }
-
-  found
-}
-
-fn unmarked_in(episode: Episode, scene: Scene, all_skips: [Span]) -> List<Finding> {
-  claim every skip in all_skips { is_marked_or_reported(result, episode, scene, skip) }
-
-  var found = List<Finding>()
-  for skip in all_skips {
-    if scene.kind == :recap
-        and skip.shared_with(scene.span) is some(span)
-        and not episode.markers.any(
-          marker => marker.kind == :recap and marker.span.overlaps(span)
-        ) {
-      found.push(Finding { problem: :unmarked_recap(scene), span })
-    }
-  }
-
-  found
+  skipped_parts(episode, :recap)
+    .filter(part => {
+      not episode.markers.any(marker => marker.kind == :recap and marker.span.overlaps(part.span))
+    })
+    .map(part => Finding { problem: :unmarked_recap(part.scene), span: part.span })
 }
