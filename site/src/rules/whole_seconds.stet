@@ -3,12 +3,14 @@
 import json { Json }
 import ./checks
 import ./episode { Episode }
-import ./exports { SkipEntry }
-import ./frames { per_second }
+import ./exports { Condition, SkipEntry }
+import ./frames { Span, per_second }
 import ./offers
 import ./season { Season }
 import ./skips
 import ./viewer { Viewer }
+
+part whole_seconds/sparing
 
 data SeasonFile is Json { show: Text, episodes: List<EpisodeEntry> }
 
@@ -21,33 +23,6 @@ spec fn is_nearest(second: Int, frame: Int) -> Bool { second * 24 - 12 <= frame 
 
 spec fn is_close(second: Int, frame: Int) -> Bool { second * 24 - 24 < frame < second * 24 + 24 }
 
-// Nobody whom this skip takes past the frame loses story, or a recap that they need.
-spec fn may_take(episode: Episode, skip: SkipEntry, frame: Int) -> Bool {
-  not skips.is_story(episode, frame)
-    and if skip.automatic is some(needs) {
-      offers.recaps_are_seen(episode, Viewer { seen: needs.has_seen }, frame)
-    }
-}
-
-// The same, going by what the log says that a recap retells.
-spec fn log_allows(episode: Episode, skip: SkipEntry, frame: Int) -> Bool {
-  if skip.automatic is some(needs) {
-    every scene in episode.scenes {
-      if scene.kind == :recap and scene.span.start <= frame < scene.span.end {
-        every number in scene.retells { needs.has_seen.has(number) }
-      }
-    }
-  }
-}
-
-spec fn may_grow(episode: Episode, skip: SkipEntry, from: Int, to: Int) -> Bool {
-  every frame in from..to {
-    may_take(episode, skip, frame)
-      and log_allows(episode, skip, frame)
-      and not checks.is_logged_story(episode, frame)
-  }
-}
-
 // The entry is this skip of the JSON's, moved by under a second, and only over what it may take.
 spec fn stands_for(entry: SkipEntry, exact: SkipEntry, episode: Episode) -> Bool {
   entry.label == exact.label
@@ -55,8 +30,8 @@ spec fn stands_for(entry: SkipEntry, exact: SkipEntry, episode: Episode) -> Bool
     and entry.automatic == exact.automatic
     and is_close(entry.start, exact.start)
     and is_close(entry.end, exact.end)
-    and may_grow(episode, exact, entry.start * 24, exact.start)
-    and may_grow(episode, exact, exact.end, entry.end * 24)
+    and not has_a_needed_frame(episode, exact.automatic, entry.start * 24, exact.start)
+    and not has_a_needed_frame(episode, exact.automatic, exact.end, entry.end * 24)
 }
 
 // Each end is at the nearest second, unless that takes too much, or is another skip's nearest too.
@@ -67,9 +42,9 @@ spec fn is_nearest_unless_it_clashes(
   episode: Episode,
 ) -> Bool {
   (start, end) = ((exact.start + 12) / 24, (exact.end + 12) / 24)
-  start_clashes = not may_grow(episode, exact, start * 24, exact.start)
+  start_clashes = has_a_needed_frame(episode, exact.automatic, start * 24, exact.start)
     or any other in all { other.end < exact.start and is_nearest(start, other.end) }
-  end_clashes = not may_grow(episode, exact, exact.end, end * 24)
+  end_clashes = has_a_needed_frame(episode, exact.automatic, exact.end, end * 24)
     or any other in all { other.start > exact.end and is_nearest(end, other.start) }
   (entry.start == start or start_clashes) and (entry.end == end or end_clashes)
 }
@@ -102,7 +77,10 @@ spec fn lie_within(entries: [SkipEntry], seconds: Int) -> Bool {
 // No TV that follows these entries jumps over story, or over a recap that its viewer needs.
 spec fn do_no_harm(entries: [SkipEntry], episode: Episode) -> Bool {
   every entry in entries {
-    every frame in entry.start * 24..entry.end * 24 { may_take(episode, entry, frame) }
+    every frame in entry.start * 24..entry.end * 24 {
+      not skips.is_story(episode, frame)
+        and not is_unseen_marked_recap(episode, entry.automatic, frame)
+    }
   }
 }
 
@@ -216,8 +194,8 @@ fn nearest_second(frame: Int) -> Int { (frame + per_second / 2) / per_second }
 // It's where it would be if the episode had no other skip.
 spec fn is_rounded_alone(skip: Rounded, episode: Episode) -> Bool {
   (start, end) = ((skip.exact.start + 12) / 24, (skip.exact.end + 12) / 24)
-  can_start = may_grow(episode, skip.exact, start * 24, skip.exact.start)
-  can_end = may_grow(episode, skip.exact, skip.exact.end, end * 24)
+  can_start = not has_a_needed_frame(episode, skip.exact.automatic, start * 24, skip.exact.start)
+  can_end = not has_a_needed_frame(episode, skip.exact.automatic, skip.exact.end, end * 24)
   skip.start == (if can_start { start } else { start + 1 })
     and skip.end == (if can_end { end } else { end - 1 })
 }
@@ -227,31 +205,9 @@ fn rounded(episode: Episode, exact: SkipEntry) -> Rounded {
   claim result.exact == exact and is_rounded_alone(result, episode)
 
   var start = nearest_second(exact.start), end = nearest_second(exact.end)
-  if must_spare(episode, exact, frames.seconds(start), exact.start) { start += 1 }
-  if must_spare(episode, exact, exact.end, frames.seconds(end)) { end -= 1 }
+  if must_spare(episode, exact.automatic, frames.seconds(start), exact.start) { start += 1 }
+  if must_spare(episode, exact.automatic, exact.end, frames.seconds(end)) { end -= 1 }
   Rounded { exact, start, end }
-}
-
-// Whether these frames have story, or a recap that this skip could take from someone who needs it.
-fn must_spare(episode: Episode, skip: SkipEntry, from: Int, to: Int) -> Bool {
-  proved require from >= 0 and to <= frames.longest
-  claim result == not may_grow(episode, skip, from, to)
-
-  extra = frames.span(from, to) else return false
-  markers = offers.markers_in(episode, extra)
-  if markers.any(marker => marker.kind == :story) { return true }
-  if episode.scenes.any(scene => scene.kind == :story and scene.span.overlaps(extra)) {
-    return true
-  }
-
-  needs = skip.automatic else return false
-  viewer = Viewer { seen: copy needs.has_seen }
-  markers.any(marker => marker.kind == :recap and not offers.knows(viewer, marker))
-    or episode.scenes.any(scene => {
-      scene.kind == :recap
-        and scene.span.overlaps(extra)
-        and not scene.retells.all(number => viewer.seen.has(number))
-    })
 }
 
 fn Rounded.starts_early(self) -> Bool { frames.seconds(@start) < @exact.start }
@@ -301,11 +257,15 @@ proof fn giving_way_stays_close(
 pub proof fn a_clean_episode_keeps_what_is_retold(episode: Episode, has_next: Bool) {
   require checks.problems(episode).is_empty()
   claim every entry in skip_entries(episode, has_next) {
-    every frame in entry.start * 24..entry.end * 24 { log_allows(episode, entry, frame) }
+    every frame in entry.start * 24..entry.end * 24 {
+      not is_unseen_logged_recap(episode, entry.automatic, frame)
+    }
   }
 
   prove every exact in exports.skip_entries(episode, has_next) {
-    every frame in exact.start..exact.end { log_allows(episode, exact, frame) }
+    every frame in exact.start..exact.end {
+      not is_unseen_logged_recap(episode, exact.automatic, frame)
+    }
   } by {
     the_json_keeps_what_is_retold(episode, has_next, exact)
   }
@@ -313,10 +273,12 @@ pub proof fn a_clean_episode_keeps_what_is_retold(episode: Episode, has_next: Bo
 
 proof fn the_json_keeps_what_is_retold(episode: Episode, has_next: Bool, exact: SkipEntry) {
   require checks.problems(episode).is_empty() and exports.skip_entries(episode, has_next).has(exact)
-  claim every frame in exact.start..exact.end { log_allows(episode, exact, frame) }
+  claim every frame in exact.start..exact.end {
+    not is_unseen_logged_recap(episode, exact.automatic, frame)
+  }
 
   needs = exact.automatic else return
-  spec skip = frames.Span { start: exact.start, end: exact.end }
+  spec skip = Span { start: exact.start, end: exact.end }
   spec viewer = Viewer { seen: needs.has_seen, in_a_row: max(1, needs.in_a_row) }
   prove skips.skips_of(episode).has(skip)
   prove every scene in episode.scenes {

@@ -1,6 +1,5 @@
 import ./checks
 import ./episode { Kind, Marker, Scene }
-import ./exports { Condition }
 import ./helpers {
   Plan, episode_with, frame_at, logged, low_water, marker, one_episode, season_of, timed,
 }
