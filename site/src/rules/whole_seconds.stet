@@ -10,119 +10,167 @@ import ./season { Season }
 import ./skips
 import ./viewer { Viewer }
 
-part whole_seconds/sparing
+part whole_seconds/rounding, whole_seconds/sparing
 
-data SeasonFile is Json { show: Text, episodes: List<EpisodeEntry> }
+// A time in this file. Every other time here is a number of frames.
+type Second = distinct Int
 
-data EpisodeEntry is Json { number: Int, title: Text, seconds: Int, skips: List<SkipEntry> }
+data TvSeason is Json { show: Text, episodes: List<TvEpisode> }
 
-// `exact` is the skip in frames, and `start` and `end` are seconds.
-data Rounded { exact: SkipEntry, start: Int, end: Int }
+data TvEpisode is Json { number: Int, title: Text, seconds: Second, skips: List<TvSkip> }
 
-spec fn is_nearest(second: Int, frame: Int) -> Bool { second * 24 - 12 <= frame < second * 24 + 12 }
+// It has the same fields as a `SkipEntry`, whose times are in frames.
+data TvSkip is Json {
+  label: Text,
+  start: Second,
+  end: Second,
+  ends_episode: Bool,
+  automatic: Condition?,
+}
 
-spec fn is_close(second: Int, frame: Int) -> Bool { second * 24 - 24 < frame < second * 24 + 24 }
+// The claims have their own figures, so that they don't follow a slip in the code's.
+spec fn frame_of(second: Second) -> Int { Int(second) * 24 }
 
-// The entry is this skip of the JSON's, moved by under a second, and only over what it may take.
-spec fn stands_for(entry: SkipEntry, exact: SkipEntry, episode: Episode) -> Bool {
-  entry.label == exact.label
-    and entry.ends_episode == exact.ends_episode
-    and entry.automatic == exact.automatic
-    and is_close(entry.start, exact.start)
-    and is_close(entry.end, exact.end)
-    and not has_a_needed_frame(episode, exact.automatic, entry.start * 24, exact.start)
-    and not has_a_needed_frame(episode, exact.automatic, exact.end, entry.end * 24)
+// Half a second goes up.
+spec fn nearest_to(frame: Int) -> Second {
+  require Int.min_value() <= frame <= Int.max_value()
+  claim frame_of(result) - 12 <= frame < frame_of(result) + 12
+
+  Second((frame + 12).floor_div(24))
+}
+
+spec fn is_close(second: Second, frame: Int) -> Bool {
+  frame_of(second) - 24 < frame < frame_of(second) + 24
+}
+
+spec fn is_under_two_seconds(exact: SkipEntry) -> Bool { exact.end - exact.start < 48 }
+
+// Whether the skip would take in a frame that it has to spare, if it started at this second.
+spec fn is_too_early(start: Second, exact: SkipEntry, episode: Episode) -> Bool {
+  has_a_needed_frame(episode, exact.automatic, frame_of(start), exact.start)
+}
+
+// The same, if it ended at this one.
+spec fn is_too_late(end: Second, exact: SkipEntry, episode: Episode) -> Bool {
+  has_a_needed_frame(episode, exact.automatic, exact.end, frame_of(end))
+}
+
+spec fn differs_only_in_time(skip: TvSkip, exact: SkipEntry) -> Bool {
+  skip.label == exact.label
+    and skip.ends_episode == exact.ends_episode
+    and skip.automatic == exact.automatic
+}
+
+// It's this skip of the JSON's, moved by under a second, and over nothing that it has to spare.
+spec fn stands_for(skip: TvSkip, exact: SkipEntry, episode: Episode) -> Bool {
+  differs_only_in_time(skip, exact)
+    and is_close(skip.start, exact.start)
+    and is_close(skip.end, exact.end)
+    and not is_too_early(skip.start, exact, episode)
+    and not is_too_late(skip.end, exact, episode)
 }
 
 // Each end is at the nearest second, unless that takes too much, or is another skip's nearest too.
 spec fn is_nearest_unless_it_clashes(
-  entry: SkipEntry,
+  skip: TvSkip,
   exact: SkipEntry,
-  all: [SkipEntry],
+  exacts: [SkipEntry],
   episode: Episode,
 ) -> Bool {
-  (start, end) = ((exact.start + 12) / 24, (exact.end + 12) / 24)
-  start_clashes = has_a_needed_frame(episode, exact.automatic, start * 24, exact.start)
-    or any other in all { other.end < exact.start and is_nearest(start, other.end) }
-  end_clashes = has_a_needed_frame(episode, exact.automatic, exact.end, end * 24)
-    or any other in all { other.start > exact.end and is_nearest(end, other.start) }
-  (entry.start == start or start_clashes) and (entry.end == end or end_clashes)
+  (start, end) = (nearest_to(exact.start), nearest_to(exact.end))
+  start_clashes = is_too_early(start, exact, episode)
+    or any other in exacts { other.end < exact.start and nearest_to(other.end) == start }
+  end_clashes = is_too_late(end, exact, episode)
+    or any other in exacts { other.start > exact.end and nearest_to(other.start) == end }
+  (skip.start == start or start_clashes) and (skip.end == end or end_clashes)
 }
 
-// Every entry is one of the JSON's skips, and only a skip of under two seconds can be missing.
-spec fn are_the_skips(entries: [SkipEntry], all: [SkipEntry], episode: Episode) -> Bool {
-  (every entry in entries {
-    any exact in all {
-      stands_for(entry, exact, episode) and is_nearest_unless_it_clashes(entry, exact, all, episode)
+// Each is one of the JSON's skips, and only a skip of under two seconds can be missing.
+spec fn are_rounded_from(all: [TvSkip], exacts: [SkipEntry], episode: Episode) -> Bool {
+  (every skip in all {
+    any exact in exacts {
+      stands_for(skip, exact, episode)
+        and is_nearest_unless_it_clashes(skip, exact, exacts, episode)
     }
   })
-    and every exact in all {
-      exact.end - exact.start < 48 or any entry in entries { stands_for(entry, exact, episode) }
+    and every exact in exacts {
+      is_under_two_seconds(exact) or any skip in all { stands_for(skip, exact, episode) }
     }
 }
 
 // They're in order, and none lands inside another.
-spec fn are_apart(entries: [SkipEntry]) -> Bool {
-  every later in 0..entries.size {
-    every earlier in 0..later { entries[earlier].end < entries[later].start }
+spec fn are_apart(all: [TvSkip]) -> Bool {
+  every later in 0..all.size {
+    every earlier in 0..later { all[earlier].end < all[later].start }
   }
 }
 
-spec fn lie_within(entries: [SkipEntry], seconds: Int) -> Bool {
-  every entry in entries {
-    0 <= entry.start < entry.end <= seconds and (not entry.ends_episode or entry.end == seconds)
+spec fn lie_within(all: [TvSkip], length: Second) -> Bool {
+  every skip in all {
+    0 <= skip.start < skip.end <= length and (not skip.ends_episode or skip.end == length)
   }
 }
 
-// No TV that follows these entries jumps over story, or over a recap that its viewer needs.
-spec fn do_no_harm(entries: [SkipEntry], episode: Episode) -> Bool {
-  every entry in entries {
-    every frame in entry.start * 24..entry.end * 24 {
+// What the rounding relies on: the JSON's skips are apart too, and lie within their episode.
+spec fn are_fit_to_round(exacts: [SkipEntry], episode: Episode) -> Bool {
+  (every later in 0..exacts.size {
+    every earlier in 0..later { exacts[earlier].end < exacts[later].start }
+  })
+    and every exact in exacts {
+      0 <= exact.start < exact.end <= episode.length
+        and (not exact.ends_episode or exact.end == episode.length)
+    }
+}
+
+// No TV that follows these jumps over marked story, or over a marked recap that its viewer needs.
+spec fn spare_what_is_marked(all: [TvSkip], episode: Episode) -> Bool {
+  every skip in all {
+    every frame in frame_of(skip.start)..frame_of(skip.end) {
       not skips.is_story(episode, frame)
-        and not is_unseen_marked_recap(episode, entry.automatic, frame)
+        and not is_unseen_marked_recap(episode, skip.automatic, frame)
     }
   }
 }
 
 // Any logged story that a TV jumps over is in a skip in frames too, where the checks report it.
-spec fn lose_no_more_story(entries: [SkipEntry], all: [SkipEntry], episode: Episode) -> Bool {
-  every entry in entries {
-    every frame in entry.start * 24..entry.end * 24 {
+spec fn lose_no_more_story(all: [TvSkip], exacts: [SkipEntry], episode: Episode) -> Bool {
+  every skip in all {
+    every frame in frame_of(skip.start)..frame_of(skip.end) {
       not checks.is_logged_story(episode, frame)
-        or any exact in all { exact.start <= frame < exact.end }
+        or any exact in exacts { exact.start <= frame < exact.end }
     }
   }
 }
 
 pub fn as_json(season: Season) -> Text {
-  claim json.try_decode<SeasonFile>(result) == season_file(season)
+  claim json.try_decode<TvSeason>(result) == tv_season(season)
 
-  json.pretty(json.encode(season_file(season)))
+  json.pretty(json.encode(tv_season(season)))
 }
 
-fn season_file(season: Season) -> SeasonFile {
+fn tv_season(season: Season) -> TvSeason {
   claim result.show == season.show and result.episodes.size == season.episodes.size
   claim every index, entry in result.episodes {
     episode = season.episodes[index]
     exacts = exports.skip_entries(episode, index + 1 < season.episodes.size)
     entry.number == index + 1
       and entry.title == episode.title
-      and is_nearest(entry.seconds, episode.length)
-      and are_the_skips(entry.skips, exacts, episode)
+      and entry.seconds == nearest_to(episode.length)
+      and are_rounded_from(entry.skips, exacts, episode)
       and are_apart(entry.skips)
       and lie_within(entry.skips, entry.seconds)
-      and do_no_harm(entry.skips, episode)
+      and spare_what_is_marked(entry.skips, episode)
       and lose_no_more_story(entry.skips, exacts, episode)
   }
 
-  episodes = season.episodes.map(episode => EpisodeEntry {
+  episodes = season.episodes.map(episode => TvEpisode {
     number: episode.number,
     title: episode.title,
-    seconds: nearest_second(episode.length),
-    skips: skip_entries(episode, season.has(episode.number + 1)),
+    seconds: Second.near(episode.length),
+    skips: tv_skips(episode, season.has(episode.number + 1)),
   })
 
-  SeasonFile { show: season.show, episodes }
+  TvSeason { show: season.show, episodes }
 }
 
 // The numbers of the episodes that have a skip which is too short for the file.
@@ -130,135 +178,27 @@ pub fn with_skips_left_out(season: Season) -> List<Int> {
   season.episodes
     .filter(episode => {
       has_next = season.has(episode.number + 1)
-      skip_entries(episode, has_next).size < exports.skip_entries(episode, has_next).size
+      tv_skips(episode, has_next).size < exports.skip_entries(episode, has_next).size
     })
     .map(episode => episode.number)
 }
 
-fn skip_entries(episode: Episode, has_next: Bool) -> List<SkipEntry> {
-  claim are_the_skips(result, exports.skip_entries(episode, has_next), episode)
+fn tv_skips(episode: Episode, has_next: Bool) -> List<TvSkip> {
+  claim are_rounded_from(result, exports.skip_entries(episode, has_next), episode)
   claim are_apart(result)
-  claim lie_within(result, (episode.length + 12) / 24)
-  claim do_no_harm(result, episode)
+  claim lie_within(result, nearest_to(episode.length))
+  claim spare_what_is_marked(result, episode)
   claim lose_no_more_story(result, exports.skip_entries(episode, has_next), episode)
 
   in_seconds(episode, exports.skip_entries(episode, has_next))
 }
 
-fn in_seconds(episode: Episode, exacts: [SkipEntry]) -> List<SkipEntry> {
-  proved require are_apart(exacts) and lie_within(exacts, episode.length)
-  claim are_the_skips(result, exacts, episode)
-  claim are_apart(result)
-  claim lie_within(result, (episode.length + 12) / 24)
-
-  all = rounded_skips(episode, exacts)
-  entries = all.map(skip => kept_apart(skip, all))
-  prove every i in 0..all.size {
-    stands_for(entries[i], all[i].exact, episode)
-      and is_nearest_unless_it_clashes(entries[i], all[i].exact, exacts, episode)
-  } by {
-    giving_way_stays_close(episode, exacts, all, all[i], entries[i])
-  }
-
-  prove every i in 0..all.size { is_kept_apart(entries[i], all[i], all) }
-  prove are_apart(entries)
-  prove every i in 0..all.size {
-    all[i].exact.end - all[i].exact.start < 48 or entries[i].start < entries[i].end
-  }
-
-  entries.filter(entry => entry.start < entry.end)
-}
-
-// These have some length and are in order, though two may touch.
-spec fn are_rounded_alone(all: [Rounded], exacts: [SkipEntry], episode: Episode) -> Bool {
-  (every skip in all {
-    skip.start < skip.end and exacts.has(skip.exact) and is_rounded_alone(skip, episode)
-  })
-    and every later in 0..all.size {
-      every earlier in 0..later { all[earlier].exact.end < all[later].exact.start }
-    }
-}
-
-fn rounded_skips(episode: Episode, exacts: [SkipEntry]) -> List<Rounded> {
-  proved require are_apart(exacts) and lie_within(exacts, episode.length)
-  claim are_rounded_alone(result, exacts, episode)
-  claim every exact in exacts {
-    exact.end - exact.start < 48 or any skip in result { skip.exact == exact }
-  }
-
-  exacts.map(exact => rounded(episode, exact)).filter(skip => skip.start < skip.end)
-}
-
-fn nearest_second(frame: Int) -> Int { (frame + per_second / 2) / per_second }
-
-// It's where it would be if the episode had no other skip.
-spec fn is_rounded_alone(skip: Rounded, episode: Episode) -> Bool {
-  (start, end) = ((skip.exact.start + 12) / 24, (skip.exact.end + 12) / 24)
-  can_start = not has_a_needed_frame(episode, skip.exact.automatic, start * 24, skip.exact.start)
-  can_end = not has_a_needed_frame(episode, skip.exact.automatic, skip.exact.end, end * 24)
-  skip.start == (if can_start { start } else { start + 1 })
-    and skip.end == (if can_end { end } else { end - 1 })
-}
-
-fn rounded(episode: Episode, exact: SkipEntry) -> Rounded {
-  proved require 0 <= exact.start < exact.end <= episode.length
-  claim result.exact == exact and is_rounded_alone(result, episode)
-
-  var start = nearest_second(exact.start), end = nearest_second(exact.end)
-  if must_spare(episode, exact.automatic, frames.seconds(start), exact.start) { start += 1 }
-  if must_spare(episode, exact.automatic, exact.end, frames.seconds(end)) { end -= 1 }
-  Rounded { exact, start, end }
-}
-
-fn Rounded.starts_early(self) -> Bool { frames.seconds(@start) < @exact.start }
-
-spec fn is_kept_apart(entry: SkipEntry, skip: Rounded, all: [Rounded]) -> Bool {
-  is_late = skip.start * 24 < skip.exact.start and any other in all { other.end == skip.start }
-  is_short = any other in all {
-    other.start == skip.end and other.start * 24 >= other.exact.start
-  }
-
-  entry.label == skip.exact.label
-    and entry.ends_episode == skip.exact.ends_episode
-    and entry.automatic == skip.exact.automatic
-    and entry.start == (if is_late { skip.start + 1 } else { skip.start })
-    and entry.end == (if is_short { skip.end - 1 } else { skip.end })
-}
-
-// Where two skips have come to touch, one would land inside the other. So one of them gives up a
-// second that it only got by rounding. That's the later one if it can, since then no landing moves.
-fn kept_apart(skip: Rounded, all: [Rounded]) -> SkipEntry {
-  claim is_kept_apart(result, skip, all)
-
-  var entry = SkipEntry { ..skip.exact, start: skip.start, end: skip.end }
-  if skip.starts_early() and all.any(earlier => earlier.end == skip.start) { entry.start += 1 }
-  if all.any(later => later.start == skip.end and not later.starts_early()) { entry.end -= 1 }
-  entry
-}
-
-// Two skips only touch at a second that's the nearest for both, so the one that gives way stays
-// close.
-proof fn giving_way_stays_close(
-  episode: Episode,
-  exacts: [SkipEntry],
-  all: [Rounded],
-  skip: Rounded,
-  entry: SkipEntry,
-) {
-  require are_apart(exacts) and lie_within(exacts, episode.length)
-  require are_rounded_alone(all, exacts, episode)
-    and all.has(skip)
-    and is_kept_apart(entry, skip, all)
-  claim stands_for(entry, skip.exact, episode)
-  claim is_nearest_unless_it_clashes(entry, skip.exact, exacts, episode)
-}
-
 // Where the checks find no problem in frames, a TV keeps all that a logged recap retells too.
 pub proof fn a_clean_episode_keeps_what_is_retold(episode: Episode, has_next: Bool) {
   require checks.problems(episode).is_empty()
-  claim every entry in skip_entries(episode, has_next) {
-    every frame in entry.start * 24..entry.end * 24 {
-      not is_unseen_logged_recap(episode, entry.automatic, frame)
+  claim every skip in tv_skips(episode, has_next) {
+    every frame in frame_of(skip.start)..frame_of(skip.end) {
+      not is_unseen_logged_recap(episode, skip.automatic, frame)
     }
   }
 

@@ -7,12 +7,12 @@ import ./helpers {
 // The starts and ends of the skips in an episode that has another after it.
 fn times(markers: [Marker], length: Str = "10:00:00", scenes: [Scene] = []) -> List<(Int, Int)> {
   episode = episode_with(markers, length: frame_at(length), scenes: scenes)
-  skip_entries(episode, true).map(entry => (entry.start, entry.end))
+  times_of(tv_skips(episode, true))
 }
 
-fn read_back(season: Season) -> List<EpisodeEntry> {
-  json.decode<SeasonFile>(as_json(season)).episodes
-}
+fn times_of(all: [TvSkip]) -> List<(Int, Int)> { all.map(skip => (Int(skip.start), Int(skip.end))) }
+
+fn read_back(season: Season) -> List<TvEpisode> { json.decode<TvSeason>(as_json(season)).episodes }
 
 test "lengths, starts and ends go to the nearest second, and half a second goes up" {
   expect as_json(low_water()) == json.pretty(
@@ -39,9 +39,8 @@ test "the last episode's credits, and a recap that covers nothing, are buttons f
   expect second.replace(0, timed(:recap, "00:00:00", "00:29:20"))
   season.put(second)
   episodes = read_back(season)
-  expect episodes[2].skips == [
-    SkipEntry { label: "Skip credits", start: 540, end: 599, ends_episode: true, automatic: none },
-  ]
+  expect episodes[2].skips
+    == [TvSkip { label: "Skip credits", start: 540, end: 599, ends_episode: true, automatic: none }]
   first = episodes[1].skips[0]
   expect (first.start, first.end) == (0, 65) and first.automatic is none
 }
@@ -82,7 +81,7 @@ test "story that's only logged is spared too, and the other formats don't go by 
   ]
   (with_log, without) = (one_episode(markers, scenes: log), one_episode(markers))
   expect [with_log, one_episode(markers, scenes: log[1..]), without].map(
-    season => read_back(season)[0].skips.map(entry => (entry.start, entry.end))
+    season => times_of(read_back(season)[0].skips)
   ) == [[(31, 70), (541, 600)], [(30, 70), (541, 600)], [(30, 71), (540, 600)]]
   expect exports.as_json(with_log) == exports.as_json(without)
   expect exports.as_csv(with_log) == exports.as_csv(without)
@@ -135,8 +134,7 @@ test "a logged recap is only spared if the log says what it retells, and the ski
       scenes: [logged(:recap, "00:00:00", "00:30:11", retells: retells)],
     }
 
-    skips = read_back(season_of([Plan {}, second]))[1].skips
-    expect skips.map(skip => (skip.start, skip.end)) == [(start, 70)]
+    expect times_of(read_back(season_of([Plan {}, second]))[1].skips) == [(start, 70)]
   }
 }
 
@@ -208,17 +206,18 @@ test "the skips agree with a slow model" (
     .map(each => Scene { kind: each.kind, span: each.span, name: "", retells: each.covers })
   episode = episode_with(drawn(strokes, length), length: length, scenes: scenes)
 
-  var expected = List<SkipEntry>()
+  var expected = List<TvSkip>()
   for exact in exports.skip_entries(episode, has_next) {
     var start = walked(episode, exact.automatic, exact.start, -1)
     end = walked(episode, exact.automatic, exact.end, 1)
     if start >= end { continue }
-    if expected.last()?.end == start {
+    if expected.last()?.end == Second(start) {
       if start * 24 < exact.start { start += 1 } else { expected[expected.size - 1].end -= 1 }
     }
 
-    expected.push(SkipEntry { ..exact, start, end })
+    SkipEntry { label, ends_episode, automatic, .. } = exact
+    expected.push(TvSkip { label, start: Second(start), end: Second(end), ends_episode, automatic })
   }
 
-  expect skip_entries(episode, has_next) == expected.filter(entry => entry.start < entry.end)
+  expect tv_skips(episode, has_next) == expected.filter(entry => entry.start < entry.end)
 }
