@@ -17,7 +17,7 @@
   --credits: #6cb8ff;
   --story: #5fd8a0;
   --lost: #ff6b6b;
-  --useless: #ff9f5a;
+  --caution: #ff9f5a;
 }
 
 /* Whatever belongs to a kind of marker or finding takes its color from `--tone`. */
@@ -27,7 +27,7 @@
 [data-kind="story"] { --tone: var(--story) }
 [data-severity="lost"] { --tone: var(--lost) }
 [data-severity="unmarked"], [data-severity="incomplete"] { --tone: var(--recap) }
-[data-severity="useless"] { --tone: var(--useless) }
+[data-severity="useless"] { --tone: var(--caution) }
 [data-severity="note"] { --tone: var(--muted-foreground) }
 
 .panel {

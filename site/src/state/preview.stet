@@ -4,6 +4,7 @@ import ../rules/checks
 import ../rules/frames { Frame }
 import ../rules/offers
 import ../rules/sitting { Sitting }
+import ../rules/standing { Standing }
 import ../rules/timecode
 import ../rules/viewer { Persona, Viewer }
 import ../sample
@@ -50,6 +51,7 @@ pub live has_next = document.season.has(@number + 1)
 pub live has_ended = @frame >= @episode.length
 pub live offer = @sitting.offer(document.season)
 pub live lost_story = checks.lost_story(@episode)
+pub live standing = Standing(@episode)
 pub live all_offers = offers.offers_in(@episode, @viewer, @has_next)
 
 pub live is_waiting = @is_video_busy and videos.of(@episode) is not none

@@ -103,10 +103,10 @@ view Journey() {
       <dd>
         if @lost > 0 {
           {timecode.duration(@lost)}
-        } else if checks.are_skips_logged(preview.episode) {
-          "None"
-        } else {
+        } else if preview.standing.has(:unchecked_skips) {
           "Unknown"
+        } else {
+          "None"
         }
       </dd>
     </div>

@@ -6,6 +6,7 @@ import widgets/toasts
 import ../rules/copying { Anchor, Copied, Pasted }
 import ../rules/episode { Episode }
 import ../rules/reasons
+import ../rules/standing { Standing }
 import ../rules/timecode
 import ../state/document
 import ./outline { Outline }
@@ -122,18 +123,18 @@ view ChoiceRow(edit choice: Choice, length: Int) {
 }
 
 fn remarks_on(before: Episode, pasted: Pasted) -> List<Remark> {
-  var found = remarks.problems_in(pasted.episode)
+  var found = remarks.problems_in(pasted.episode, Standing(pasted.episode))
   if not pasted.misfits.is_empty() {
-    found.push((:useless, "No room for {pasted.misfits.size.with_noun("marker", "markers")}."))
+    found.push(:caution("No room for {pasted.misfits.size.with_noun("marker", "markers")}."))
   }
 
-  if pasted.keeps_own_recap { found.push((:note, "Keeps its own recap.")) }
+  if pasted.keeps_own_recap { found.push(:plain("Keeps its own recap.")) }
 
   arrived = pasted.episode.markers.count(marker => not before.markers.has(marker))
   gone = before.markers.count(marker => not pasted.episode.markers.has(marker))
-  if arrived > 0 { found.push((:note, "Adds {arrived}.")) }
-  if gone > 0 { found.push((:note, "Removes {gone}.")) }
-  if arrived == 0 and gone == 0 { found.push((:note, "No change.")) }
+  if arrived > 0 { found.push(:plain("Adds {arrived}.")) }
+  if gone > 0 { found.push(:plain("Removes {gone}.")) }
+  if arrived == 0 and gone == 0 { found.push(:plain("No change.")) }
   found
 }
 

@@ -1,8 +1,8 @@
 // The season at a glance, with every episode drawn to the same scale.
 import icons { Icon }
-import ../rules/checks
 import ../rules/copying { Anchor }
 import ../rules/episode { Episode }
+import ../rules/standing { Standing }
 import ../rules/timecode
 import ../state/dialogs
 import ../state/document
@@ -44,7 +44,7 @@ pub view Episodes() {
           >
             <span class="ordinal">"{episode.number}"</span>
             <b>{episode.title}</b>
-            <Standing episode={episode}/>
+            <Badge episode={episode}/>
             <span class="bar" class.from-end={@anchor == :end}>
               <Outline episode={episode} longest={@longest}/>
             </span>
@@ -60,16 +60,15 @@ pub view Episodes() {
 }
 
 // How many problems the episode has, in the color of the worst.
-view Standing(episode: Episode) {
-  live problems = checks.problems(episode)
+view Badge(episode: Episode) {
+  live standing = Standing(episode)
 
-  if @problems.first() is some(worst) {
-    <span class="standing count" data-severity={worst.problem.severity}>"{@problems.size}"</span>
-  } else if episode.markers.is_empty() {
-    <span class="standing muted">"Unmarked"</span>
-  } else if not checks.are_skips_logged(episode) {
-    <span class="standing muted">"Unchecked"</span>
-  } else {
-    <span class="standing clean">"✓"</span>
+  match @standing.worst() {
+    some(:problem(severity)) => <span class="standing count" data-severity={severity}>
+      "{@standing.problems.size}"
+    </span>
+    some(:no_markers) => <span class="standing muted">"Unmarked"</span>
+    some(:unchecked_skips) => <span class="standing muted">"Unchecked"</span>
+    none => <span class="standing clean">"✓"</span>
   }
 }

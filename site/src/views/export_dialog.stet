@@ -4,9 +4,9 @@ import icons { Icon }
 import extra/code_view
 import widgets/dialog
 import widgets/tabs
-import ../rules/checks
 import ../rules/exports
 import ../rules/reasons
+import ../rules/standing { Concern, Standing }
 import ../rules/whole_seconds
 import ../state/document
 import ../state/preview
@@ -73,52 +73,41 @@ view LeftOut() {
 }
 
 view Cautions() {
-  live losing = numbers_with(:lost)
-  live unasked = numbers_with(:unmarked)
-  live incomplete = numbers_with(:incomplete)
-  live cluttered = numbers_with(:useless)
-  live unchecked = document.season.episodes
-    .filter(episode => not checks.are_skips_logged(episode))
-    .map(episode => episode.number)
-  live bare = document.season.episodes
-    .filter(episode => episode.markers.is_empty())
-    .map(episode => episode.number)
+  live standings = document.season.episodes.map(episode => Standing(episode))
 
-  if not @losing.is_empty() {
-    <p class="alert danger">"Viewers will lose unmarked story in {reasons.episodes(@losing)}."</p>
+  if episodes_with(:problem(:lost), @standings) is some(episodes) {
+    <p class="alert danger">"Viewers will lose unmarked story in {episodes}."</p>
   }
-  if not @unasked.is_empty() {
+  if episodes_with(:problem(:unmarked), @standings) is some(episodes) {
+    <p class="alert danger">"Viewers may miss a recap that isn't marked as one in {episodes}."</p>
+  }
+  if episodes_with(:problem(:incomplete), @standings) is some(episodes) {
     <p class="alert danger">
-      "Viewers may miss a recap that isn't marked as one in {reasons.episodes(@unasked)}."
+      "Viewers may miss what they haven't seen, because of an incomplete recap in {episodes}."
     </p>
   }
-  if not @incomplete.is_empty() {
-    <p class="alert danger">
-      "Viewers may miss what they haven't seen, because of an incomplete recap in {reasons.episodes(@incomplete)}."
-    </p>
+  if episodes_with(:problem(:useless), @standings) is some(episodes) {
+    <p class="alert warning">"Viewers will get useless buttons in {episodes}."</p>
   }
-  if not @cluttered.is_empty() {
-    <p class="alert warning">
-      "Viewers will get useless buttons in {reasons.episodes(@cluttered)}."
-    </p>
+  if episodes_with(:no_markers, @standings) is some(episodes) {
+    <p class="alert">"There are no markers in {episodes}."</p>
   }
-  if not @bare.is_empty() {
-    <p class="alert">"There are no markers in {reasons.episodes(@bare)}."</p>
-  }
-  if not @unchecked.is_empty() {
+  if episodes_with(:unchecked_skips, @standings) is some(episodes) {
     <p class="alert">
-      "Some skips in {reasons.episodes(@unchecked)} have no scene log, so only story that you've marked is safe there."
+      "Some skips in {episodes} have no scene log, so only story that you've marked is safe there."
     </p>
-  } else if @bare.is_empty()
-      and document.season.episodes.all(episode => checks.problems(episode).is_empty()) {
+  }
+  if @standings.all(standing => standing.worst() is none) {
     <p class="alert success">"The checks found nothing wrong."</p>
   }
 }
 
-fn numbers_with(severity: checks.Severity) -> List<Int> {
-  document.season.episodes
-    .filter(
-      episode => checks.problems(episode).any(finding => finding.problem.severity == severity)
-    )
-    .map(episode => episode.number)
+// Names them as a sentence would, or is none if no episode has this concern.
+fn episodes_with(concern: Concern, standings: [Standing]) -> Text? {
+  var numbers = List<Int>()
+  for index, standing in standings {
+    if standing.has(concern) { numbers.push(index + 1) }
+  }
+
+  if numbers.is_empty() { none } else { reasons.episodes(numbers) }
 }

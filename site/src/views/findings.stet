@@ -4,6 +4,7 @@ import ../rules/checks { Finding }
 import ../rules/episode { Episode }
 import ../rules/fixes
 import ../rules/reasons
+import ../rules/standing { Concern }
 import ../rules/timecode
 import ../state/document
 import ../state/marking
@@ -18,9 +19,7 @@ pub view Findings() {
 
   <section class="findings panel" aria-label="Checks" tabindex="-1">
     <h2 class="eyebrow">"Checks for episode {preview.number}"</h2>
-    if not @here.any(finding => finding.problem.severity != :note) {
-      <Verdict episode={preview.episode}/>
-    }
+    <Verdict worst={preview.standing.worst()}/>
     <ul class="here">
       // A new finding gets a new button, so that a press that began on one fix can't make another.
       for i, finding in @here key (preview.number, i, finding) {
@@ -41,18 +40,21 @@ pub view Findings() {
 }
 
 // Without a scene log there's no telling whether story is lost, so this doesn't say that none is.
-view Verdict(episode: Episode) {
-  <p class="verdict" class.clean={not episode.markers.is_empty()}>
-    if episode.markers.is_empty() {
+view Verdict(worst: Concern?) {
+  match worst {
+    some(:problem(_)) => {}
+    some(:no_markers) => <p class="verdict">
       <Icon name={icons.circle_dashed}/>
       "No markers yet. Draw some, or copy them from another episode."
-    } else if not checks.are_skips_logged(episode) {
+    </p>
+    some(:unchecked_skips) => <p class="verdict clean">
       <Icon name={icons.circle_check}/>
       "No useless buttons. Where there's no scene log, only story that you mark is safe."
-    } else {
+    </p>
+    none => <p class="verdict clean">
       <Icon name={icons.circle_check}/>"No story is lost, and every button earns its place."
-    }
-  </p>
+    </p>
+  }
 }
 
 view Row(episode: Episode, finding: Finding) {

@@ -6,13 +6,13 @@ import uploads
 import extra/data_table
 import widgets/dialog
 import widgets/toasts
-import ../rules/checks
 import ../rules/episode { Episode }
 import ../rules/frames { Frame }
 import ../rules/importing
 import ../rules/scene_log
 import ../rules/season { Season }
 import ../rules/sheet { Complaint, Sheet }
+import ../rules/standing { Standing }
 import ../rules/timecode
 import ../state/document
 import ../state/project
@@ -157,10 +157,11 @@ fn exact_length(length: Int) -> Text {
 }
 
 fn remarks_on(episode: Episode) -> List<Remark> {
-  var found = remarks.problems_in(episode)
-  if found.is_empty() { found.push((:note, "None.")) }
-  if episode.markers.is_empty() { found.push((:note, "It has no markers.")) }
-  if not checks.are_skips_logged(episode) { found.push((:note, "Some skips are unchecked.")) }
+  standing = Standing(episode)
+  var found = remarks.problems_in(episode, standing)
+  if found.is_empty() { found.push(:plain("None.")) }
+  if standing.has(:no_markers) { found.push(:plain("It has no markers.")) }
+  if standing.has(:unchecked_skips) { found.push(:plain("Some skips are unchecked.")) }
   found
 }
 

@@ -1,6 +1,5 @@
 // The rows of the timeline that only show things: the ruler, the footage and the viewer's path.
 import icons { Icon }
-import ../rules/checks
 import ../rules/frames { Span }
 import ../rules/reasons
 import ../rules/timecode
@@ -120,7 +119,7 @@ pub view ViewerPath() {
 
 // A band down through every row, wherever something is wrong.
 pub view Warnings() {
-  for i, finding in checks.problems(preview.episode) key i {
+  for i, finding in preview.standing.problems key i {
     <Stretch
       span={finding.span}
       class="warning-band"
